@@ -1,0 +1,16 @@
+# Notes
+
+## Open questions about the spec
+- **What does a table look like?** The spec gives no format. It's read as CSV, with one range on each row.
+- **Is a narrower range with a vaguer place a conflict?** Say a /16 is on floor 2, and a /24 inside it is just "in the building". This is taken as a conflict, so the /24 resolves to the building, which is right whichever row is. The same goes for one range that's listed twice in different detail.
+- **Is a remote-access range inside an office range a fault?** A VPN pool is often carved out of a campus's, a building's or a floor's range, so that isn't one. It's a fault if the wider range is given a room. The addresses are remote either way.
+- **"Whose" location would change?** The table has only ranges, so changes are shown by customer and addresses. Phones are named too if a list of them is given.
+
+## Rules that must always hold
+1. A remote-access address never gets an office location.
+2. Conflicting entries resolve only to a place that contains them both.
+3. Conflicting entries are always flagged, and so is a remote-access range that's given a desk.
+4. Reordering the table's rows never changes an answer.
+5. An address whose entries agree gets the most exact place that they give, and only from its own customer's rows.
+6. Every address whose answer would change from the previous table is shown.
+7. A table with a row that can't be read gives no answers, since that row might be the one that marks an address as remote.
