@@ -1,0 +1,47 @@
+// Places, and how they nest.
+
+pub type Level = campus | building | floor | room
+pub data Part { level: Level, name: Text }
+
+// A place is named from the outside in. It leaves out the levels that it doesn't have, so a lone
+// office has no campus. With no parts at all it's "anywhere", which contains every place.
+pub data Place { parts: List<Part> }
+
+// Builds a place from a name for each level. A level whose name is empty is left out.
+pub fn Place.named(campus: Str, building: Str = "", floor: Str = "", room: Str = "") -> Place {
+  parts: List<Part> = [
+    Part { level: :campus, name: campus },
+    Part { level: :building, name: building },
+    Part { level: :floor, name: floor },
+    Part { level: :room, name: room },
+  ]
+
+  Place { parts: parts.filter(part => not part.name.is_empty()) }
+}
+
+// A place contains itself.
+pub fn Place.contains(self, other: Place) -> Bool { other.parts.starts_with(@parts) }
+
+pub fn Place.names_a(self, level: Level) -> Bool { @parts.any(part => part.level == level) }
+
+pub fn Place.is_anywhere(self) -> Bool { @parts.is_empty() }
+
+// Returns the smallest place that contains all of these.
+pub fn enclosing(places: [Place]) -> Place {
+  require not places.is_empty()
+  claim every place in places { result.contains(place) }
+  claim every other: Place {
+    if every place in places { other.contains(place) } { other.contains(result) }
+  }
+
+  var shared = places[0]
+  for place in places {
+    shared = Place { parts: shared.parts.common_prefix(place.parts) }
+  }
+
+  shared
+}
+
+pub Place is Shown {
+  fn text(self) -> Text { @parts.map(part => "{part.level} {part.name}").join(", ") }
+}
