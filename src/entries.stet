@@ -1,0 +1,58 @@
+// What a row of the table says, and what the rows that cover one address add up to.
+import addr { Addr }
+import ./places { Place }
+import ./ranges { Range }
+
+pub type Kind = office | remote
+
+// A remote entry shouldn't have a place. One that does is kept, so that it can be flagged.
+pub data Entry { range: Range, kind: Kind, place: Place }
+
+pub type Answer =
+  | located(Place)
+  | disputed(Place)  // Entries conflict, and this place contains them. It may be "anywhere".
+  | remote
+  | unlisted
+
+pub fn Entry.covers(self, address: Addr) -> Bool { @range.contains_exact(address) }
+
+// Places have to nest as their ranges do. So an office range that's inside another, or equal to
+// it, has to be given a place that's inside the other's.
+pub fn Entry.contradicts(self, outer: Entry) -> Bool {
+  @kind == :office
+    and outer.kind == :office
+    and outer.range.contains_net(@range)
+    and not outer.place.contains(@place)
+}
+
+pub fn are_in_conflict(a: Entry, b: Entry) -> Bool { a.contradicts(b) or b.contradicts(a) }
+
+// Returns the entries that conflict with one of the others.
+pub fn in_dispute(entries: [Entry]) -> List<Entry> {
+  entries.filter(entry => entries.any(other => are_in_conflict(entry, other)))
+}
+
+// Returns the answer for an address, given all the entries that cover it.
+pub fn resolve(covering: [Entry]) -> Answer {
+  if covering.any(entry => entry.kind == :remote) { return :remote }
+
+  rivals = in_dispute(covering)
+  if not rivals.is_empty() {
+    return :disputed(places.enclosing(rivals.map(entry => entry.place)))
+  }
+
+  narrowest = covering.max_by(entry => entry.range.prefix_length) else return :unlisted
+  :located(narrowest.place)
+}
+
+pub Answer is Shown {
+  fn text(self) -> Text {
+    match self {
+      :located(place) => "{place}"
+      :disputed(place) if place.is_anywhere() => "no location (conflict)"
+      :disputed(place) => "{place} (conflict)"
+      :remote => "remote access"
+      :unlisted => "no location (not listed)"
+    }
+  }
+}
