@@ -2,6 +2,7 @@
 import addr { Addr, Net }
 import ./entries { Answer, Entry }
 import ./ranges { Range }
+import ./answer_spec
 
 pub type Directory { pub readonly entries: List<Entry>, by_range: Map<Range, List<Entry>> }
   claim every entry in @entries {
@@ -43,5 +44,45 @@ fn Directory.around(self, inner: Net) -> List<Entry> {
 }
 
 pub fn Directory.locate(self, address: Addr) -> Answer {
-  entries.resolve(@around(ranges.only(address)))
+  claim answer_spec.is_answer(@entries.filter(entry => entry.covers(address)), result)
+
+  // These two say what would hurt a caller, without leaning on the rule for what conflicts.
+  // A remote-access address never gets an office location.
+  claim every entry in @entries {
+    if entry.kind == :remote and entry.covers(address) { result is :remote }
+  }
+
+  // If two rows put an address in separate places, help isn't sent to just one of them.
+  claim if result is :located(place) | :disputed(place) {
+    every a in @entries {
+      every b in @entries {
+        if a.covers(address) and b.covers(address) and answer_spec.are_apart(a.place, b.place) {
+          result is :disputed(_) and place.contains(a.place) and place.contains(b.place)
+        }
+      }
+    }
+  }
+
+  covering = @around(ranges.only(address))
+  answer = entries.resolve(covering)
+  spec wanted = @entries.filter(entry => entry.covers(address))
+  prove every entry: Entry { covering.has(entry) == wanted.has(entry) }
+  proof answer_spec.same_entries_same_rules(covering, wanted, answer)
+  proof answer_spec.covering_ranges_nest(wanted, address)
+  proof answer_spec.separate_places_are_enclosed(wanted, answer)
+  answer
+}
+
+// Neither the order of the rows nor repeating one changes an answer.
+pub proof fn row_order_is_ignored(rows: [Entry], reordered: [Entry], address: Addr) {
+  require every entry: Entry { rows.has(entry) == reordered.has(entry) }
+  claim Directory.of(rows).locate(address) == Directory.of(reordered).locate(address)
+
+  a = Directory.of(rows)
+  b = Directory.of(reordered)
+  in_a = a.entries.filter(entry => entry.covers(address))
+  in_b = b.entries.filter(entry => entry.covers(address))
+  answer_spec.same_entries_same_rules(in_a, in_b, a.locate(address))
+  answer_spec.covering_ranges_nest(in_b, address)
+  answer_spec.only_one_answer(in_b, a.locate(address), b.locate(address))
 }

@@ -1,5 +1,6 @@
 // What a row of the table says, and what the rows that cover one address add up to.
 import addr { Addr }
+import ./answer_spec
 import ./places { Place }
 import ./ranges { Range }
 
@@ -29,11 +30,17 @@ pub fn are_in_conflict(a: Entry, b: Entry) -> Bool { a.contradicts(b) or b.contr
 
 // Returns the entries that conflict with one of the others.
 pub fn in_dispute(entries: [Entry]) -> List<Entry> {
+  claim every entry: Entry {
+    result.has(entry) == (entries.has(entry) and answer_spec.is_rival(entries, entry))
+  }
+
   entries.filter(entry => entries.any(other => are_in_conflict(entry, other)))
 }
 
 // Returns the answer for an address, given all the entries that cover it.
 pub fn resolve(covering: [Entry]) -> Answer {
+  claim answer_spec.is_answer(covering, result)
+
   if covering.any(entry => entry.kind == :remote) { return :remote }
 
   rivals = in_dispute(covering)
