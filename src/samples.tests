@@ -20,3 +20,7 @@ pub fn office(network: Str, path: Str) -> Entry {
 pub fn remote(network: Str, path: Str = "") -> Entry {
   Entry { range: range(network), kind: :remote, place: place(path) }
 }
+
+pub fn table_text(rows: [Str]) -> Text {
+  "customer,network,kind,campus,building,floor,room\n" + rows.join("\n")
+}

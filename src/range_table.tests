@@ -1,0 +1,59 @@
+import ./samples { address, office, place, table_text }
+
+fn problems_in(rows: [Str]) -> List<Text> {
+  _ = RangeTable.read(table_text(rows)) catch e {
+    return e.problems.map(problem => "{problem.line}: {problem.message}")
+  }
+
+  []
+}
+
+test "customers that use the same range don't affect each other" {
+  table = RangeTable.read(table_text([
+    "acme,10.1.0.0/16,office,Main,North,2,201",
+    "birch,10.1.0.0/16,office,,Depot,,",
+    "cedar,10.1.0.0/16,remote,,,,",
+  ]))
+
+  phone = address("10.1.2.3")
+  expect table.locate("acme", phone) == :located(place("Main/North/2/201"))
+  expect table.locate("birch", phone) == :located(place("/Depot"))
+  expect table.locate("cedar", phone) == :remote
+  expect table.locate("dune", phone) == :unlisted
+}
+
+test "a remote range applies however its customer and its addresses are spelled" {
+  table = RangeTable.read(table_text([
+    "Acme Inc,10.1.0.0/16,office,Main,North,,",
+    " ACME  INC\u{200b}, ::ffff:10.1.2.0/120 ,Remote,,,,",
+  ]))
+
+  expect table.locate("acme inc", address("10.1.2.3")) == :remote
+}
+
+test "a repeated entry keeps all of its lines" {
+  row = "acme,10.1.0.0/16,office,Main,North,,"
+  table = RangeTable.read(table_text([row, "", row]))
+  expect table.listing("acme").lines[office("10.1.0.0/16", "Main/North")] == [2, 4]
+}
+
+test "every unreadable row is reported, and the table is refused" {
+  problems = problems_in([
+    "acme,10.1.0.0/16,office,Main,North,,",
+    "acme,10.1.2.1/24,remote,,,,",
+    ",10.2.0.0/16,remote,,,,",
+    "acme,10.3.0.0/16,vpn,,,,",
+    "acme,10.4.0.0/16,office,,,,",
+    "acme,10.5.0.0/16,office,Main,,2,",
+    "acme,10.6.0.0/16,office,Main,,,201",
+  ])
+
+  expect problems == [
+    "3: \"10.1.2.1/24\" isn't a network: 10.1.2.1/24 has host bits set",
+    "4: the customer is blank",
+    "5: the kind is \"vpn\", but must be office or remote",
+    "6: an office range needs a campus or a building",
+    "7: a floor or a room needs a building",
+    "8: a floor or a room needs a building",
+  ]
+}
