@@ -52,6 +52,15 @@ pub fn resolve(covering: [Entry]) -> Answer {
   :located(narrowest.place)
 }
 
+// Whether a dispatcher can act on it. A remote caller is asked where they are.
+pub fn Answer.is_usable(self) -> Bool {
+  match self {
+    :located(place) => place.names_a(:building)
+    :remote => true
+    :disputed(_) | :unlisted => false
+  }
+}
+
 pub Answer is Shown {
   fn text(self) -> Text {
     match self {

@@ -25,6 +25,12 @@ fn to_range(parsed: Parsed) -> Range? {
   if net.first == first { Range.of(net) } else { none }
 }
 
+// Returns the address, or none if the text was refused or is a range of several.
+pub fn Reading.address(self) -> Addr? {
+  :range(range) = self else return none
+  if range.first == range.last() { range.first } else { none }
+}
+
 // Returns the range that holds just this address.
 pub fn only(address: Addr) -> Range {
   claim result.first == address
