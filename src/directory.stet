@@ -1,6 +1,6 @@
 // One customer's entries, indexed by range.
 import addr { Addr, Net }
-import ./entries { Answer, Entry }
+import ./entries { Answer, Clash, Entry }
 import ./ranges { Range }
 import ./answer_spec
 
@@ -71,6 +71,63 @@ pub fn Directory.locate(self, address: Addr) -> Answer {
   proof answer_spec.covering_ranges_nest(wanted, address)
   proof answer_spec.separate_places_are_enclosed(wanted, answer)
   answer
+}
+
+// Returns each listed range once, in the order of their addresses.
+pub fn Directory.ranges(self) -> List<Range> {
+  claim every entry in @entries { result.has(entry.range) }
+
+  var listed = @by_range.keys()
+  listed.sort_with((a, b) => a.is_before(b))
+  listed
+}
+
+// Returns both sides of each clash whose inner entry has this range, widest first.
+pub fn Directory.clashing_at(self, range: Range, clash: Clash) -> List<Entry> {
+  claim every inner in @entries {
+    every outer in @entries {
+      if inner.range == range and clash.is_between(inner, outer) {
+        result.has(inner) and result.has(outer)
+      }
+    }
+  }
+
+  // There are no false alarms.
+  claim every entry in result {
+    @entries.has(entry) and any other in @entries {
+      clash.is_between(entry, other) or clash.is_between(other, entry)
+    }
+  }
+
+  around = @around(range)
+  own = around.filter(entry => entry.range == range)
+  involved = around.filter(
+    entry => own.any(inner => clash.is_between(inner, entry))
+      or (entry.range == range and around.any(outer => clash.is_between(entry, outer)))
+  )
+
+  prove every inner in @entries {
+    every outer in @entries {
+      if inner.range == range and clash.is_between(inner, outer) {
+        own.has(inner) and around.has(inner) and around.has(outer)
+      }
+    }
+  }
+
+  prove every entry in around { @entries.has(entry) }
+  prove every entry in own { @entries.has(entry) }
+  involved
+}
+
+// Two office rows that put one address in separate places are flagged together.
+pub proof fn separate_places_are_flagged(directory: Directory, a: Entry, b: Entry, address: Addr) {
+  require directory.entries.has(a), directory.entries.has(b), a.kind == :office, b.kind == :office
+  require a.covers(address), b.covers(address), answer_spec.are_apart(a.place, b.place)
+  require a.range.prefix_length >= b.range.prefix_length
+  claim directory.clashing_at(a.range, :conflict).has(a)
+  claim directory.clashing_at(a.range, :conflict).has(b)
+
+  prove Clash.conflict.is_between(a, b)
 }
 
 // Neither the order of the rows nor repeating one changes an answer.

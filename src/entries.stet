@@ -28,6 +28,27 @@ pub fn Entry.contradicts(self, outer: Entry) -> Bool {
 
 pub fn are_in_conflict(a: Entry, b: Entry) -> Bool { a.contradicts(b) or b.contradicts(a) }
 
+// Whether these two, which may be one entry, give a remote-access range a fixed place. A pool may
+// be carved out of a wider office range, unless that range is one room's.
+pub fn Entry.pins_remote(self, outer: Entry) -> Bool {
+  outer.range.contains_net(@range) and match (@kind, outer.kind) {
+    (:office, :office) => false
+    (:office, :remote) => true
+    (:remote, :office) => outer.place.names_a(:room)
+    (:remote, :remote) => self == outer and not @place.is_anywhere()
+  }
+}
+
+// The ways in which an entry can be at odds with one whose range contains its own.
+pub type Clash = conflict | remote_desk
+
+pub fn Clash.is_between(self, inner: Entry, outer: Entry) -> Bool {
+  match self {
+    :conflict => inner.contradicts(outer)
+    :remote_desk => inner.pins_remote(outer)
+  }
+}
+
 // Returns the entries that conflict with one of the others.
 pub fn in_dispute(entries: [Entry]) -> List<Entry> {
   claim every entry: Entry {

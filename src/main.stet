@@ -3,12 +3,14 @@ import cli
 import io
 import printf
 import system
+import ./faults
 import ./range_table { RangeTable }
 import ./ranges
 import ./sheets { Unreadable }
 
 // Checks the tables that turn an office phone's network address into an emergency location.
 type Command =
+  | check(table: cli.File)                                  // print the table's faults
   | locate(table: cli.File, customer: Text, address: Text)  // print one address's location
 
 Command is cli.Cli
@@ -29,6 +31,16 @@ fn load<T: Owned>(file: cli.File, parse: fn(Str) -> T fails Unreadable) -> T {
   }
 }
 
+fn check(file: cli.File) -> Outcome {
+  table = load(file, RangeTable.read)
+  found = faults.in_table(table)
+  summary = "{found.size.with_noun("fault", "faults")}"
+  Outcome {
+    lines: found.flat_map(fault => fault.lines()) + [summary],
+    has_faults: not found.is_empty(),
+  }
+}
+
 fn locate(file: cli.File, customer: Str, address_text: Str) -> Outcome {
   address = ranges.read_all([sheets.tidy(address_text)])[0].address()
     else fail BadInput { messages: ["\"{address_text}\" isn't one IP address"] }
@@ -40,6 +52,7 @@ fn locate(file: cli.File, customer: Str, address_text: Str) -> Outcome {
 
 fn run(command: Command) -> Outcome {
   match command {
+    :check(file) => check(file)
     :locate(file, customer, address) => locate(file, customer, address)
   }
 }

@@ -62,3 +62,16 @@ test "a reader that goes away ends the tool with 141" with scenarios {
     expect process.wait_for_exit(1m) == 141
   })
 }
+
+test "check exits with 1 only if there's a fault" with scenarios {
+  with_table(["acme,10.9.0.0/16,remote,,,,"], () => {
+    expect run_command("check table.csv") == printed(0, ["0 faults"])
+
+    write_file("table.csv", table_text(["acme,10.9.0.0/16,remote,Main,,,"]))
+    expect run_command("check table.csv") == printed(1, [
+      "remote desk: acme 10.9.0.0/16 is remote access, but is given a fixed place",
+      "  line 2: 10.9.0.0/16 remote at campus Main",
+      "1 fault",
+    ])
+  })
+}

@@ -1,6 +1,12 @@
 // Places, and how they nest.
 
-pub type Level = campus | building | floor | room
+pub table Level | plural: Str {
+  campus        | "campuses"
+  building      | "buildings"
+  floor         | "floors"
+  room          | "rooms"
+}
+
 pub data Part { level: Level, name: Text }
 
 // A place is named from the outside in. It leaves out the levels that it doesn't have, so a lone

@@ -1,0 +1,75 @@
+// Finds a table's faults, and words them.
+import ./entries { Clash, Entry }
+import ./places
+import ./range_table { Listing, RangeTable }
+import ./ranges { Range }
+
+// A range with many rows has a fault of its own that shows them all. Repeating them under every
+// range inside it would bury the rest of the report.
+const max_rows_per_wider_range = 5
+
+pub data Fault { headline: Text, details: List<Text> = [] }
+
+pub fn Fault.lines(self) -> List<Text> { [@headline] + @details.map(detail => "  {detail}") }
+
+// Returns the faults by customer, and then by address.
+pub fn in_table(table: RangeTable) -> List<Fault> {
+  table.customers.keys().sorted().flat_map(customer => clashes(customer, table.listing(customer)))
+}
+
+fn clashes(customer: Str, listing: Listing) -> List<Fault> {
+  var found = List<Fault>()
+  for range in listing.directory.ranges() {
+    for clash in Clash.all {
+      involved = listing.directory.clashing_at(range, clash)
+      if involved.is_empty() { continue }
+
+      headline = match clash {
+        :conflict => "conflict: {customer} {range} {describe_conflict(involved)}"
+        :remote_desk =>
+          "remote desk: {customer} {range} is remote access, but is given a fixed place"
+      }
+
+      found.push(Fault { headline, details: describe_rows(listing, range, involved) })
+    }
+  }
+
+  found
+}
+
+fn describe_conflict(rivals: [Entry]) -> Text {
+  shared = places.enclosing(rivals.map(entry => entry.place))
+  claimants = Set.of(rivals.filter_map(entry => entry.place.parts.get(shared.parts.size))).keys()
+  if claimants.size < 2 {
+    return "is given a vaguer place than another row that covers it"
+  }
+
+  level = claimants[0].level
+  noun = if claimants.all(part => part.level == level) { level.plural } else { "places" }
+  inside = if shared.is_anywhere() { "" } else { " in {shared}" }
+  "is claimed by {claimants.size} {noun}{inside}"
+}
+
+fn describe_rows(listing: Listing, range: Range, involved: [Entry]) -> List<Text> {
+  var details = List<Text>()
+  for group in involved.chunks_by(entry => entry.range) {
+    shown = if group[0].range == range {
+      group
+    } else {
+      group.first_items(max_rows_per_wider_range)
+    }
+
+    for entry in shown { details.push(describe_row(entry, listing.lines[entry])) }
+    if shown.size < group.size {
+      details.push("and {group.size - shown.size} more for {group[0].range}")
+    }
+  }
+
+  details
+}
+
+fn describe_row(entry: Entry, lines: [Int]) -> Text {
+  repeats = if lines.size > 1 { " (and {lines.size - 1} more like it)" } else { "" }
+  place = if entry.place.is_anywhere() { "" } else { " at {entry.place}" }
+  "line {lines[0]}{repeats}: {entry.range} {entry.kind}{place}"
+}

@@ -1,0 +1,88 @@
+import ./samples { table_text }
+
+fn report(rows: [Str]) -> List<Text> {
+  in_table(RangeTable.read(table_text(rows))).flat_map(fault => fault.lines())
+}
+
+fn headlines(rows: [Str]) -> List<Text> {
+  in_table(RangeTable.read(table_text(rows))).map(fault => fault.headline)
+}
+
+test "places that nest as their ranges do have no faults" {
+  expect report([
+    "acme,10.1.0.0/16,office,Main,North,,",
+    "acme,10.1.2.0/24,office,Main,North,2,",
+    "acme,10.1.2.0/24,office,Main,North,2,",
+    "acme,10.1.2.7,office,Main,North,2,201",
+    "birch,10.1.0.0/16,office,,Depot,,",
+  ]) == []
+}
+
+test "a range that two buildings claim is flagged with the rows on both sides" {
+  expect report([
+    "acme,10.1.2.0/24,office,Main,South,1,",
+    "acme,10.1.0.0/16,office,Main,North,,",
+    "acme,10.1.0.0/16,office,Main,North,,",
+  ])
+    == [
+      "conflict: acme 10.1.2.0/24 is claimed by 2 buildings in campus Main",
+      "  line 3 (and 1 more like it): 10.1.0.0/16 office at campus Main, building North",
+      "  line 2: 10.1.2.0/24 office at campus Main, building South, floor 1",
+    ]
+}
+
+test "a conflict says where the places part" {
+  (other, words) = each(
+    ("Harbor,North,2,", "is claimed by 2 campuses"),
+    (",North,2,", "is claimed by 2 places"),
+    ("Main,north,2,", "is claimed by 2 buildings in campus Main"),
+    ("Main,North,3,", "is claimed by 2 floors in campus Main, building North"),
+    ("Main,North,,", "is given a vaguer place than another row that covers it"),
+  )
+
+  expect headlines(["acme,10.1.0.0/16,office,Main,North,2,", "acme,10.1.2.0/24,office,{other}"])
+    == ["conflict: acme 10.1.2.0/24 {words}"]
+}
+
+test "a conflict is flagged even if a remote range hides it" {
+  expect headlines([
+    "acme,10.1.0.0/16,office,Main,North,,",
+    "acme,10.1.0.0/16,office,Main,South,,",
+    "acme,10.1.0.0/17,remote,,,,",
+    "acme,10.1.128.0/17,remote,,,,",
+  ]) == ["conflict: acme 10.1.0.0/16 is claimed by 2 buildings in campus Main"]
+}
+
+test "a remote row that names a place is flagged" {
+  expect report(["acme,10.9.0.0/16,remote,Main,North,2,201"]) == [
+    "remote desk: acme 10.9.0.0/16 is remote access, but is given a fixed place",
+    "  line 2: 10.9.0.0/16 remote at campus Main, building North, floor 2, room 201",
+  ]
+}
+
+test "an office row inside a remote range is flagged" {
+  range = each("10.9.0.0/16", "10.9.0.7/32")
+  expect report(["acme,10.9.0.0/16,remote,,,,", "acme,{range},office,Main,North,,"]) == [
+    "remote desk: acme {range} is remote access, but is given a fixed place",
+    "  line 2: 10.9.0.0/16 remote",
+    "  line 3: {range} office at campus Main, building North",
+  ]
+}
+
+test "a remote range may be carved out of a floor's range, but not out of a room's" {
+  pool = "acme,10.1.9.0/24,remote,,,,"
+  expect headlines([pool, "acme,10.1.0.0/16,office,Main,North,2,"]) == []
+  expect headlines([pool, "acme,10.1.0.0/16,office,Main,North,2,201"])
+    == ["remote desk: acme 10.1.9.0/24 is remote access, but is given a fixed place"]
+}
+
+test "a range's many rows are shown in full just once" {
+  var rows: List<Text> = ["acme,10.1.0.0/16,office,Main,North,,"]
+  for number in 0..8 { rows.push("acme,10.0.0.0/8,office,Main,B{number},,") }
+
+  [wide, narrow] =
+    in_table(RangeTable.read(table_text(rows.map(row => row[..])))) else panic("two faults")
+  expect wide.details.size == 8
+  expect narrow.details[5..]
+    == ["and 3 more for 10.0.0.0/8", "line 2: 10.1.0.0/16 office at campus Main, building North"]
+}
