@@ -73,10 +73,15 @@ pub fn resolve(covering: [Entry]) -> Answer {
   :located(narrowest.place)
 }
 
+// Whether an office address is left without a building.
+pub fn Answer.is_too_vague(self) -> Bool {
+  self is :located(place) | :disputed(place) and not place.names_a(:building)
+}
+
 // Whether a dispatcher can act on it. A remote caller is asked where they are.
 pub fn Answer.is_usable(self) -> Bool {
   match self {
-    :located(place) => place.names_a(:building)
+    :located(_) => not @is_too_vague()
     :remote => true
     :disputed(_) | :unlisted => false
   }

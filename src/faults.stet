@@ -1,8 +1,9 @@
 // Finds a table's faults, and words them.
-import ./entries { Clash, Entry }
+import ./entries { Answer, Clash, Entry }
 import ./places
 import ./range_table { Listing, RangeTable }
 import ./ranges { Range }
+import ./spans
 
 // A range with many rows has a fault of its own that shows them all. Repeating them under every
 // range inside it would bury the rest of the report.
@@ -12,9 +13,12 @@ pub data Fault { headline: Text, details: List<Text> = [] }
 
 pub fn Fault.lines(self) -> List<Text> { [@headline] + @details.map(detail => "  {detail}") }
 
-// Returns the faults by customer, and then by address.
+// Returns each customer's clashes and then its vague addresses, both in order of address.
 pub fn in_table(table: RangeTable) -> List<Fault> {
-  table.customers.keys().sorted().flat_map(customer => clashes(customer, table.listing(customer)))
+  table.customers.keys().sorted().flat_map(customer => {
+    listing = table.listing(customer)
+    clashes(customer, listing) + vague_spans(customer, listing)
+  })
 }
 
 fn clashes(customer: Str, listing: Listing) -> List<Fault> {
@@ -35,6 +39,24 @@ fn clashes(customer: Str, listing: Listing) -> List<Fault> {
   }
 
   found
+}
+
+fn vague_spans(customer: Str, listing: Listing) -> List<Fault> {
+  runs = spans.survey(listing.directory.ranges(), address => {
+    answer = listing.directory.locate(address)
+    if answer.is_too_vague() { some(answer) } else { none }
+  })
+
+  runs.map(run => Fault {
+    headline: "too vague: {customer} {run.span} {describe_answer(run.value)}",
+  })
+}
+
+fn describe_answer(answer: Answer) -> Text {
+  match answer {
+    :located(place) | :disputed(place) if not place.is_anywhere() => "resolves only to {answer}"
+    else => "has {answer}"
+  }
 }
 
 fn describe_conflict(rivals: [Entry]) -> Text {

@@ -28,6 +28,7 @@ test "a range that two buildings claim is flagged with the rows on both sides" {
       "conflict: acme 10.1.2.0/24 is claimed by 2 buildings in campus Main",
       "  line 3 (and 1 more like it): 10.1.0.0/16 office at campus Main, building North",
       "  line 2: 10.1.2.0/24 office at campus Main, building South, floor 1",
+      "too vague: acme 10.1.2.0/24 resolves only to campus Main (conflict)",
     ]
 }
 
@@ -40,7 +41,8 @@ test "a conflict says where the places part" {
     ("Main,North,,", "is given a vaguer place than another row that covers it"),
   )
 
-  expect headlines(["acme,10.1.0.0/16,office,Main,North,2,", "acme,10.1.2.0/24,office,{other}"])
+  found = headlines(["acme,10.1.0.0/16,office,Main,North,2,", "acme,10.1.2.0/24,office,{other}"])
+  expect found.filter(line => not line.starts_with("too vague"))
     == ["conflict: acme 10.1.2.0/24 {words}"]
 }
 
@@ -80,9 +82,36 @@ test "a range's many rows are shown in full just once" {
   var rows: List<Text> = ["acme,10.1.0.0/16,office,Main,North,,"]
   for number in 0..8 { rows.push("acme,10.0.0.0/8,office,Main,B{number},,") }
 
-  [wide, narrow] =
-    in_table(RangeTable.read(table_text(rows.map(row => row[..])))) else panic("two faults")
+  [wide, narrow, _vague] =
+    in_table(RangeTable.read(table_text(rows.map(row => row[..])))) else panic("three faults")
   expect wide.details.size == 8
   expect narrow.details[5..]
     == ["and 3 more for 10.0.0.0/8", "line 2: 10.1.0.0/16 office at campus Main, building North"]
+}
+
+test "the addresses that only a campus's range covers are too vague" {
+  expect headlines([
+    "acme,10.1.0.0/16,office,Main,,,",
+    "acme,10.1.1.0/24,office,Main,North,,",
+    "acme,10.1.128.0/17,remote,,,,",
+  ])
+    == [
+      "too vague: acme 10.1.0.0/24 resolves only to campus Main",
+      "too vague: acme 10.1.2.0-10.1.127.255 resolves only to campus Main",
+    ]
+}
+
+test "a campus's range that its buildings fill isn't vague" {
+  expect headlines([
+    "acme,10.1.0.0/16,office,Main,,,",
+    "acme,10.1.0.0/17,office,Main,North,,",
+    "acme,10.1.128.0/17,office,Main,South,,",
+  ]) == []
+}
+
+test "a conflict can leave addresses with no location" {
+  expect headlines(["acme,10.1.0.0/16,office,,Depot,,", "acme,10.1.0.0/16,office,,Shop,,"]) == [
+    "conflict: acme 10.1.0.0/16 is claimed by 2 buildings",
+    "too vague: acme 10.1.0.0/16 has no location (conflict)",
+  ]
 }

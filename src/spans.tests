@@ -1,0 +1,33 @@
+import ./samples { range }
+
+// Shows the runs of addresses that are in the same number of the ranges.
+fn depths(networks: [Str]) -> List<Text> {
+  listed = networks.map(network => range(network))
+  runs = survey(listed, at => {
+    depth = listed.count(net => net.contains_exact(at))
+    if depth == 0 { none } else { some(depth) }
+  })
+
+  runs.map(run => "{run.span} {run.value}")
+}
+
+expect depths([]) == []
+
+test "a narrower range splits the one around it" {
+  expect depths(["10.1.1.0/24", "10.1.0.0/16"])
+    == ["10.1.0.0/24 1", "10.1.1.0/24 2", "10.1.2.0-10.1.255.255 1"]
+}
+
+test "equal neighbors are joined, but not across a gap" {
+  expect depths(["10.0.0.0/24", "10.0.1.0/24", "10.0.3.0/24"]) == ["10.0.0.0/23 1", "10.0.3.0/24 1"]
+}
+
+test "a span stops at the end of its family" {
+  expect depths(["::/0", "0.0.0.0/0"]) == ["0.0.0.0/0 1", "::/0 1"]
+  expect depths(["255.255.255.255", "2001:db8::/32"]) == ["255.255.255.255/32 1", "2001:db8::/32 1"]
+}
+
+test "a span can end between the halves of an IPv6 address" {
+  expect depths(["2001:db8::/63", "2001:db8:0:1::/64"])
+    == ["2001:db8::/64 1", "2001:db8:0:1::/64 2"]
+}
