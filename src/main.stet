@@ -3,24 +3,26 @@ import cli
 import io
 import printf
 import system
-import ./faults
+import ./audit { Outcome }
 import ./range_table { RangeTable }
 import ./ranges
 import ./sheets { Unreadable }
 
 // Checks the tables that turn an office phone's network address into an emergency location.
 type Command =
-  | check(table: cli.File)                                  // print the table's faults
+  | check(table: cli.File, CheckOptions)                    // print the table's faults
   | locate(table: cli.File, customer: Text, address: Text)  // print one address's location
 
+data CheckOptions {
+  previous: cli.File?,  // also show whose location would change from this table
+}
+
 Command is cli.Cli
+CheckOptions is cli.Cli { previous as "--previous TABLE" }
 
 const exit_faults: u8 = 1
 const exit_bad_input: u8 = 2
 const exit_lost_output: u8 = 3
-
-// What a command found, as lines to print.
-data Outcome { lines: List<Text>, has_faults: Bool }
 
 type BadInput { messages: List<Text> }
 
@@ -31,14 +33,10 @@ fn load<T: Owned>(file: cli.File, parse: fn(Str) -> T fails Unreadable) -> T {
   }
 }
 
-fn check(file: cli.File) -> Outcome {
+fn check(file: cli.File, options: CheckOptions) -> Outcome {
   table = load(file, RangeTable.read)
-  found = faults.in_table(table)
-  summary = "{found.size.with_noun("fault", "faults")}"
-  Outcome {
-    lines: found.flat_map(fault => fault.lines()) + [summary],
-    has_faults: not found.is_empty(),
-  }
+  previous = options.previous.map(named => load(named, RangeTable.read))
+  audit.report(table, previous)
 }
 
 fn locate(file: cli.File, customer: Str, address_text: Str) -> Outcome {
@@ -52,7 +50,7 @@ fn locate(file: cli.File, customer: Str, address_text: Str) -> Outcome {
 
 fn run(command: Command) -> Outcome {
   match command {
-    :check(file) => check(file)
+    :check(file, options) => check(file, options)
     :locate(file, customer, address) => locate(file, customer, address)
   }
 }

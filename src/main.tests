@@ -75,3 +75,19 @@ test "check exits with 1 only if there's a fault" with scenarios {
     ])
   })
 }
+
+test "check shows changes, which aren't faults, and nor are the previous table's" with scenarios {
+  with_table(["acme,10.1.0.0/16,office,Main,North,,"], () => {
+    write_file("old.csv", table_text(["acme,10.1.0.0/16,office,Main,,,"]))
+    expect run_command("check table.csv --previous old.csv") == printed(0, [
+      "changed: acme 10.1.0.0/16",
+      "  was: campus Main",
+      "  now: campus Main, building North",
+      "0 faults, 1 changed range",
+    ])
+
+    write_file("old.csv", table_text([",10.1.0.0/16,office,Main,,,"]))
+    expect run_command("check table.csv --previous old.csv")
+      == refused(["old.csv:2: the customer is blank"])
+  })
+}
