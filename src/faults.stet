@@ -1,5 +1,6 @@
 // Finds a table's faults, and words them.
 import ./entries { Answer, Clash, Entry }
+import ./phones { Phone }
 import ./places
 import ./range_table { Listing, RangeTable }
 import ./ranges { Range }
@@ -18,6 +19,15 @@ pub fn in_table(table: RangeTable) -> List<Fault> {
   table.customers.keys().sorted().flat_map(customer => {
     listing = table.listing(customer)
     clashes(customer, listing) + vague_spans(customer, listing)
+  })
+}
+
+// Returns a fault for each phone whose answer a dispatcher couldn't act on.
+pub fn in_phones(table: RangeTable, listed: [Phone]) -> List<Fault> {
+  listed.filter_map(phone => {
+    answer = table.locate(phone.customer, phone.address)
+    if answer.is_usable() { return none }
+    Fault { headline: "phone: {phone} {describe_answer(answer)}" }
   })
 }
 

@@ -4,6 +4,7 @@ import io
 import printf
 import system
 import ./audit { Outcome }
+import ./phones
 import ./range_table { RangeTable }
 import ./ranges
 import ./sheets { Unreadable }
@@ -15,10 +16,11 @@ type Command =
 
 data CheckOptions {
   previous: cli.File?,  // also show whose location would change from this table
+  phones: cli.File?,    // also check these phones, and name those that would change
 }
 
 Command is cli.Cli
-CheckOptions is cli.Cli { previous as "--previous TABLE" }
+CheckOptions is cli.Cli { previous as "--previous TABLE", phones as "--phones FILE" }
 
 const exit_faults: u8 = 1
 const exit_bad_input: u8 = 2
@@ -36,7 +38,8 @@ fn load<T: Owned>(file: cli.File, parse: fn(Str) -> T fails Unreadable) -> T {
 fn check(file: cli.File, options: CheckOptions) -> Outcome {
   table = load(file, RangeTable.read)
   previous = options.previous.map(named => load(named, RangeTable.read))
-  audit.report(table, previous)
+  inventory = options.phones.map(named => load(named, phones.read))
+  audit.report(table, previous, inventory)
 }
 
 fn locate(file: cli.File, customer: Str, address_text: Str) -> Outcome {

@@ -91,3 +91,38 @@ test "check shows changes, which aren't faults, and nor are the previous table's
       == refused(["old.csv:2: the customer is blank"])
   })
 }
+
+test "check names the phones that can't be found, and those that would change" with scenarios {
+  rows: List<Str> = [
+    "acme,10.1.0.0/16,office,Main,,,",
+    "acme,10.1.0.0/17,office,Main,North,,",
+    "acme,10.9.0.0/16,remote,,,,",
+  ]
+
+  with_table(rows, () => {
+    write_file("old.csv", table_text([rows[1], rows[2], "acme,10.1.128.0/17,office,Main,South,,"]))
+    write_file(
+      "phones.csv",
+      """
+        customer,phone,address
+        acme,Al,10.1.0.1
+        acme,Bo,10.1.200.1
+        acme,Cy,10.9.0.1
+        birch,Di,10.1.0.1
+        """,
+    )
+
+    expect run_command("check table.csv --previous old.csv --phones phones.csv") == printed(1, [
+      "too vague: acme 10.1.128.0/17 resolves only to campus Main",
+      `phone: acme "Bo" at 10.1.200.1 resolves only to campus Main`,
+      `phone: birch "Di" at 10.1.0.1 has no location (not listed)`,
+      "changed: acme 10.1.128.0/17",
+      "  was: campus Main, building South",
+      "  now: campus Main",
+      `changed phone: acme "Bo" at 10.1.200.1`,
+      "  was: campus Main, building South",
+      "  now: campus Main",
+      "3 faults, 1 changed range, 1 changed phone",
+    ])
+  })
+}

@@ -1,0 +1,42 @@
+// A list of phones, read from CSV, so that the report can name the people who are affected.
+import addr { Addr }
+import ./range_table
+import ./ranges
+import ./sheets { Problem, Unreadable }
+
+const columns: List<Str> = ["address", "customer", "phone"]
+
+pub data Phone { customer: Text, name: Text, address: Addr }
+
+// Returns the phones by customer, and then by address. Fails unless every row can be read.
+pub fn read(text: Str) -> List<Phone> {
+  rows = sheets.read(text, columns)
+  readings = ranges.read_all(rows.map(row => row.cells[0]))
+
+  var phones = List<Phone>(), problems = List<Problem>()
+  for index, row in rows {
+    [written, customer, name] = row.cells else panic("there's a cell for each column")
+    if customer.is_empty() or name.is_empty() {
+      problems.push(Problem { line: row.line, message: "the customer or the phone is blank" })
+    } else if readings[index].address() is some(address) {
+      phones.push(Phone { customer: range_table.customer_key(customer), name, address })
+    } else {
+      problems.push(Problem { line: row.line, message: "\"{written}\" isn't one IP address" })
+    }
+  }
+
+  if not problems.is_empty() { fail Unreadable { problems } }
+
+  phones.sort_with(is_before)
+  phones
+}
+
+fn is_before(a: Phone, b: Phone) -> Bool {
+  if a.customer != b.customer { return a.customer < b.customer }
+  if a.address != b.address { return a.address.is_before(b.address) }
+  a.name < b.name
+}
+
+pub Phone is Shown {
+  fn text(self) -> Text { "{@customer} \"{@name}\" at {@address}" }
+}
