@@ -113,6 +113,21 @@ test "each address's answer and vagueness match the model" (rows: List<Row>, fam
   }
 }
 
+test "each phone's answer matches the model" (
+  rows: List<Row>,
+  owned: List<(Customer, Host)>,
+  family: Family,
+) {
+  listed = owned.map(((customer, host)) => Phone {
+    customer: customer.name,
+    name: "Al",
+    address: address("{family.stem}{host}"),
+  })
+
+  expect phones.locate_all(table_of(rows, family), listed).map(answer => "{answer}")
+    == owned.map(((customer, host)) => model_answer(rows, customer, host))
+}
+
 test "the addresses shown as changed are those whose answer differs" (
   kept: List<Row>,
   removed: List<Row>,

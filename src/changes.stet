@@ -1,5 +1,4 @@
 // Finds whose location would change if one table replaced another.
-import addr { Addr }
 import ./entries { Answer }
 import ./phones { Phone }
 import ./range_table { RangeTable }
@@ -9,10 +8,7 @@ pub data Move { before: Answer, after: Answer }
 pub data Change { customer: Text, span: Span, move: Move }
 pub data PhoneChange { phone: Phone, move: Move }
 
-// Returns how the address's answer differs between the tables, or none if it doesn't.
-fn move_of(previous: RangeTable, table: RangeTable, customer: Str, address: Addr) -> Move? {
-  before = previous.locate(customer, address)
-  after = table.locate(customer, address)
+fn move_of(before: Answer, after: Answer) -> Move? {
   if before == after { none } else { Move { before, after } }
 }
 
@@ -23,16 +19,26 @@ pub fn between(previous: RangeTable, table: RangeTable) -> List<Change> {
   customers.flat_map(customer => {
     listed =
       previous.listing(customer).directory.ranges() + table.listing(customer).directory.ranges()
-    runs = spans.survey(listed, address => move_of(previous, table, customer, address))
+    runs = spans.survey(
+      listed,
+      address => move_of(previous.locate(customer, address), table.locate(customer, address)),
+    )
     runs.map(run => Change { customer, span: run.span, move: run.value })
   })
 }
 
 pub fn of_phones(previous: RangeTable, table: RangeTable, listed: [Phone]) -> List<PhoneChange> {
-  listed.filter_map(phone => {
-    move = try move_of(previous, table, phone.customer, phone.address)
-    PhoneChange { phone, move }
-  })
+  before = phones.locate_all(previous, listed)
+  after = phones.locate_all(table, listed)
+
+  var moved = List<PhoneChange>()
+  for index, phone in listed {
+    if move_of(before[index], after[index]) is some(move) {
+      moved.push(PhoneChange { phone, move })
+    }
+  }
+
+  moved
 }
 
 pub fn Change.lines(self) -> List<Text> { @move.lines("changed: {@customer} {@span}") }

@@ -73,6 +73,16 @@ pub fn Directory.locate(self, address: Addr) -> Answer {
   answer
 }
 
+// Addresses that have the same narrowest range are covered by the same entries.
+pub fn Directory.narrowest_range(self, address: Addr) -> Range? {
+  for length in reverse 0..=ranges.only(address).prefix_length {
+    outer = Net.new(address, length) else panic("a shorter prefix fits the family too")
+    if @by_range.has(outer) { return outer }
+  }
+
+  none
+}
+
 // Returns each listed range once, in the order of their addresses.
 pub fn Directory.ranges(self) -> List<Range> {
   claim every entry in @entries { result.has(entry.range) }

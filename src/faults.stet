@@ -24,11 +24,14 @@ pub fn in_table(table: RangeTable) -> List<Fault> {
 
 // Returns a fault for each phone whose answer a dispatcher couldn't act on.
 pub fn in_phones(table: RangeTable, listed: [Phone]) -> List<Fault> {
-  listed.filter_map(phone => {
-    answer = table.locate(phone.customer, phone.address)
-    if answer.is_usable() { return none }
-    Fault { headline: "phone: {phone} {describe_answer(answer)}" }
-  })
+  var found = List<Fault>()
+  for index, answer in phones.locate_all(table, listed) {
+    if not answer.is_usable() {
+      found.push(Fault { headline: "phone: {listed[index]} {describe_answer(answer)}" })
+    }
+  }
+
+  found
 }
 
 fn clashes(customer: Str, listing: Listing) -> List<Fault> {

@@ -1,7 +1,8 @@
 // A list of phones, read from CSV, so that the report can name the people who are affected.
 import addr { Addr }
-import ./range_table
-import ./ranges
+import ./entries { Answer }
+import ./range_table { RangeTable }
+import ./ranges { Range }
 import ./sheets { Problem, Unreadable }
 
 const columns: List<Str> = ["address", "customer", "phone"]
@@ -35,6 +36,19 @@ fn is_before(a: Phone, b: Phone) -> Bool {
   if a.customer != b.customer { return a.customer < b.customer }
   if a.address != b.address { return a.address.is_before(b.address) }
   a.name < b.name
+}
+
+// Returns each phone's answer, in order. A range that has a row for each of its desks is slow to
+// resolve, and has as many phones, so the phones in one range share the work.
+pub fn locate_all(table: RangeTable, listed: [Phone]) -> List<Answer> {
+  var answers = List<Answer>(), known = Map<(Text, Range?), Answer>()
+  for phone in listed {
+    directory = table.listing(phone.customer).directory
+    key = (phone.customer, directory.narrowest_range(phone.address))
+    answers.push(known.get_or_insert_by(key, () => directory.locate(phone.address)))
+  }
+
+  answers
 }
 
 pub Phone is Shown {
