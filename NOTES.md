@@ -14,3 +14,17 @@
 5. An address whose entries agree gets the most exact place that they give, and only from its own customer's rows.
 6. Every address whose answer would change from the previous table is shown.
 7. A table with a row that can't be read gives no answers, since that row might be the one that marks an address as remote.
+
+## Other rules
+- Spacing, invisible characters and the way that an accent was typed are ignored in every cell.
+- Customers' names ignore case, and are printed in lower case. Places' names don't, so "North" and "north" are flagged as two buildings.
+- A level that a row leaves blank is no part of its place. So a room with no floor isn't inside any floor, and a building with no campus isn't inside any campus.
+- An IPv4-mapped address or range, such as ::ffff:10.0.0.1, is read as IPv4. A wider IPv6 range, such as ::/0, covers no IPv4 address.
+- A range with bits set after its prefix, such as 10.1.2.3/16, can't be read, and nor can one with a zone.
+- An unreadable row in the previous table or the list of phones stops the run too. Every such row of that file is listed, unless the CSV itself is broken.
+- A table with only a header is valid, and has no faults.
+- A repeated row isn't a fault.
+- Addresses that resolve only to a campus are a fault whether or not a listed phone is there.
+- An answer that keeps its place, but gains or loses a conflict, counts as changed.
+- A fault lists all of its own range's rows, but at most five for each wider range.
+- Control characters in names are printed as U+FFFD.

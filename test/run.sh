@@ -28,5 +28,14 @@ expect_text out 'campus Main, building North'
 expect_exit 2 "$PROGRAM" locate missing acme 10.1.2.3
 expect_text err 'no such file or folder'
 
+echo 'acme,10.1.2.0/24,office,Main,South,,' >> table.csv
+expect_exit 1 "$PROGRAM" check table.csv
+expect_text out 'conflict: acme 10.1.2.0/24 is claimed by 2 buildings'
+
+if [ -w /dev/full ]; then
+  expect_exit 3 sh -c '"$PROGRAM" check table.csv > /dev/full'
+  expect_text err 'the output is incomplete'
+fi
+
 expect_exit 0 "$PROGRAM" --help
 expect_text out usage
