@@ -73,9 +73,6 @@ pub proof fn same_entries_same_rules(a: [Entry], b: [Entry], answer: Answer) {
 pub proof fn only_one_answer(covering: [Entry], first: Answer, second: Answer) {
   require are_nested(covering), is_answer(covering, first), is_answer(covering, second)
   claim first == second
-
-  if first is :disputed(a) and second is :disputed(b) { prove a.contains(b) and b.contains(a) }
-  if first is :located(a) and second is :located(b) { prove a.contains(b) and b.contains(a) }
 }
 
 pub proof fn separate_places_are_enclosed(covering: [Entry], answer: Answer) {
