@@ -1,6 +1,7 @@
 // What the right answer is, given the entries that cover an address. Only proofs use this.
 import addr { Addr }
-import ./entries { Answer, Entry, are_in_conflict }
+import ./clash_spec
+import ./entries { Answer, Entry }
 import ./places { Place }
 
 pub spec fn is_answer(covering: [Entry], answer: Answer) -> Bool {
@@ -28,7 +29,7 @@ pub spec fn is_narrowest(covering: [Entry], entry: Entry) -> Bool {
 }
 
 pub spec fn is_rival(covering: [Entry], entry: Entry) -> Bool {
-  any other in covering { are_in_conflict(entry, other) }
+  any other in covering { clash_spec.disagree(entry, other) }
 }
 
 pub spec fn has_conflict(covering: [Entry]) -> Bool {

@@ -3,6 +3,7 @@ import addr { Addr, Net }
 import ./entries { Answer, Clash, Entry }
 import ./ranges { Range }
 import ./answer_spec
+import ./clash_spec { are_at_odds }
 
 pub type Directory { pub readonly entries: List<Entry>, by_range: Map<Range, List<Entry>> }
   claim every entry in @entries {
@@ -96,7 +97,9 @@ pub fn Directory.ranges(self) -> List<Range> {
 pub fn Directory.clashing_at(self, range: Range, clash: Clash) -> List<Entry> {
   claim every inner in @entries {
     every outer in @entries {
-      if inner.range == range and clash.is_between(inner, outer) {
+      if inner.range == range
+          and outer.range.contains_net(range)
+          and are_at_odds(clash, inner, outer) {
         result.has(inner) and result.has(outer)
       }
     }
@@ -104,9 +107,7 @@ pub fn Directory.clashing_at(self, range: Range, clash: Clash) -> List<Entry> {
 
   // There are no false alarms.
   claim every entry in result {
-    @entries.has(entry) and any other in @entries {
-      clash.is_between(entry, other) or clash.is_between(other, entry)
-    }
+    @entries.has(entry) and any other in @entries { are_at_odds(clash, entry, other) }
   }
 
   around = @around(range)
@@ -126,6 +127,21 @@ pub fn Directory.clashing_at(self, range: Range, clash: Clash) -> List<Entry> {
 
   prove every entry in around { @entries.has(entry) }
   prove every entry in own { @entries.has(entry) }
+  prove every inner in @entries {
+    every outer in @entries {
+      if inner.range == range and clash.is_between(inner, outer) {
+        involved.has(inner) and involved.has(outer)
+      }
+    }
+  }
+
+  prove every entry in involved {
+    @entries.has(entry) and any other in @entries {
+      clash.is_between(entry, other) or clash.is_between(other, entry)
+    }
+  }
+
+  proof clash_spec.search_test_is_right(clash)
   involved
 }
 
@@ -137,7 +153,25 @@ pub proof fn separate_places_are_flagged(directory: Directory, a: Entry, b: Entr
   claim directory.clashing_at(a.range, :conflict).has(a)
   claim directory.clashing_at(a.range, :conflict).has(b)
 
-  prove Clash.conflict.is_between(a, b)
+  prove are_at_odds(:conflict, a, b)
+}
+
+// If any row would send help to a room for a remote-access address, that row is flagged.
+pub proof fn remote_rooms_are_flagged(
+  directory: Directory,
+  pool: Entry,
+  row: Entry,
+  address: Addr,
+) {
+  require directory.entries.has(pool), pool.kind == :remote, pool.covers(address)
+  require directory.entries.has(row), clash_spec.names_a_room(row), row.covers(address)
+  claim directory.clashing_at(row.range, :remote_desk).has(row)
+    or directory.clashing_at(pool.range, :remote_desk).has(row)
+
+  prove pool.range.contains_net(row.range) or row.range.contains_net(pool.range)
+  prove row.range.contains_net(row.range)
+  prove are_at_odds(:remote_desk, row, row)
+    or are_at_odds(:remote_desk, row, pool) and are_at_odds(:remote_desk, pool, row)
 }
 
 // Neither the order of the rows nor repeating one changes an answer.

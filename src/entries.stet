@@ -1,6 +1,7 @@
 // What a row of the table says, and what the rows that cover one address add up to.
 import addr { Addr }
 import ./answer_spec
+import ./clash_spec
 import ./places { Place }
 import ./ranges { Range }
 
@@ -26,7 +27,11 @@ pub fn Entry.contradicts(self, outer: Entry) -> Bool {
     and not outer.place.contains(@place)
 }
 
-pub fn are_in_conflict(a: Entry, b: Entry) -> Bool { a.contradicts(b) or b.contradicts(a) }
+pub fn are_in_conflict(a: Entry, b: Entry) -> Bool {
+  claim result == clash_spec.disagree(a, b)
+
+  a.contradicts(b) or b.contradicts(a)
+}
 
 // Whether these two, which may be one entry, give a remote-access range a fixed place. A pool may
 // be carved out of a wider office range, unless that range is one room's.

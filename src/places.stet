@@ -26,7 +26,13 @@ pub fn Place.named(campus: Str, building: Str = "", floor: Str = "", room: Str =
 }
 
 // A place contains itself.
-pub fn Place.contains(self, other: Place) -> Bool { other.parts.starts_with(@parts) }
+pub fn Place.contains(self, other: Place) -> Bool {
+  claim result
+    == (@parts.size <= other.parts.size
+      and every i in 0..@parts.size { @parts[i] == other.parts[i] })
+
+  other.parts.starts_with(@parts)
+}
 
 pub fn Place.names_a(self, level: Level) -> Bool { @parts.any(part => part.level == level) }
 
