@@ -15,6 +15,12 @@ pub data Place { parts: List<Part> }
 
 // Builds a place from a name for each level. A level whose name is empty is left out.
 pub fn Place.named(campus: Str, building: Str = "", floor: Str = "", room: Str = "") -> Place {
+  claim result.parts
+    == part_if_named(:campus, campus)
+      + part_if_named(:building, building)
+      + part_if_named(:floor, floor)
+      + part_if_named(:room, room)
+
   parts: List<Part> = [
     Part { level: :campus, name: campus },
     Part { level: :building, name: building },
@@ -23,6 +29,10 @@ pub fn Place.named(campus: Str, building: Str = "", floor: Str = "", room: Str =
   ]
 
   Place { parts: parts.filter(part => not part.name.is_empty()) }
+}
+
+spec fn part_if_named(level: Level, name: Str) -> [Part] {
+  if name == "" { [] } else { [Part { level, name }] }
 }
 
 // A place contains itself.

@@ -1,11 +1,12 @@
 // A vendor's table of ranges, read from CSV.
 import addr { Addr }
 import unicode
+import ./answer_spec
 import ./directory { Directory }
 import ./entries { Answer, Entry, Kind }
 import ./places { Place }
 import ./ranges { Reading }
-import ./sheets { Problem, Unreadable }
+import ./sheets { Problem, Row, Unreadable }
 
 const columns: List<Str> = ["network", "customer", "kind", "campus", "building", "floor", "room"]
 
@@ -16,18 +17,44 @@ pub type RangeTable { pub readonly customers: Map<Text, Listing> }
 
 const no_rows = Listing { directory: Directory.of([]), lines: Map() }
 
+type LinesByCustomer = Map<Text, Map<Entry, List<Int>>>
 type BadRow { message: Text }
 
 // Case is ignored, or a remote range under "ACME" wouldn't apply to the offices under "Acme".
 pub fn customer_key(name: Str) -> Text { unicode.name_key(sheets.tidy(name)) }
 
-// Fails unless every row can be read, since a skipped row could leave a wrong answer behind.
 pub fn RangeTable.read(text: Str) -> RangeTable {
   rows = sheets.read(text, columns)
-  readings = ranges.read_all(rows.map(row => row.cells[0]))
+  RangeTable.of(rows, ranges.read_all(rows.map(row => row.cells[0])))
+}
+
+// `readings` has what Python made of each row's network. This fails unless every row can be read,
+// since a skipped row could leave a wrong answer behind.
+fn RangeTable.of(rows: [Row], readings: [Reading]) -> RangeTable {
+  proved require readings.size == rows.size
+  claim succeeds == every at in 0..rows.size { is_readable(rows[at].cells, readings[at]) }
+
+  // Every row reaches its own customer, and a customer has no other entries.
+  claim if succeeds {
+    every customer: Text {
+      every entry: Entry {
+        result.entries_of(customer).has(entry)
+          == any at in 0..rows.size { says(rows[at].cells, readings[at], customer, entry) }
+      }
+    }
+  }
 
   var lines_by_customer = Map<Text, Map<Entry, List<Int>>>(), problems = List<Problem>()
   for index, row in rows {
+    invariant problems.is_empty()
+      == every at in 0..index { is_readable(rows[at].cells, readings[at]) }
+    invariant every customer: Text {
+      every entry: Entry {
+        is_listed(lines_by_customer, customer, entry)
+          == any at in 0..index { says(rows[at].cells, readings[at], customer, entry) }
+      }
+    }
+
     (customer, entry) = read_row(row.cells, readings[index]) catch e {
       problems.push(Problem { line: row.line, message: e.message })
       continue
@@ -38,15 +65,66 @@ pub fn RangeTable.read(text: Str) -> RangeTable {
 
   if not problems.is_empty() { fail Unreadable { problems } }
 
+  RangeTable.indexing(lines_by_customer)
+}
+
+spec fn is_listed(lines_by_customer: LinesByCustomer, customer: Text, entry: Entry) -> Bool {
+  lines_by_customer.get(customer) is some(lines) and lines.has(entry)
+}
+
+fn RangeTable.indexing(lines_by_customer: LinesByCustomer) -> RangeTable {
+  claim every customer: Text {
+    every entry: Entry {
+      result.entries_of(customer).has(entry) == is_listed(lines_by_customer, customer, entry)
+    }
+  }
+
   var customers = Map<Text, Listing>()
   for customer, lines in lines_by_customer {
+    invariant every name: Text {
+      customers.has(name) == (lines_by_customer.has(name) and not _rest.has(name))
+    }
+
+    invariant every name, listing in customers {
+      every entry: Entry {
+        listing.directory.entries.has(entry) == is_listed(lines_by_customer, name, entry)
+      }
+    }
+
     customers[customer] = Listing { directory: Directory.of(lines.keys()), lines }
   }
 
   RangeTable { customers }
 }
 
+// The cells are in the order of `columns`.
+spec fn is_readable(cells: [Text], reading: Reading) -> Bool {
+  [_, customer, kind, campus, building, floor, room] = cells else return false
+  is_office_place = building != "" or (campus != "" and floor == "" and room == "")
+  customer != ""
+    and reading is :range(_)
+    and (kind.lower_ascii() == "remote" or (kind.lower_ascii() == "office" and is_office_place))
+}
+
+// Whether the row gives this customer this entry.
+spec fn says(cells: [Text], reading: Reading, customer: Str, entry: Entry) -> Bool {
+  [_, name, kind, campus, building, floor, room] = cells else return false
+  is_readable(cells, reading)
+    and customer == customer_key(name)
+    and reading == :range(entry.range)
+    and (entry.kind == :remote) == (kind.lower_ascii() == "remote")
+    and entry.place == Place.named(campus, building, floor, room)
+}
+
 fn read_row(cells: [Text], reading: Reading) -> (Text, Entry) {
+  claim succeeds == is_readable(cells, reading)
+  claim every customer: Text {
+    every entry: Entry {
+      says(cells, reading, customer, entry)
+        == (succeeds and result.0 == customer and result.1 == entry)
+    }
+  }
+
   [network, customer, kind_name, campus, building, floor, room] =
     cells else panic("there's a cell for each column")
 
@@ -75,9 +153,37 @@ fn read_row(cells: [Text], reading: Reading) -> (Text, Entry) {
 
 // `customer` is a `customer_key`. One that isn't in the table has an empty listing.
 pub fn RangeTable.listing(self, customer: Str) -> read Listing {
+  claim result.directory.entries == @entries_of(customer)
+
   @customers.get(customer) else no_rows
 }
 
+pub spec fn RangeTable.entries_of(self, customer: Str) -> [Entry] {
+  if @customers.get(customer) is some(listing) { listing.directory.entries } else { [] }
+}
+
+// Whether the rules give this answer, from this customer's entries alone.
+pub spec fn RangeTable.gives(self, customer: Str, address: Addr, answer: Answer) -> Bool {
+  answer_spec.is_answer(@entries_of(customer).filter(entry => entry.covers(address)), answer)
+}
+
 pub fn RangeTable.locate(self, customer: Str, address: Addr) -> Answer {
+  claim @gives(customer, address, result)
+
   @listing(customer).directory.locate(address)
+}
+
+// No other customer's rows can change an answer, and nor can the order of a customer's own.
+pub proof fn only_own_entries_matter(a: RangeTable, b: RangeTable, customer: Str, address: Addr) {
+  require every entry: Entry {
+    a.entries_of(customer).has(entry) == b.entries_of(customer).has(entry)
+  }
+
+  claim a.locate(customer, address) == b.locate(customer, address)
+
+  in_a = a.entries_of(customer).filter(entry => entry.covers(address))
+  in_b = b.entries_of(customer).filter(entry => entry.covers(address))
+  answer_spec.same_entries_same_rules(in_a, in_b, a.locate(customer, address))
+  answer_spec.covering_ranges_nest(in_b, address)
+  answer_spec.only_one_answer(in_b, a.locate(customer, address), b.locate(customer, address))
 }

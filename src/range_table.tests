@@ -57,3 +57,18 @@ test "every unreadable row is reported, and the table is refused" {
     "8: a floor or a room needs a building",
   ]
 }
+
+test "a customer's name has one key, however often it's tidied" (name: Text) {
+  // A table's cells are tidied before they're keyed, and the name that `locate` is given isn't.
+  expect customer_key(sheets.tidy(name)) == customer_key(name)
+  expect customer_key(customer_key(name)) == customer_key(name)
+}
+
+test "each column is read as what its heading says, in any order" {
+  table = RangeTable.read("""
+    room,floor,building,campus,kind,network,customer
+    201,2,North,Main,office,10.1.0.0/16,acme
+    """)
+
+  expect table.locate("acme", address("10.1.2.3")) == :located(place("Main/North/2/201"))
+}

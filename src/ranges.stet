@@ -10,6 +10,8 @@ pub type Reading = range(Range) | refused(Text)
 
 // Returns one reading for each text, in order. Calling Python has a cost, so pass a whole column.
 pub fn read_all(texts: [Text]) -> List<Reading> {
+  claim result.size == texts.size
+
   readings = IpaddressParser.parse(texts)
   if readings.size != texts.size { panic("the parser answers once for each text") }
 
