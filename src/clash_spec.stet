@@ -1,6 +1,7 @@
 // Which rows are at odds, in the words of NOTES.md. Only proofs use this. It mustn't call the
 // program's own tests in entries.stet, or one slip would change the code and its claims together.
 import ./entries { Clash, Entry }
+import ./ranges { Range }
 
 // Two office ranges nest, and their places don't nest in the same way.
 pub spec fn disagree(a: Entry, b: Entry) -> Bool {
@@ -26,6 +27,16 @@ pub spec fn are_at_odds(clash: Clash, a: Entry, b: Entry) -> Bool {
   match clash {
     :conflict => disagree(a, b)
     :remote_desk => gives_desk(a, b) or gives_desk(b, a)
+  }
+}
+
+// A clash belongs to the narrower of its two ranges.
+pub spec fn has_clash_at(listed: [Entry], range: Range, clash: Clash) -> Bool {
+  opaque
+  any inner in listed {
+    any outer in listed {
+      inner.range == range and outer.range.contains_net(range) and are_at_odds(clash, inner, outer)
+    }
   }
 }
 

@@ -110,6 +110,8 @@ pub fn Directory.clashing_at(self, range: Range, clash: Clash) -> List<Entry> {
     @entries.has(entry) and any other in @entries { are_at_odds(clash, entry, other) }
   }
 
+  claim result.is_empty() == not clash_spec.has_clash_at(@entries, range, clash)
+
   around = @around(range)
   own = around.filter(entry => entry.range == range)
   involved = around.filter(
@@ -139,6 +141,10 @@ pub fn Directory.clashing_at(self, range: Range, clash: Clash) -> List<Entry> {
     @entries.has(entry) and any other in @entries {
       clash.is_between(entry, other) or clash.is_between(other, entry)
     }
+  }
+
+  prove involved.is_empty() or any inner in own {
+    any outer in around { clash.is_between(inner, outer) }
   }
 
   proof clash_spec.search_test_is_right(clash)

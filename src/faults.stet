@@ -1,68 +1,152 @@
 // Finds a table's faults, and words them.
+import ./clash_spec { has_clash_at }
 import ./entries { Answer, Clash, Entry }
 import ./phones { Phone }
 import ./places
 import ./range_table { Listing, RangeTable }
 import ./ranges { Range }
-import ./spans
+import ./spans { Span }
 
 // A range with many rows has a fault of its own that shows them all. Repeating them under every
 // range inside it would bury the rest of the report.
 const max_rows_per_wider_range = 5
 
-pub data Fault { headline: Text, details: List<Text> = [] }
+pub type Fault =
+  | clash(customer: Text, Range, Clash, Evidence)
+  | too_vague(customer: Text, Span, Answer)
+  | lost_phone(Phone, Answer)
 
-pub fn Fault.lines(self) -> List<Text> { [@headline] + @details.map(detail => "  {detail}") }
+// A clash's rows are kept as words, since a copy of them all for each range would be too large.
+pub data Evidence { summary: Text, rows: List<Text> }
+
+pub fn Fault.headline(self) -> Text {
+  match self {
+    :clash(customer, range, :conflict, evidence) =>
+      "conflict: {customer} {range} {evidence.summary}"
+    :clash(customer, range, :remote_desk, evidence) =>
+      "remote desk: {customer} {range} {evidence.summary}"
+    :too_vague(customer, span, answer) => "too vague: {customer} {span} {describe_answer(answer)}"
+    :lost_phone(phone, answer) => "phone: {phone} {describe_answer(answer)}"
+  }
+}
+
+fn Fault.details(self) -> [Text] {
+  if self is :clash(_, _, _, evidence) { evidence.rows } else { [] }
+}
+
+pub fn Fault.lines(self) -> List<Text> {
+  claim result.has(@headline())
+
+  [@headline()] + @details().map(detail => "  {detail}")
+}
+
+pub spec fn Fault.flags(self, customer: Str, range: Range, clash: Clash) -> Bool {
+  self is :clash(name, at, kind, _) and name == customer and at == range and kind == clash
+}
+
+pub spec fn has_flag(found: [Fault], customer: Str, range: Range, clash: Clash) -> Bool {
+  any fault in found { fault.flags(customer, range, clash) }
+}
+
+pub spec fn flags_clashes(found: [Fault], table: RangeTable, customer: Str) -> Bool {
+  every range: Range {
+    every clash: Clash {
+      if has_clash_at(table.entries_of(customer), range, clash) {
+        has_flag(found, customer, range, clash)
+      }
+    }
+  }
+}
+
+// Whether the table really has this fault.
+pub spec fn Fault.is_true_of(self, table: RangeTable) -> Bool {
+  match self {
+    :clash(customer, range, clash, _) => has_clash_at(table.entries_of(customer), range, clash)
+    :too_vague(_, _, _) | :lost_phone(_, _) => true
+  }
+}
 
 // Returns each customer's clashes and then its vague addresses, both in order of address.
 pub fn in_table(table: RangeTable) -> List<Fault> {
-  table.customers.keys().sorted().flat_map(customer => {
-    listing = table.listing(customer)
-    clashes(customer, listing) + vague_spans(customer, listing)
-  })
+  claim every customer: Text { flags_clashes(result, table, customer) }
+  claim every fault in result { fault.is_true_of(table) }
+
+  customers = table.customers.keys().sorted()
+  var found = List<Fault>()
+  for at, customer in customers {
+    invariant every done in customers[..at] { flags_clashes(found, table, done) }
+    invariant every fault in found { fault.is_true_of(table) }
+
+    found.append(clashes(table, customer) + vague_spans(table, customer))
+  }
+
+  prove every customer: Text {
+    customers.has(customer) or table.entries_of(customer).size == 0
+  }
+
+  found
 }
 
 // Returns a fault for each phone whose answer a dispatcher couldn't act on.
 pub fn in_phones(table: RangeTable, listed: [Phone]) -> List<Fault> {
   var found = List<Fault>()
   for index, answer in phones.locate_all(table, listed) {
-    if not answer.is_usable() {
-      found.push(Fault { headline: "phone: {listed[index]} {describe_answer(answer)}" })
-    }
+    if not answer.is_usable() { found.push(:lost_phone(listed[index], answer)) }
   }
 
   found
 }
 
-fn clashes(customer: Str, listing: Listing) -> List<Fault> {
+fn clashes(table: RangeTable, customer: Str) -> List<Fault> {
+  claim flags_clashes(result, table, customer)
+  claim every fault in result { fault.is_true_of(table) }
+
+  listed = table.listing(customer).directory.ranges()
   var found = List<Fault>()
-  for range in listing.directory.ranges() {
-    for clash in Clash.all {
-      involved = listing.directory.clashing_at(range, clash)
-      if involved.is_empty() { continue }
-
-      headline = match clash {
-        :conflict => "conflict: {customer} {range} {describe_conflict(involved)}"
-        :remote_desk =>
-          "remote desk: {customer} {range} is remote access, but is given a fixed place"
+  for at, range in listed {
+    invariant every done in listed[..at] {
+      every clash: Clash {
+        if has_clash_at(table.entries_of(customer), done, clash) {
+          has_flag(found, customer, done, clash)
+        }
       }
-
-      found.push(Fault { headline, details: describe_rows(listing, range, involved) })
     }
+
+    invariant every fault in found { fault.is_true_of(table) }
+
+    found.append(Clash.all.filter_map(clash => clash_at(table, customer, range, clash)))
   }
 
   found
 }
 
-fn vague_spans(customer: Str, listing: Listing) -> List<Fault> {
-  runs = spans.survey(listing.directory.ranges(), address => {
-    answer = listing.directory.locate(address)
+fn clash_at(table: RangeTable, customer: Str, range: Range, clash: Clash) -> Fault? {
+  claim (result is not none) == has_clash_at(table.entries_of(customer), range, clash)
+  claim if result is some(fault) { fault.flags(customer, range, clash) }
+
+  listing = table.listing(customer)
+  involved = listing.directory.clashing_at(range, clash)
+  if involved.is_empty() { return none }
+
+  summary = match clash {
+    :conflict => describe_conflict(involved)
+    :remote_desk => "is remote access, but is given a fixed place"
+  }
+
+  rows = describe_rows(listing, range, involved)
+  Fault.clash(customer, range, clash, Evidence { summary, rows })
+}
+
+fn vague_spans(table: RangeTable, customer: Str) -> List<Fault> {
+  claim every fault in result { fault.is_true_of(table) }
+
+  directory = table.listing(customer).directory
+  runs = spans.survey(directory.ranges(), address => {
+    answer = directory.locate(address)
     if answer.is_too_vague() { some(answer) } else { none }
   })
 
-  runs.map(run => Fault {
-    headline: "too vague: {customer} {run.span} {describe_answer(run.value)}",
-  })
+  runs.map(run => Fault.too_vague(customer, run.span, run.value))
 }
 
 fn describe_answer(answer: Answer) -> Text {

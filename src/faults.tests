@@ -5,7 +5,7 @@ fn report(rows: [Str]) -> List<Text> {
 }
 
 fn headlines(rows: [Str]) -> List<Text> {
-  in_table(RangeTable.read(table_text(rows))).map(fault => fault.headline)
+  in_table(RangeTable.read(table_text(rows))).map(fault => fault.headline())
 }
 
 test "places that nest as their ranges do have no faults" {
@@ -84,8 +84,8 @@ test "a range's many rows are shown in full just once" {
 
   [wide, narrow, _vague] =
     in_table(RangeTable.read(table_text(rows.map(row => row[..])))) else panic("three faults")
-  expect wide.details.size == 8
-  expect narrow.details[5..]
+  expect wide.details().size == 8
+  expect narrow.details()[5..]
     == ["and 3 more for 10.0.0.0/8", "line 2: 10.1.0.0/16 office at campus Main, building North"]
 }
 
