@@ -4,7 +4,7 @@ import io
 import printf
 import system
 import ./audit { Outcome }
-import ./phones
+import ./phones { Phone }
 import ./range_table { RangeTable }
 import ./ranges
 import ./sheets { Unreadable }
@@ -35,10 +35,41 @@ fn load<T: Owned>(file: cli.File, parse: fn(Str) -> T fails Unreadable) -> T {
   }
 }
 
+fn load_table(file: cli.File) -> RangeTable { load(file, RangeTable.read) }
+
+fn load_phones(file: cli.File) -> List<Phone> { load(file, phones.read) }
+
 fn check(file: cli.File, options: CheckOptions) -> Outcome {
-  table = load(file, RangeTable.read)
-  previous = options.previous.map(named => load(named, RangeTable.read))
-  inventory = options.phones.map(named => load(named, phones.read))
+  // The report is on the files that were named, each in its own role.
+  claim before audit.report(table, _, _) {
+    any load_table(named) returned loaded { identical(named, file) and identical(loaded, table) }
+  }
+
+  claim before audit.report(_, previous, _) {
+    if options.previous is some(wanted) {
+      any load_table(named) returned loaded {
+        identical(named, wanted) and identical(some(loaded), previous)
+      }
+    } else {
+      previous is none
+    }
+  }
+
+  claim before audit.report(_, _, inventory) {
+    if options.phones is some(wanted) {
+      any load_phones(named) returned loaded { identical(named, wanted) and inventory == loaded }
+    } else {
+      inventory is none
+    }
+  }
+
+  claim if succeeds {
+    any audit.report(_, _, _) returned outcome { outcome == result }
+  }
+
+  table = load_table(file)
+  previous = options.previous.map(named => load_table(named))
+  inventory = options.phones.map(named => load_phones(named))
   audit.report(table, previous, inventory)
 }
 
@@ -46,7 +77,7 @@ fn locate(file: cli.File, customer: Str, address_text: Str) -> Outcome {
   address = ranges.read_all([sheets.tidy(address_text)])[0].address()
     else fail BadInput { messages: ["\"{address_text}\" isn't one IP address"] }
 
-  table = load(file, RangeTable.read)
+  table = load_table(file)
   answer = table.locate(range_table.customer_key(customer), address)
   Outcome { lines: ["{answer}"], has_faults: not answer.is_usable() }
 }
@@ -60,20 +91,56 @@ fn run(command: Command) -> Outcome {
 
 fn complain(message: Str) { Log.line("phone-audit: {system.unquoted_line(message)}") }
 
-fn main() -> u8 {
-  command = cli.read<Command>("phone-audit") catch e { return cli.report(e) }
+spec fn printed_form(lines: [Text]) -> [u8] {
+  lines.flat_map(line => "{printf.replace_control_chars(line)}\n".bytes)
+}
+
+fn print(lines: [Text]) fails io.Error {
+  claim if succeeds { io.printed() == printed_form(lines) }
+
+  // Names come from customers, so they mustn't be able to redraw the terminal.
+  io.with_stdout(add => for line in lines { add("{printf.replace_control_chars(line)}\n") })
+}
+
+fn perform(command: Command) -> u8 {
+  // A table passes only if it's been audited, and has no conflict and no remote desk.
+  claim if command is :check(file, _) and result == 0 {
+    any load_table(named) returned table { identical(named, file) and table.has_no_clash() }
+  }
+
+  // Unless output was lost, all of the outcome is printed, and the code says whether it has faults.
+  claim every run(_) returned outcome {
+    if print failed _ {
+      result == 3
+    } else {
+      io.printed() == printed_form(outcome.lines)
+        and result == if outcome.has_faults { 1 } else { 0 }
+    }
+  }
+
+  // Input that can't be used gives no answers.
+  claim if run failed _ or load_table failed _ or load_phones failed _ {
+    result == 2 and print never called
+  }
+
   outcome = run(command) catch e {
     for message in e.messages { complain(message) }
     return exit_bad_input
   }
 
-  // Names come from customers, so they mustn't be able to redraw the terminal.
-  io.with_stdout(add => {
-    for line in outcome.lines { add("{printf.replace_control_chars(line)}\n") }
-  }) catch e {
+  print(outcome.lines) catch e {
     complain("the output is incomplete: {e}")
     return exit_lost_output
   }
 
   if outcome.has_faults { exit_faults } else { 0 }
+}
+
+fn main() -> u8 {
+  claim after cli.read<Command>(_, _, _, _, _) returned command {
+    any perform(given) returned code { identical(given, command) and code == result }
+  }
+
+  command = cli.read<Command>("phone-audit") catch e { return cli.report(e) }
+  perform(command)
 }

@@ -126,3 +126,31 @@ test "check names the phones that can't be found, and those that would change" w
     ])
   })
 }
+
+test "check exits with 1 for a conflict that leaves every address a building" with scenarios {
+  with_table(["acme,10.1.0.0/16,office,,Depot,1,", "acme,10.1.0.0/16,office,,Depot,2,"], () => {
+    expect run_command("check table.csv") == printed(1, [
+      "conflict: acme 10.1.0.0/16 is claimed by 2 floors in building Depot",
+      "  line 2: 10.1.0.0/16 office at building Depot, floor 1",
+      "  line 3: 10.1.0.0/16 office at building Depot, floor 2",
+      "1 fault",
+    ])
+  })
+}
+
+test "a list of phones that can't be read stops the check, and names each bad row" with scenarios {
+  with_table(["acme,10.9.0.0/16,remote,,,,"], () => {
+    write_file("phones.csv", "customer,phone,address\nacme,,10.9.0.1\nacme,Al,10.9.0.1\nacme,Bo,x")
+    expect run_command("check table.csv --phones phones.csv") == refused([
+      "phones.csv:2: the customer or the phone is blank",
+      "phones.csv:4: \"x\" isn't one IP address",
+    ])
+  })
+}
+
+test "a wrong command line exits with 2, which can't be taken for a verdict" with scenarios {
+  with_table([], () => {
+    outcome = run_command(each("check", "check table.csv --previos table.csv", "locate table.csv"))
+    expect outcome.exit_code == 2 and outcome.stdout == ""
+  })
+}

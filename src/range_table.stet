@@ -2,10 +2,11 @@
 import addr { Addr }
 import unicode
 import ./answer_spec
+import ./clash_spec
 import ./directory { Directory }
-import ./entries { Answer, Entry, Kind }
+import ./entries { Answer, Clash, Entry, Kind }
 import ./places { Place }
-import ./ranges { Reading }
+import ./ranges { Range, Reading }
 import ./sheets { Problem, Row, Unreadable }
 
 const columns: List<Str> = ["network", "customer", "kind", "campus", "building", "floor", "room"]
@@ -160,6 +161,16 @@ pub fn RangeTable.listing(self, customer: Str) -> read Listing {
 
 pub spec fn RangeTable.entries_of(self, customer: Str) -> [Entry] {
   if @customers.get(customer) is some(listing) { listing.directory.entries } else { [] }
+}
+
+pub spec fn RangeTable.has_no_clash(self) -> Bool {
+  every customer: Text {
+    every range: Range {
+      every clash: Clash {
+        not clash_spec.has_clash_at(@entries_of(customer), range, clash)
+      }
+    }
+  }
 }
 
 // Whether the rules give this answer, from this customer's entries alone.
