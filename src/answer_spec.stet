@@ -42,6 +42,15 @@ pub spec fn contains_rivals(covering: [Entry], place: Place) -> Bool {
   }
 }
 
+pub spec fn lacks_building(answer: Answer) -> Bool {
+  answer is :located(place) | :disputed(place)
+    and every part in place.parts { part.level != :building }
+}
+
+pub spec fn leaves_caller_lost(answer: Answer) -> Bool {
+  lacks_building(answer) or answer is :disputed(_) | :unlisted
+}
+
 pub spec fn are_apart(a: Place, b: Place) -> Bool { not a.contains(b) and not b.contains(a) }
 
 pub spec fn are_nested(covering: [Entry]) -> Bool {

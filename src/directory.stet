@@ -74,9 +74,23 @@ pub fn Directory.locate(self, address: Addr) -> Answer {
   answer
 }
 
+// Whether the entries that cover the address are just those that contain the range.
+pub spec fn is_covered_like(listed: [Entry], address: Addr, range: Range?) -> Bool {
+  every entry in listed {
+    entry.covers(address) == (range is some(inner) and entry.range.contains_net(inner))
+  }
+}
+
 // Addresses that have the same narrowest range are covered by the same entries.
 pub fn Directory.narrowest_range(self, address: Addr) -> Range? {
-  for length in reverse 0..=ranges.only(address).prefix_length {
+  claim is_covered_like(@entries, address, result)
+
+  width = ranges.only(address).prefix_length
+  for length in reverse 0..width + 1 {
+    invariant every entry in @entries {
+      if entry.covers(address) { entry.range.prefix_length < length }
+    }
+
     outer = Net.new(address, length) else panic("a shorter prefix fits the family too")
     if @by_range.has(outer) { return outer }
   }

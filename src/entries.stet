@@ -80,11 +80,15 @@ pub fn resolve(covering: [Entry]) -> Answer {
 
 // Whether an office address is left without a building.
 pub fn Answer.is_too_vague(self) -> Bool {
+  claim result == answer_spec.lacks_building(self)
+
   self is :located(place) | :disputed(place) and not place.names_a(:building)
 }
 
 // Whether a dispatcher can act on it. A remote caller is asked where they are.
 pub fn Answer.is_usable(self) -> Bool {
+  claim result == not answer_spec.leaves_caller_lost(self)
+
   match self {
     :located(_) => not @is_too_vague()
     :remote => true

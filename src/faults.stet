@@ -1,4 +1,5 @@
 // Finds a table's faults, and words them.
+import ./answer_spec { leaves_caller_lost }
 import ./clash_spec { has_clash_at }
 import ./entries { Answer, Clash, Entry }
 import ./phones { Phone }
@@ -62,7 +63,9 @@ pub spec fn flags_clashes(found: [Fault], table: RangeTable, customer: Str) -> B
 pub spec fn Fault.is_true_of(self, table: RangeTable) -> Bool {
   match self {
     :clash(customer, range, clash, _) => has_clash_at(table.entries_of(customer), range, clash)
-    :too_vague(_, _, _) | :lost_phone(_, _) => true
+    :too_vague(_, _, _) => true
+    :lost_phone(phone, answer) =>
+      table.gives(phone.customer, phone.address, answer) and leaves_caller_lost(answer)
   }
 }
 
@@ -89,8 +92,30 @@ pub fn in_table(table: RangeTable) -> List<Fault> {
 
 // Returns a fault for each phone whose answer a dispatcher couldn't act on.
 pub fn in_phones(table: RangeTable, listed: [Phone]) -> List<Fault> {
+  claim every phone in listed {
+    every answer: Answer {
+      if table.gives(phone.customer, phone.address, answer) and leaves_caller_lost(answer) {
+        result.has(:lost_phone(phone, answer))
+      }
+    }
+  }
+
+  claim every fault in result {
+    fault is :lost_phone(phone, _) and listed.has(phone) and fault.is_true_of(table)
+  }
+
+  answers = phones.locate_all(table, listed)
+  proof range_table.answers_are_unique(table)
   var found = List<Fault>()
-  for index, answer in phones.locate_all(table, listed) {
+  for index, answer in answers {
+    invariant every done in 0..index {
+      if leaves_caller_lost(answers[done]) { found.has(:lost_phone(listed[done], answers[done])) }
+    }
+
+    invariant every fault in found {
+      fault is :lost_phone(phone, _) and listed.has(phone) and fault.is_true_of(table)
+    }
+
     if not answer.is_usable() { found.push(:lost_phone(listed[index], answer)) }
   }
 

@@ -1,5 +1,6 @@
 // A list of phones, read from CSV, so that the report can name the people who are affected.
 import addr { Addr }
+import ./directory { is_covered_like }
 import ./entries { Answer }
 import ./range_table { RangeTable }
 import ./ranges { Range }
@@ -41,14 +42,49 @@ fn is_before(a: Phone, b: Phone) -> Bool {
 // Returns each phone's answer, in order. A range that has a row for each of its desks is slow to
 // resolve, and has as many phones, so the phones in one range share the work.
 pub fn locate_all(table: RangeTable, listed: [Phone]) -> List<Answer> {
+  claim result.size == listed.size
+  claim every at, phone in listed { table.gives(phone.customer, phone.address, result[at]) }
+
   var answers = List<Answer>(), known = Map<(Text, Range?), Answer>()
-  for phone in listed {
-    directory = table.listing(phone.customer).directory
-    key = (phone.customer, directory.narrowest_range(phone.address))
-    answers.push(known.get_or_insert_by(key, () => directory.locate(phone.address)))
+  for at, phone in listed {
+    invariant answers.size == at
+    invariant every done in 0..at {
+      table.gives(listed[done].customer, listed[done].address, answers[done])
+    }
+
+    invariant every key, answer in known { can_be_shared(table, key.0, key.1, answer) }
+
+    range = table.listing(phone.customer).directory.narrowest_range(phone.address)
+    answers.push(known.get_or_insert_by((phone.customer, range), () => {
+      answer = table.locate(phone.customer, phone.address)
+      proof one_phone_answers_for_all(table, phone, range, answer)
+      answer
+    }))
   }
 
   answers
+}
+
+spec fn can_be_shared(table: RangeTable, customer: Str, range: Range?, answer: Answer) -> Bool {
+  every address: Addr {
+    if is_covered_like(table.entries_of(customer), address, range) {
+      table.gives(customer, address, answer)
+    }
+  }
+}
+
+proof fn one_phone_answers_for_all(table: RangeTable, phone: Phone, range: Range?, answer: Answer) {
+  require is_covered_like(table.entries_of(phone.customer), phone.address, range)
+  require table.gives(phone.customer, phone.address, answer)
+  claim can_be_shared(table, phone.customer, range, answer)
+
+  prove every address: Addr {
+    if is_covered_like(table.entries_of(phone.customer), address, range) {
+      table.gives(phone.customer, address, answer)
+    }
+  } by {
+    range_table.same_cover_same_answer(table, phone.customer, phone.address, address, answer)
+  }
 }
 
 pub Phone is Shown {

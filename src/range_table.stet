@@ -175,6 +175,7 @@ pub spec fn RangeTable.has_no_clash(self) -> Bool {
 
 // Whether the rules give this answer, from this customer's entries alone.
 pub spec fn RangeTable.gives(self, customer: Str, address: Addr, answer: Answer) -> Bool {
+  opaque
   answer_spec.is_answer(@entries_of(customer).filter(entry => entry.covers(address)), answer)
 }
 
@@ -197,4 +198,53 @@ pub proof fn only_own_entries_matter(a: RangeTable, b: RangeTable, customer: Str
   answer_spec.same_entries_same_rules(in_a, in_b, a.locate(customer, address))
   answer_spec.covering_ranges_nest(in_b, address)
   answer_spec.only_one_answer(in_b, a.locate(customer, address), b.locate(customer, address))
+}
+
+// So a claim that the table `gives` an answer is a claim about what `locate` returns.
+pub proof fn locate_is_the_only_answer(
+  table: RangeTable,
+  customer: Str,
+  address: Addr,
+  answer: Answer,
+) {
+  require table.gives(customer, address, answer)
+  claim answer == table.locate(customer, address)
+
+  covering = table.entries_of(customer).filter(entry => entry.covers(address))
+  answer_spec.covering_ranges_nest(covering, address)
+  answer_spec.only_one_answer(covering, answer, table.locate(customer, address))
+}
+
+pub proof fn same_cover_same_answer(
+  table: RangeTable,
+  customer: Str,
+  a: Addr,
+  b: Addr,
+  answer: Answer,
+) {
+  require every entry in table.entries_of(customer) { entry.covers(a) == entry.covers(b) }
+  require table.gives(customer, a, answer)
+  claim table.gives(customer, b, answer)
+
+  at_a = table.entries_of(customer).filter(entry => entry.covers(a))
+  at_b = table.entries_of(customer).filter(entry => entry.covers(b))
+  answer_spec.same_entries_same_rules(at_a, at_b, answer)
+}
+
+pub proof fn answers_are_unique(table: RangeTable) {
+  claim every customer: Text {
+    every address: Addr {
+      every first: Answer {
+        every second: Answer {
+          if table.gives(customer, address, first) and table.gives(customer, address, second) {
+            first == second
+          }
+        }
+      }
+    }
+  } by {
+    covering = table.entries_of(customer).filter(entry => entry.covers(address))
+    answer_spec.covering_ranges_nest(covering, address)
+    answer_spec.only_one_answer(covering, first, second)
+  }
 }
