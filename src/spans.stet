@@ -1,46 +1,215 @@
 // Surveys every address in some ranges, without visiting each one.
+part spans_proof
+
 import addr { Addr, Net }
+import ./address_spec { are_same_family, position }
 import ./ranges { Range }
 
 // Consecutive addresses of one family, including both ends.
 pub data Span { first: Addr, last: Addr }
 pub data Run<T> { span: Span, value: T }
 
+pub spec fn Span.holds(self, address: Addr) -> Bool {
+  position(@first) <= position(address) <= position(@last)
+}
+
+pub spec fn is_in_any(listed: [Range], address: Addr) -> Bool {
+  any range in listed { range.contains_exact(address) }
+}
+
+pub spec fn are_alike(listed: [Range], a: Addr, b: Addr) -> Bool {
+  every range in listed { range.contains_exact(a) == range.contains_exact(b) }
+}
+
 // Returns, in order, the longest spans within the ranges over which `value_at` gives one value. It
 // leaves out those where that's none. `value_at` must depend only on which ranges hold the address,
 // and be none if none of them does, since it's asked only where a range begins or has just ended.
 pub fn survey<T: Equal + Owned>(listed: [Range], value_at: fn(Addr) -> T?) -> List<Run<T>> {
+  // Each address in a range has the value that was found at one that's in the same ranges.
+  claim every address: Addr {
+    if is_in_any(listed, address) {
+      any probe: Addr {
+        are_alike(listed, probe, address) and is_recorded(result, address, value_at(probe))
+      }
+    }
+  }
+
+  // No address is given any other value.
+  claim every address: Addr {
+    every value: T {
+      if has_run(result, address, value) {
+        any probe: Addr {
+          are_alike(listed, probe, address) and value_at(probe) == value
+        }
+      }
+    }
+  }
+
+  claim every run in result { run.span.holds(run.span.first) }
+
+  pieces = cut_at_edges(listed)
   var runs = List<Run<T>>()
-  for span in cut_at_edges(listed) {
-    value = value_at(span.first) else continue
-    if edit runs.last() is some(run) and run.value == value and run.span.last.next() == span.first {
-      run.span.last = span.last
-    } else {
-      runs.push(Run { span, value })
+  for at, span in pieces {
+    invariant every piece in pieces[..at] {
+      every address: Addr {
+        if piece.holds(address) { is_recorded(runs, address, value_at(piece.first)) }
+      }
+    }
+
+    invariant every address: Addr {
+      every value: T {
+        if has_run(runs, address, value) {
+          any probe: Addr {
+            are_alike(listed, probe, address) and value_at(probe) == value
+          }
+        }
+      }
+    }
+
+    invariant every run in runs { run.span.holds(run.span.first) }
+
+    found = value_at(span.first) else continue
+    add_run(edit runs, span, found)
+  }
+
+  prove every address: Addr {
+    if is_in_any(listed, address) {
+      any piece in pieces {
+        are_alike(listed, piece.first, address)
+          and is_recorded(runs, address, value_at(piece.first))
+      }
     }
   }
 
   runs
 }
 
-fn cut_at_edges(listed: [Range]) -> List<Span> {
-  var starts = listed.map(range => range.first) + listed.filter_map(range => range.last().next())
-  starts.sort_with((a, b) => a.is_before(b))
-  starts.dedup()
+pub spec fn has_run<T: Equal + Owned>(runs: [Run<T>], address: Addr, value: T) -> Bool {
+  opaque
+  any run in runs { run.span.holds(address) and run.value == value }
+}
 
-  var pieces = List<Span>()
-  for index, first in starts {
-    // IPv6 sorts after IPv4, so a family's last piece runs to the end of that family.
-    family = Net.new(first, 0) else panic("every family has a /0")
-    last = if starts.get(index + 1) is some(next) and family.contains_exact(next) {
-      next.previous() else panic("it's after `first`")
-    } else {
-      family.last()
+pub spec fn is_recorded<T: Equal + Owned>(runs: [Run<T>], address: Addr, found: T?) -> Bool {
+  if found is some(value) { has_run(runs, address, value) } else { true }
+}
+
+// Joins the span to the last run if it follows on from it, and has the same value.
+fn add_run<T: Equal + Owned>(edit runs: List<Run<T>>, span: Span, take value: T) {
+  proved require span.holds(span.first), every run in runs { run.span.holds(run.span.first) }
+  claim every run in runs { run.span.holds(run.span.first) }
+  claim every address: Addr {
+    every other: T {
+      has_run(runs, address, other)
+        == (has_run(old runs, address, other) or (span.holds(address) and other == value))
     }
-
-    pieces.push(Span { first, last })
   }
 
+  if edit runs.last() is some(run) and run.value == value and run.span.last.next() == span.first {
+    proof address_spec.next_is_one_more(run.span.last, span.first)
+    run.span.last = span.last
+  } else {
+    runs.push(Run { span, value })
+  }
+}
+
+// Returns the addresses at which a range begins or has just ended, in order.
+fn edges_of(listed: [Range]) -> List<Addr> {
+  claim are_edges(result, listed)
+
+  var starts = listed.map(range => range.first) + listed.filter_map(range => range.last().next())
+  prove every a: Addr {
+    every b: Addr {
+      a.is_before(b) == (position(a) < position(b)) and (a == b) == (position(a) == position(b))
+    }
+  } by {
+    address_spec.order_is_by_position(a, b)
+  }
+
+  prove has_edges(starts, listed)
+  starts.sort_with((a, b) => a.is_before(b))
+  prove has_edges(starts, listed)
+  prove every i in 0..starts.size {
+    every j in i..starts.size { position(starts[i]) <= position(starts[j]) }
+  }
+
+  starts.dedup()
+  prove has_edges(starts, listed)
+  prove every i in 1..starts.size { position(starts[i - 1]) < position(starts[i]) }
+  starts
+}
+
+fn piece_at(starts: [Addr], index: Int) -> Span {
+  proved require 0 <= index < starts.size
+  proved require index + 1 == starts.size or position(starts[index]) < position(starts[index + 1])
+  claim result.first == starts[index]
+  claim every address: Addr { result.holds(address) == is_in_piece(starts, index, address) }
+
+  // IPv6 sorts after IPv4, so a family's last piece runs to the end of that family.
+  first = starts[index]
+  family = Net.new(first, 0) else panic("every family has a /0")
+  prove every address: Addr {
+    family.contains_exact(address) == are_same_family(first, address)
+      and are_same_family(first, family.last())
+      and (not are_same_family(first, address) or position(address) <= position(family.last()))
+  } by {
+    address_spec.family_is_whole(family, first, address)
+  }
+
+  last = if starts.get(index + 1) is some(next) and family.contains_exact(next) {
+    before = next.previous() else panic("it's after `first`")
+    proof address_spec.next_is_one_more(before, next)
+    before
+  } else {
+    family.last()
+  }
+
+  Span { first, last }
+}
+
+fn cut_at_edges(listed: [Range]) -> List<Span> {
+  // Each address of a range is in a piece, and no range begins or ends inside a piece.
+  claim every address: Addr {
+    if is_in_any(listed, address) {
+      any piece in result { piece.holds(address) }
+    }
+  }
+
+  claim every piece in result {
+    piece.holds(piece.first) and every address: Addr {
+      if piece.holds(address) { are_alike(listed, piece.first, address) }
+    }
+  }
+
+  starts = edges_of(listed)
+  var pieces = List<Span>()
+  for index in 0..starts.size {
+    invariant pieces.size == index
+    invariant every at in 0..index {
+      pieces[at].first == starts[at] and every address: Addr {
+        pieces[at].holds(address) == is_in_piece(starts, at, address)
+      }
+    }
+
+    pieces.push(piece_at(starts, index))
+  }
+
+  prove every address: Addr {
+    if is_in_any(listed, address) {
+      any at in 0..starts.size { is_in_piece(starts, at, address) }
+    }
+  } by {
+    pieces_leave_no_gap(starts, listed, address)
+  }
+
+  prove every at in 0..starts.size {
+    every address: Addr {
+      if is_in_piece(starts, at, address) { are_alike(listed, starts[at], address) }
+    }
+  } by {
+    pieces_are_uniform(starts, listed, at, address)
+  }
+
+  prove every at in 0..starts.size { is_in_piece(starts, at, starts[at]) }
   pieces
 }
 
