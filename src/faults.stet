@@ -1,12 +1,13 @@
 // Finds a table's faults, and words them.
-import ./answer_spec { leaves_caller_lost }
+import addr { Addr }
+import ./answer_spec { lacks_building, leaves_caller_lost }
 import ./clash_spec { has_clash_at }
 import ./entries { Answer, Clash, Entry }
 import ./phones { Phone }
 import ./places
 import ./range_table { Listing, RangeTable }
 import ./ranges { Range }
-import ./spans { Span }
+import ./spans { Run, Span }
 
 // A range with many rows has a fault of its own that shows them all. Repeating them under every
 // range inside it would bury the rest of the report.
@@ -59,11 +60,32 @@ pub spec fn flags_clashes(found: [Fault], table: RangeTable, customer: Str) -> B
   }
 }
 
+pub spec fn Fault.calls_vague(self, customer: Str, address: Addr, answer: Answer) -> Bool {
+  self is :too_vague(name, span, shown)
+    and name == customer
+    and span.holds(address)
+    and shown == answer
+}
+
+pub spec fn flags_vague_addresses(found: [Fault], table: RangeTable, customer: Str) -> Bool {
+  every address: Addr {
+    every answer: Answer {
+      if table.gives(customer, address, answer) and lacks_building(answer) {
+        any fault in found { fault.calls_vague(customer, address, answer) }
+      }
+    }
+  }
+}
+
 // Whether the table really has this fault.
 pub spec fn Fault.is_true_of(self, table: RangeTable) -> Bool {
   match self {
     :clash(customer, range, clash, _) => has_clash_at(table.entries_of(customer), range, clash)
-    :too_vague(_, _, _) => true
+    :too_vague(customer, span, answer) => lacks_building(answer)
+      and span.holds(span.first)
+      and every address: Addr {
+        if span.holds(address) { table.gives(customer, address, answer) }
+      }
     :lost_phone(phone, answer) =>
       table.gives(phone.customer, phone.address, answer) and leaves_caller_lost(answer)
   }
@@ -72,12 +94,14 @@ pub spec fn Fault.is_true_of(self, table: RangeTable) -> Bool {
 // Returns each customer's clashes and then its vague addresses, both in order of address.
 pub fn in_table(table: RangeTable) -> List<Fault> {
   claim every customer: Text { flags_clashes(result, table, customer) }
+  claim every customer: Text { flags_vague_addresses(result, table, customer) }
   claim every fault in result { fault.is_true_of(table) }
 
   customers = table.customers.keys().sorted()
   var found = List<Fault>()
   for at, customer in customers {
     invariant every done in customers[..at] { flags_clashes(found, table, done) }
+    invariant every done in customers[..at] { flags_vague_addresses(found, table, done) }
     invariant every fault in found { fault.is_true_of(table) }
 
     found.append(clashes(table, customer) + vague_spans(table, customer))
@@ -163,15 +187,47 @@ fn clash_at(table: RangeTable, customer: Str, range: Range, clash: Clash) -> Fau
 }
 
 fn vague_spans(table: RangeTable, customer: Str) -> List<Fault> {
+  claim flags_vague_addresses(result, table, customer)
   claim every fault in result { fault.is_true_of(table) }
 
-  directory = table.listing(customer).directory
-  runs = spans.survey(directory.ranges(), address => {
-    answer = directory.locate(address)
+  runs = vague_runs(table, customer)
+  found = runs.map(run => Fault.too_vague(customer, run.span, run.value))
+  prove every run in runs { found.has(:too_vague(customer, run.span, run.value)) }
+  prove every address: Addr {
+    every answer: Answer {
+      if spans.has_run(runs, address, answer) {
+        any fault in found { fault.calls_vague(customer, address, answer) }
+      }
+    }
+  }
+
+  prove every run in runs {
+    every address: Addr {
+      if run.span.holds(address) { spans.has_run(runs, address, run.value) }
+    }
+  }
+
+  found
+}
+
+fn vague_runs(table: RangeTable, customer: Str) -> List<Run<Answer>> {
+  claim every run in result { run.span.holds(run.span.first) }
+  claim every address: Addr {
+    every answer: Answer {
+      spans.has_run(result, address, answer)
+        == (table.gives(customer, address, answer) and lacks_building(answer))
+    }
+  }
+
+  listed = table.listing(customer).directory.ranges()
+  runs = spans.survey(listed, address => {
+    answer = table.locate(customer, address)
     if answer.is_too_vague() { some(answer) } else { none }
   })
 
-  runs.map(run => Fault.too_vague(customer, run.span, run.value))
+  proof range_table.answers_are_unique(table)
+  proof range_table.ranges_decide_answers(table, customer, listed)
+  runs
 }
 
 fn describe_answer(answer: Answer) -> Text {

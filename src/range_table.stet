@@ -8,6 +8,7 @@ import ./entries { Answer, Clash, Entry, Kind }
 import ./places { Place }
 import ./ranges { Range, Reading }
 import ./sheets { Problem, Row, Unreadable }
+import ./spans
 
 const columns: List<Str> = ["network", "customer", "kind", "campus", "building", "floor", "room"]
 
@@ -246,5 +247,29 @@ pub proof fn answers_are_unique(table: RangeTable) {
     covering = table.entries_of(customer).filter(entry => entry.covers(address))
     answer_spec.covering_ranges_nest(covering, address)
     answer_spec.only_one_answer(covering, first, second)
+  }
+}
+
+// What a survey relies on: an answer depends only on which of these ranges hold the address.
+pub proof fn ranges_decide_answers(table: RangeTable, customer: Str, listed: [Range]) {
+  require every entry in table.entries_of(customer) { listed.has(entry.range) }
+  claim every a: Addr {
+    every b: Addr {
+      every answer: Answer {
+        if spans.are_alike(listed, a, b) and table.gives(customer, a, answer) {
+          table.gives(customer, b, answer)
+        }
+      }
+    }
+  } by {
+    same_cover_same_answer(table, customer, a, b, answer)
+  }
+
+  claim every address: Addr {
+    every answer: Answer {
+      if table.gives(customer, address, answer) and answer != :unlisted {
+        spans.is_in_any(listed, address)
+      }
+    }
   }
 }

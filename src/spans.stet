@@ -29,7 +29,9 @@ pub fn survey<T: Equal + Owned>(listed: [Range], value_at: fn(Addr) -> T?) -> Li
   claim every address: Addr {
     if is_in_any(listed, address) {
       any probe: Addr {
-        are_alike(listed, probe, address) and is_recorded(result, address, value_at(probe))
+        are_alike(listed, probe, address)
+          and ask(value_at, probe) returns _
+          and is_recorded(result, address, value_at(probe))
       }
     }
   }
@@ -50,6 +52,7 @@ pub fn survey<T: Equal + Owned>(listed: [Range], value_at: fn(Addr) -> T?) -> Li
   pieces = cut_at_edges(listed)
   var runs = List<Run<T>>()
   for at, span in pieces {
+    invariant every piece in pieces[..at] { ask(value_at, piece.first) returns _ }
     invariant every piece in pieces[..at] {
       every address: Addr {
         if piece.holds(address) { is_recorded(runs, address, value_at(piece.first)) }
@@ -68,7 +71,7 @@ pub fn survey<T: Equal + Owned>(listed: [Range], value_at: fn(Addr) -> T?) -> Li
 
     invariant every run in runs { run.span.holds(run.span.first) }
 
-    found = value_at(span.first) else continue
+    found = ask(value_at, span.first) else continue
     add_run(edit runs, span, found)
   }
 
@@ -76,6 +79,7 @@ pub fn survey<T: Equal + Owned>(listed: [Range], value_at: fn(Addr) -> T?) -> Li
     if is_in_any(listed, address) {
       any piece in pieces {
         are_alike(listed, piece.first, address)
+          and ask(value_at, piece.first) returns _
           and is_recorded(runs, address, value_at(piece.first))
       }
     }
@@ -83,6 +87,9 @@ pub fn survey<T: Equal + Owned>(listed: [Range], value_at: fn(Addr) -> T?) -> Li
 
   runs
 }
+
+// A claim can say that a call of a function returned, but not a call of a closure.
+pub fn ask<T: Owned>(value_at: fn(Addr) -> T?, address: Addr) -> T? { value_at(address) }
 
 pub spec fn has_run<T: Equal + Owned>(runs: [Run<T>], address: Addr, value: T) -> Bool {
   opaque
