@@ -3,7 +3,7 @@ import addr { Addr }
 import ./entries { Answer }
 import ./phones { Phone }
 import ./range_table { RangeTable }
-import ./spans { Span }
+import ./spans { Run, Span }
 
 pub data Move { before: Answer, after: Answer }
 pub data Change { customer: Text, span: Span, move: Move }
@@ -29,16 +29,90 @@ fn move_of(before: Answer, after: Answer) -> Move? {
 // Returns the changes by customer, and then by address. It compares answers and not rows, since
 // editing one row can move the addresses of another, and splitting a row may move nobody.
 pub fn between(previous: RangeTable, table: RangeTable) -> List<Change> {
+  claim every customer: Text {
+    every address: Addr {
+      every move: Move {
+        has_change(result, customer, address, move)
+          == move.happens(previous, table, customer, address)
+      }
+    }
+  }
+
   customers = Set.of(previous.customers.keys() + table.customers.keys()).keys().sorted()
-  customers.flat_map(customer => {
-    listed =
-      previous.listing(customer).directory.ranges() + table.listing(customer).directory.ranges()
-    runs = spans.survey(
-      listed,
-      address => move_of(previous.locate(customer, address), table.locate(customer, address)),
-    )
-    runs.map(run => Change { customer, span: run.span, move: run.value })
-  })
+  var found = List<Change>()
+  for at, name in customers {
+    invariant every customer: Text {
+      every address: Addr {
+        every move: Move {
+          has_change(found, customer, address, move)
+            == (customers[..at].has(customer) and move.happens(previous, table, customer, address))
+        }
+      }
+    }
+
+    found.append(of_customer(previous, table, name))
+  }
+
+  prove every customer: Text {
+    customers.has(customer)
+      or (previous.entries_of(customer).size == 0 and table.entries_of(customer).size == 0)
+  }
+
+  found
+}
+
+pub spec fn Change.tells(self, customer: Str, address: Addr, move: Move) -> Bool {
+  @customer == customer and @span.holds(address) and @move == move
+}
+
+pub spec fn has_change(found: [Change], customer: Str, address: Addr, move: Move) -> Bool {
+  any change in found { change.tells(customer, address, move) }
+}
+
+fn of_customer(previous: RangeTable, table: RangeTable, name: Str) -> List<Change> {
+  claim every customer: Text {
+    every address: Addr {
+      every move: Move {
+        has_change(result, customer, address, move)
+          == (customer == name and move.happens(previous, table, customer, address))
+      }
+    }
+  }
+
+  runs = moved_runs(previous, table, name)
+  found = runs.map(run => Change { customer: name, span: run.span, move: run.value })
+  prove every run in runs {
+    found.has(Change { customer: name, span: run.span, move: run.value })
+  }
+
+  prove every address: Addr {
+    every move: Move {
+      has_change(found, name, address, move) == spans.has_run(runs, address, move)
+    }
+  }
+
+  found
+}
+
+fn moved_runs(previous: RangeTable, table: RangeTable, customer: Str) -> List<Run<Move>> {
+  claim every address: Addr {
+    every move: Move {
+      spans.has_run(result, address, move) == move.happens(previous, table, customer, address)
+    }
+  }
+
+  listed =
+    previous.listing(customer).directory.ranges() + table.listing(customer).directory.ranges()
+  runs = spans.survey(
+    listed,
+    address => move_of(previous.locate(customer, address), table.locate(customer, address)),
+  )
+
+  proof range_table.answers_are_unique(previous)
+  proof range_table.answers_are_unique(table)
+  proof range_table.ranges_decide_answers(previous, customer, listed)
+  proof range_table.ranges_decide_answers(table, customer, listed)
+  runs
 }
 
 pub fn of_phones(previous: RangeTable, table: RangeTable, listed: [Phone]) -> List<PhoneChange> {
