@@ -1,40 +1,35 @@
 // Puts together the report that `check` prints.
 import ./changes
-import ./clash_spec
-import ./entries { Clash }
-import ./faults { Fault }
+import ./faults
 import ./phones { Phone }
 import ./range_table { RangeTable }
-import ./ranges { Range }
+import ./report_spec
 
 // What a command found, as lines to print. A change isn't a fault.
 pub data Outcome { lines: List<Text>, has_faults: Bool }
 
-pub spec fn Outcome.reports(self, fault: Fault) -> Bool {
-  @has_faults and @lines.has(fault.headline())
-}
-
-// Every conflict and every remote desk is a fault, and has a line that names its customer and
-// range.
-pub spec fn Outcome.flags_every_clash(self, table: RangeTable) -> Bool {
-  every customer: Text {
-    every range: Range {
-      every clash: Clash {
-        if clash_spec.has_clash_at(table.entries_of(customer), range, clash) {
-          any fault: Fault { fault.flags(customer, range, clash) and @reports(fault) }
-        }
-      }
-    }
-  }
-}
-
 pub fn report(table: RangeTable, previous: RangeTable?, inventory: List<Phone>?) -> Outcome {
-  claim result.flags_every_clash(table)
+  claim report_spec.flags_every_clash(result, table)
+  claim report_spec.flags_every_vague_address(result, table)
+  claim if inventory is some(listed) { report_spec.flags_every_lost_phone(result, table, listed) }
+
+  // A sound table isn't held up.
+  claim if result.has_faults { report_spec.has_real_fault(table, inventory) }
+
+  claim if previous is some(earlier) {
+    report_spec.shows_every_change(result.lines, earlier, table)
+  }
+
+  claim if previous is some(earlier) and inventory is some(listed) {
+    report_spec.shows_every_changed_phone(result.lines, earlier, table, listed)
+  }
 
   var found = faults.in_table(table)
   if inventory is some(listed) { found.append(faults.in_phones(table, listed)) }
 
   prove every customer: Text { faults.flags_clashes(found, table, customer) }
+  prove every customer: Text { faults.flags_vague_addresses(found, table, customer) }
+  prove found.is_empty() or report_spec.has_real_fault(table, inventory)
 
   var lines = found.flat_map(fault => fault.lines())
   prove every fault in found { lines.has(fault.headline()) }
@@ -44,11 +39,15 @@ pub fn report(table: RangeTable, previous: RangeTable?, inventory: List<Phone>?)
     changed = changes.between(earlier, table)
     lines.append(changed.flat_map(change => change.lines()))
     summary.add(", {changed.size.with_noun("changed range", "changed ranges")}")
+    prove every change in changed { lines.has(change.headline()) }
+    prove report_spec.shows_every_change(lines, earlier, table)
 
     if inventory is some(listed) {
       moved = changes.of_phones(earlier, table, listed)
       lines.append(moved.flat_map(change => change.lines()))
       summary.add(", {moved.size.with_noun("changed phone", "changed phones")}")
+      prove every change in moved { lines.has(change.headline()) }
+      prove report_spec.shows_every_changed_phone(lines, earlier, table, listed)
     }
   }
 

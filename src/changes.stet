@@ -153,9 +153,21 @@ pub fn of_phones(previous: RangeTable, table: RangeTable, listed: [Phone]) -> Li
   moved
 }
 
-pub fn Change.lines(self) -> List<Text> { @move.lines("changed: {@customer} {@span}") }
+pub fn Change.headline(self) -> Text { "changed: {@customer} {@span}" }
 
-pub fn PhoneChange.lines(self) -> List<Text> { @move.lines("changed phone: {@phone}") }
+pub fn Change.lines(self) -> List<Text> {
+  claim result.has(@headline())
+
+  @move.lines(@headline())
+}
+
+pub fn PhoneChange.headline(self) -> Text { "changed phone: {@phone}" }
+
+pub fn PhoneChange.lines(self) -> List<Text> {
+  claim result.has(@headline())
+
+  @move.lines(@headline())
+}
 
 fn Move.lines(self, take headline: Text) -> List<Text> {
   [headline, "  was: {@before}", "  now: {@after}"]

@@ -91,18 +91,22 @@ pub spec fn Fault.is_true_of(self, table: RangeTable) -> Bool {
   }
 }
 
+pub spec fn are_table_faults(found: [Fault], table: RangeTable) -> Bool {
+  every fault in found { fault.is_true_of(table) and fault is not :lost_phone(_, _) }
+}
+
 // Returns each customer's clashes and then its vague addresses, both in order of address.
 pub fn in_table(table: RangeTable) -> List<Fault> {
   claim every customer: Text { flags_clashes(result, table, customer) }
   claim every customer: Text { flags_vague_addresses(result, table, customer) }
-  claim every fault in result { fault.is_true_of(table) }
+  claim are_table_faults(result, table)
 
   customers = table.customers.keys().sorted()
   var found = List<Fault>()
   for at, customer in customers {
     invariant every done in customers[..at] { flags_clashes(found, table, done) }
     invariant every done in customers[..at] { flags_vague_addresses(found, table, done) }
-    invariant every fault in found { fault.is_true_of(table) }
+    invariant are_table_faults(found, table)
 
     found.append(clashes(table, customer) + vague_spans(table, customer))
   }
@@ -148,7 +152,7 @@ pub fn in_phones(table: RangeTable, listed: [Phone]) -> List<Fault> {
 
 fn clashes(table: RangeTable, customer: Str) -> List<Fault> {
   claim flags_clashes(result, table, customer)
-  claim every fault in result { fault.is_true_of(table) }
+  claim are_table_faults(result, table)
 
   listed = table.listing(customer).directory.ranges()
   var found = List<Fault>()
@@ -161,7 +165,7 @@ fn clashes(table: RangeTable, customer: Str) -> List<Fault> {
       }
     }
 
-    invariant every fault in found { fault.is_true_of(table) }
+    invariant are_table_faults(found, table)
 
     found.append(Clash.all.filter_map(clash => clash_at(table, customer, range, clash)))
   }
@@ -188,7 +192,7 @@ fn clash_at(table: RangeTable, customer: Str, range: Range, clash: Clash) -> Fau
 
 fn vague_spans(table: RangeTable, customer: Str) -> List<Fault> {
   claim flags_vague_addresses(result, table, customer)
-  claim every fault in result { fault.is_true_of(table) }
+  claim are_table_faults(result, table)
 
   runs = vague_runs(table, customer)
   found = runs.map(run => Fault.too_vague(customer, run.span, run.value))

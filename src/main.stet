@@ -103,9 +103,11 @@ fn print(lines: [Text]) fails io.Error {
 }
 
 fn perform(command: Command) -> u8 {
-  // A table passes only if it's been audited, and has no conflict and no remote desk.
+  // A table passes only if it has no conflict, no remote desk and no vague address.
   claim if command is :check(file, _) and result == 0 {
-    any load_table(named) returned table { identical(named, file) and table.has_no_clash() }
+    any load_table(named) returned table {
+      identical(named, file) and table.has_no_clash() and table.has_no_vague_address()
+    }
   }
 
   // Unless output was lost, all of the outcome is printed, and the code says whether it has faults.

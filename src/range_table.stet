@@ -174,6 +174,16 @@ pub spec fn RangeTable.has_no_clash(self) -> Bool {
   }
 }
 
+pub spec fn RangeTable.has_no_vague_address(self) -> Bool {
+  every customer: Text {
+    every address: Addr {
+      every answer: Answer {
+        if @gives(customer, address, answer) { not answer_spec.lacks_building(answer) }
+      }
+    }
+  }
+}
+
 // Whether the rules give this answer, from this customer's entries alone.
 pub spec fn RangeTable.gives(self, customer: Str, address: Addr, answer: Answer) -> Bool {
   opaque

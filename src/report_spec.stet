@@ -1,0 +1,93 @@
+// What the report of `check` has to hold. Only proofs use this.
+import addr { Addr }
+import ./answer_spec { lacks_building, leaves_caller_lost }
+import ./changes { Change, Move, PhoneChange }
+import ./clash_spec { has_clash_at }
+import ./entries { Answer, Clash }
+import ./faults { Fault }
+import ./phones { Phone }
+import ./range_table { RangeTable }
+import ./ranges { Range }
+import ./audit { Outcome }
+
+pub spec fn reports(outcome: Outcome, fault: Fault) -> Bool {
+  outcome.has_faults and outcome.lines.has(fault.headline())
+}
+
+pub spec fn flags_every_clash(outcome: Outcome, table: RangeTable) -> Bool {
+  every customer: Text {
+    every range: Range {
+      every clash: Clash {
+        if has_clash_at(table.entries_of(customer), range, clash) {
+          any fault: Fault {
+            fault.flags(customer, range, clash) and reports(outcome, fault)
+          }
+        }
+      }
+    }
+  }
+}
+
+pub spec fn flags_every_vague_address(outcome: Outcome, table: RangeTable) -> Bool {
+  every customer: Text {
+    every address: Addr {
+      every answer: Answer {
+        if table.gives(customer, address, answer) and lacks_building(answer) {
+          any fault: Fault {
+            fault.calls_vague(customer, address, answer) and reports(outcome, fault)
+          }
+        }
+      }
+    }
+  }
+}
+
+pub spec fn flags_every_lost_phone(outcome: Outcome, table: RangeTable, listed: [Phone]) -> Bool {
+  every phone in listed {
+    every answer: Answer {
+      if table.gives(phone.customer, phone.address, answer) and leaves_caller_lost(answer) {
+        reports(outcome, :lost_phone(phone, answer))
+      }
+    }
+  }
+}
+
+pub spec fn has_real_fault(table: RangeTable, inventory: List<Phone>?) -> Bool {
+  any fault: Fault {
+    fault.is_true_of(table)
+      and if fault is :lost_phone(phone, _) {
+        inventory is some(listed) and listed.has(phone)
+      } else {
+        true
+      }
+  }
+}
+
+pub spec fn shows_every_change(lines: [Text], previous: RangeTable, table: RangeTable) -> Bool {
+  every customer: Text {
+    every address: Addr {
+      every move: Move {
+        if move.happens(previous, table, customer, address) {
+          any change: Change {
+            change.tells(customer, address, move) and lines.has(change.headline())
+          }
+        }
+      }
+    }
+  }
+}
+
+pub spec fn shows_every_changed_phone(
+  lines: [Text],
+  previous: RangeTable,
+  table: RangeTable,
+  listed: [Phone],
+) -> Bool {
+  every phone in listed {
+    every move: Move {
+      if move.happens(previous, table, phone.customer, phone.address) {
+        lines.has(PhoneChange { phone, move }.headline())
+      }
+    }
+  }
+}
