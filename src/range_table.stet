@@ -25,23 +25,41 @@ type BadRow { message: Text }
 // Case is ignored, or a remote range under "ACME" wouldn't apply to the offices under "Acme".
 pub fn customer_key(name: Str) -> Text { unicode.name_key(sheets.tidy(name)) }
 
+// Fails unless every row can be read, since a skipped row could leave a wrong answer behind.
 pub fn RangeTable.read(text: Str) -> RangeTable {
-  rows = sheets.read(text, columns)
-  RangeTable.of(rows, ranges.read_all(rows.map(row => row.cells[0])))
+  // Every row reaches its own customer, and a customer has no other entries.
+  claim if succeeds {
+    any group_rows(rows, readings) returned _ {
+      every customer: Text {
+        every entry: Entry {
+          result.entries_of(customer).has(entry) == is_written(rows, readings, customer, entry)
+        }
+      }
+    }
+  }
+
+  claim before group_rows(grouped, _) {
+    any sheets.read(given, _) returned found { given == text and found == grouped }
+  }
+
+  // The rows are large, and are freed before the index is built.
+  sheet = sheets.read(text, columns)
+  lines_by_customer = group_rows(sheet, ranges.read_all(sheet.map(row => row.cells[0])))
+  RangeTable.indexing(lines_by_customer)
 }
 
-// `readings` has what Python made of each row's network. This fails unless every row can be read,
-// since a skipped row could leave a wrong answer behind.
-fn RangeTable.of(rows: [Row], readings: [Reading]) -> RangeTable {
+spec fn is_written(rows: [Row], readings: [Reading], customer: Text, entry: Entry) -> Bool {
+  any at in 0..min(rows.size, readings.size) { says(rows[at].cells, readings[at], customer, entry) }
+}
+
+// `readings` has what Python made of each row's network.
+fn group_rows(rows: [Row], readings: [Reading]) -> LinesByCustomer {
   proved require readings.size == rows.size
   claim succeeds == every at in 0..rows.size { is_readable(rows[at].cells, readings[at]) }
-
-  // Every row reaches its own customer, and a customer has no other entries.
   claim if succeeds {
     every customer: Text {
       every entry: Entry {
-        result.entries_of(customer).has(entry)
-          == any at in 0..rows.size { says(rows[at].cells, readings[at], customer, entry) }
+        is_listed(result, customer, entry) == is_written(rows, readings, customer, entry)
       }
     }
   }
@@ -67,7 +85,7 @@ fn RangeTable.of(rows: [Row], readings: [Reading]) -> RangeTable {
 
   if not problems.is_empty() { fail Unreadable { problems } }
 
-  RangeTable.indexing(lines_by_customer)
+  lines_by_customer
 }
 
 spec fn is_listed(lines_by_customer: LinesByCustomer, customer: Text, entry: Entry) -> Bool {
