@@ -26,5 +26,5 @@
 - A repeated row isn't a fault.
 - Addresses that resolve only to a campus are a fault whether or not a listed phone is there.
 - An answer that keeps its place, but gains or loses a conflict, counts as changed.
-- A fault lists all of its own range's rows, but at most five for each wider range.
+- A fault lists all of its own range's rows, but at most five for each wider range. Every row at fault is listed under some fault.
 - Control characters in names are printed as U+FFFD.

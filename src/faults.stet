@@ -257,12 +257,7 @@ fn describe_conflict(rivals: [Entry]) -> Text {
 fn describe_rows(listing: Listing, range: Range, involved: [Entry]) -> List<Text> {
   var details = List<Text>()
   for group in involved.chunks_by(entry => entry.range) {
-    shown = if group[0].range == range {
-      group
-    } else {
-      group.first_items(max_rows_per_wider_range)
-    }
-
+    shown = if group[0].range == range { copy group } else { sample_of(group) }
     for entry in shown { details.push(describe_row(entry, listing.lines[entry])) }
     if shown.size < group.size {
       details.push("and {group.size - shown.size} more for {group[0].range}")
@@ -270,6 +265,16 @@ fn describe_rows(listing: Listing, range: Range, involved: [Entry]) -> List<Text
   }
 
   details
+}
+
+// A remote row with no place is always kept, since it may be in no fault of its own range.
+fn sample_of(group: [Entry]) -> List<Entry> {
+  var sample = copy group.first_items(max_rows_per_wider_range)
+  if group[sample.size..].first_where(entry => entry.place.is_anywhere()) is some(pool) {
+    sample[sample.size - 1] = pool
+  }
+
+  sample
 }
 
 fn describe_row(entry: Entry, lines: [Int]) -> Text {

@@ -89,6 +89,17 @@ test "a range's many rows are shown in full just once" {
     == ["and 3 more for 10.0.0.0/8", "line 2: 10.1.0.0/16 office at campus Main, building North"]
 }
 
+test "a wider range's plain remote row is shown, however many rows come before it" {
+  var rows = List.filled_by(5, number => "acme,10.9.0.0/16,remote,,B{number},,")
+  rows.append(["acme,10.9.0.0/16,remote,,,,", "acme,10.9.4.0/24,office,,Depot,,"])
+
+  expect report(rows.map(row => row[..])).last_items(3) == [
+    "  line 7: 10.9.0.0/16 remote",
+    "  and 1 more for 10.9.0.0/16",
+    "  line 8: 10.9.4.0/24 office at building Depot",
+  ]
+}
+
 test "the addresses that only a campus's range covers are too vague" {
   expect headlines([
     "acme,10.1.0.0/16,office,Main,,,",
