@@ -48,6 +48,20 @@ test "input that can't be used gives no answer" with scenarios {
   })
 }
 
+test "ditto marks can't make a remote row vanish into the office row above it" with scenarios {
+  rows: List<Str> = [
+    "acme,10.0.0.0/8,office,Main,North,,",
+    `acme,10.1.0.0/16,office,Main,North,2,"`,
+    `acme,10.9.0.0/16,remote,,,,"`,
+  ]
+
+  with_table(rows, () => {
+    expect run_command("locate table.csv acme 10.9.0.1") == refused([
+      "table.csv:3: a quoted cell spans lines and has a row's worth of commas, so it may hide a row",
+    ])
+  })
+}
+
 test "a name can't send commands to the terminal" with scenarios {
   with_table(["acme,10.0.0.0/8,office,,\x1b[2JNorth,,"], () => {
     expect run_command("locate table.csv acme 10.0.0.1")

@@ -28,11 +28,25 @@ fn read_rows(text: Str, columns: [Str]) -> List<Row> {
 
   var rows = List<Row>()
   while reader.next() {
+    if reader.row.any(cell => may_hide_rows(cell, reader.names.size)) {
+      message = "a quoted cell spans lines and has a row's worth of commas, so it may hide a row"
+      fail Unreadable { problems: [Problem { line: reader.line, message }] }
+    }
+
     cells = columns.map(column => tidy(reader.get(column) else panic("the header has it")))
     if cells.any(cell => not cell.is_empty()) { rows.push(Row { line: reader.line, cells }) }
   }
 
   rows
+}
+
+// Two stray quotes in one column, such as ditto marks, are valid CSV. All that lies between them
+// becomes one cell, which has the commas of a whole number of rows.
+fn may_hide_rows(cell: Str, column_count: Int) -> Bool {
+  if not cell.has('\n') { return false }
+
+  commas = cell.count(",")
+  commas > 0 and commas % max(column_count - 1, 1) == 0
 }
 
 // Removes the differences that a reader can't see: spacing, invisible characters, and whether an

@@ -23,5 +23,16 @@ test "broken CSV is refused at its line" {
   expect problems_in("a,b,A\n").map(p => p.line) == [1]
 }
 
+test "ditto marks in any column can't swallow the rows between them" {
+  dittoed = each("\",2,x", "1,\",x", "1,2,\"")
+  between = each("", "\n", "3,4,y\n", "3,4,y\r\n5,6,z\r\n")
+  expect problems_in("a,b,note\n{dittoed}\n{between}{dittoed}\n").map(p => p.line) == [2]
+}
+
+test "a cell may have commas, line breaks or both" {
+  note = each("x, y, z", "x\ny", "x, y\nz")
+  expect read("a,b,note\n1,2,\"{note}\"", ["a", "b"]) == [Row { line: 2, cells: ["1", "2"] }]
+}
+
 expect tidy(" North\u{a0} \tWing\u{200b} ") == "North Wing"
 expect tidy("Cafe\u{301}") == "Caf\u{e9}"
