@@ -35,6 +35,23 @@ test "locate prints the answer, and exits with 1 if a dispatcher couldn't act on
   })
 }
 
+test "locate and a list of phones read an address in the same way" with scenarios {
+  with_table(["acme,10.1.0.0/16,office,Main,,,", "acme,64:ff9b::/96,office,Harbor,,,"], () => {
+    // Only an IPv4-mapped address is read as IPv4, and not a NAT64 one.
+    for (written, shown, answer) in [
+      ("10.1.0.1\u{200b}", "10.1.0.1", "campus Main"),
+      ("::FFFF:a01:1", "10.1.0.1", "campus Main"),
+      ("64:ff9b::10.1.0.1", "64:ff9b::a01:1", "campus Harbor"),
+    ] {
+      expect run_command("locate table.csv ACME {written}") == printed(1, [answer])
+
+      write_file("phones.csv", "customer,phone,address\nACME,Al,{written}")
+      expect run_command("check table.csv --phones phones.csv").stdout
+        .contains("phone: acme \"Al\" at {shown} resolves only to {answer}\n")
+    }
+  })
+}
+
 test "input that can't be used gives no answer" with scenarios {
   with_table(["acme,10.0.0.0/8,office,Main,North,,", "acme,10.9.0.1/16,remote,,,,"], () => {
     expect run_command("locate table.csv acme 10.9.0.1")

@@ -58,6 +58,12 @@ test "every unreadable row is reported, and the table is refused" {
   ]
 }
 
+test "a row that has just one cell filled is refused, and not skipped as blank" {
+  column = each(0..7)
+  row = List.filled_by(7, at => if at == column { "remote" } else { "" }).join(",")
+  expect problems_in([row]).size == 1
+}
+
 test "a customer's name has one key, however often it's tidied" (name: Text) {
   // A table's cells are tidied before they're keyed, and the name that `locate` is given isn't.
   expect customer_key(sheets.tidy(name)) == customer_key(name)

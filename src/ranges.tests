@@ -42,3 +42,22 @@ test "Python reads what Stet's own library writes" (address: Addr, prefix_length
   net = try Net.new(host, Int(prefix_length) % (only(host).prefix_length + 1))
   expect read_all(["{net}", "{address}"]) == [:range(net), :range(only(host))]
 }
+
+test "an IPv6 range with bits set after its prefix is refused too" {
+  text = each("2001:db8::1/64", "::ffff:10.1.2.3/112")
+  expect read_one(text).starts_with("refused: ") and read_one(text).ends_with("has host bits set")
+}
+
+test "only a range of one address is an address" {
+  for text in ["10.0.0.0/31", "2001:db8::/32", "2001:db8::/127"] {
+    expect read_all([text])[0].address() is none
+  }
+
+  expect read_all(["2001:db8::/128"])[0].address() == addr.parse("2001:db8::")
+}
+
+test "a block from Python isn't trusted unless it's well formed" {
+  expect to_range(Parsed { packed: [10, 1, 0, 0], prefix_length: 16 }) is not none
+  expect to_range(Parsed { packed: [10, 1, 0, 0], prefix_length: each(-1, 8, 33) }) is none
+  expect to_range(Parsed { packed: [10, 1, 0], prefix_length: 16 }) is none
+}
