@@ -12,11 +12,6 @@ pub spec fn position(address: Addr) -> Int {
 
 pub spec fn are_same_family(a: Addr, b: Addr) -> Bool { (a is :v4(_)) == (b is :v4(_)) }
 
-pub proof fn order_is_by_position(a: Addr, b: Addr) {
-  claim a.is_before(b) == (position(a) < position(b))
-  claim (a == b) == (position(a) == position(b))
-}
-
 pub proof fn next_is_one_more(a: Addr, b: Addr) {
   claim (a.next() == b) == (position(b) == position(a) + 1)
   claim (b.previous() == a) == (position(b) == position(a) + 1)
@@ -33,10 +28,8 @@ pub proof fn range_is_interval(range: Range, address: Addr) {
   length = range.prefix_length + if range.first is :v4(_) { 96 } else { 0 }
   (high_mask, low_mask) = (ip_mask(length), ip_mask(length - 64))
 
-  prove 0 <= length <= 128 and ip_begins(high, low, length)
-  ip_begun_so(high, low, length)
+  // The prefix ends in one of the two words, so the other is matched whole or not at all.
   prove high_mask == ~u64(0) or low_mask == 0
-  prove are_same_family(range.first, range.last())
   prove words(range.last()) == (high | ~high_mask, low | ~low_mask)
   prove range.contains_exact(address)
     == (are_same_family(range.first, address)

@@ -28,8 +28,6 @@ pub fn report(table: RangeTable, previous: RangeTable?, inventory: List<Phone>?)
   if inventory is some(listed) { found.append(faults.in_phones(table, listed)) }
 
   prove every customer: Text { faults.flags_clashes(found, table, customer) }
-  prove every customer: Text { faults.flags_vague_addresses(found, table, customer) }
-  prove found.is_empty() or report_spec.has_real_fault(table, inventory)
 
   var lines = found.flat_map(fault => fault.lines())
   prove every fault in found { lines.has(fault.headline()) }

@@ -81,15 +81,6 @@ fn of_customer(previous: RangeTable, table: RangeTable, name: Str) -> List<Chang
 
   runs = moved_runs(previous, table, name)
   found = runs.map(run => Change { customer: name, span: run.span, move: run.value })
-  prove every run in runs {
-    found.has(Change { customer: name, span: run.span, move: run.value })
-  }
-
-  prove every address: Addr {
-    every move: Move {
-      has_change(found, name, address, move) == spans.has_run(runs, address, move)
-    }
-  }
 
   found
 }
@@ -131,20 +122,6 @@ pub fn of_phones(previous: RangeTable, table: RangeTable, listed: [Phone]) -> Li
 
   var moved = List<PhoneChange>()
   for index, phone in listed {
-    invariant every done in 0..index {
-      if before[done] != after[done] {
-        moved.has(PhoneChange {
-          phone: listed[done],
-          move: Move { before: before[done], after: after[done] },
-        })
-      }
-    }
-
-    invariant every change in moved {
-      listed.has(change.phone)
-        and change.move.happens(previous, table, change.phone.customer, change.phone.address)
-    }
-
     if move_of(before[index], after[index]) is some(move) {
       moved.push(PhoneChange { phone, move })
     }

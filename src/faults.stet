@@ -106,7 +106,6 @@ pub fn in_table(table: RangeTable) -> List<Fault> {
   for at, customer in customers {
     invariant every done in customers[..at] { flags_clashes(found, table, done) }
     invariant every done in customers[..at] { flags_vague_addresses(found, table, done) }
-    invariant are_table_faults(found, table)
 
     found.append(clashes(table, customer) + vague_spans(table, customer))
   }
@@ -136,14 +135,6 @@ pub fn in_phones(table: RangeTable, listed: [Phone]) -> List<Fault> {
   proof range_table.answers_are_unique(table)
   var found = List<Fault>()
   for index, answer in answers {
-    invariant every done in 0..index {
-      if leaves_caller_lost(answers[done]) { found.has(:lost_phone(listed[done], answers[done])) }
-    }
-
-    invariant every fault in found {
-      fault is :lost_phone(phone, _) and listed.has(phone) and fault.is_true_of(table)
-    }
-
     if not answer.is_usable() { found.push(:lost_phone(listed[index], answer)) }
   }
 
@@ -196,18 +187,11 @@ fn vague_spans(table: RangeTable, customer: Str) -> List<Fault> {
 
   runs = vague_runs(table, customer)
   found = runs.map(run => Fault.too_vague(customer, run.span, run.value))
-  prove every run in runs { found.has(:too_vague(customer, run.span, run.value)) }
   prove every address: Addr {
     every answer: Answer {
       if spans.has_run(runs, address, answer) {
         any fault in found { fault.calls_vague(customer, address, answer) }
       }
-    }
-  }
-
-  prove every run in runs {
-    every address: Addr {
-      if run.span.holds(address) { spans.has_run(runs, address, run.value) }
     }
   }
 

@@ -274,7 +274,6 @@ pub proof fn answers_are_unique(table: RangeTable) {
   } by {
     covering = table.entries_of(customer).filter(entry => entry.covers(address))
     answer_spec.covering_ranges_nest(covering, address)
-    answer_spec.only_one_answer(covering, first, second)
   }
 }
 

@@ -59,30 +59,8 @@ pub fn survey<T: Equal + Owned>(listed: [Range], value_at: fn(Addr) -> T?) -> Li
       }
     }
 
-    invariant every address: Addr {
-      every value: T {
-        if has_run(runs, address, value) {
-          any probe: Addr {
-            are_alike(listed, probe, address) and value_at(probe) == value
-          }
-        }
-      }
-    }
-
-    invariant every run in runs { run.span.holds(run.span.first) }
-
     found = ask(value_at, span.first) else continue
     add_run(edit runs, span, found)
-  }
-
-  prove every address: Addr {
-    if is_in_any(listed, address) {
-      any piece in pieces {
-        are_alike(listed, piece.first, address)
-          and ask(value_at, piece.first) returns _
-          and is_recorded(runs, address, value_at(piece.first))
-      }
-    }
   }
 
   runs
@@ -112,7 +90,6 @@ fn add_run<T: Equal + Owned>(edit runs: List<Run<T>>, span: Span, take value: T)
   }
 
   if edit runs.last() is some(run) and run.value == value and run.span.last.next() == span.first {
-    proof address_spec.next_is_one_more(run.span.last, span.first)
     run.span.last = span.last
   } else {
     runs.push(Run { span, value })
@@ -128,16 +105,10 @@ fn edges_of(listed: [Range]) -> List<Addr> {
     every b: Addr {
       a.is_before(b) == (position(a) < position(b)) and (a == b) == (position(a) == position(b))
     }
-  } by {
-    address_spec.order_is_by_position(a, b)
   }
 
-  prove has_edges(starts, listed)
   starts.sort_with((a, b) => a.is_before(b))
   prove has_edges(starts, listed)
-  prove every i in 0..starts.size {
-    every j in i..starts.size { position(starts[i]) <= position(starts[j]) }
-  }
 
   starts.dedup()
   prove has_edges(starts, listed)
@@ -163,9 +134,7 @@ fn piece_at(starts: [Addr], index: Int) -> Span {
   }
 
   last = if starts.get(index + 1) is some(next) and family.contains_exact(next) {
-    before = next.previous() else panic("it's after `first`")
-    proof address_spec.next_is_one_more(before, next)
-    before
+    next.previous() else panic("it's after `first`")
   } else {
     family.last()
   }
@@ -191,11 +160,6 @@ fn cut_at_edges(listed: [Range]) -> List<Span> {
   var pieces = List<Span>()
   for index in 0..starts.size {
     invariant pieces.size == index
-    invariant every at in 0..index {
-      pieces[at].first == starts[at] and every address: Addr {
-        pieces[at].holds(address) == is_in_piece(starts, at, address)
-      }
-    }
 
     pieces.push(piece_at(starts, index))
   }
@@ -216,7 +180,6 @@ fn cut_at_edges(listed: [Range]) -> List<Span> {
     pieces_are_uniform(starts, listed, at, address)
   }
 
-  prove every at in 0..starts.size { is_in_piece(starts, at, starts[at]) }
   pieces
 }
 

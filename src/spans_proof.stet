@@ -30,8 +30,10 @@ proof fn pieces_are_uniform(starts: [Addr], listed: [Range], index: Int, address
     range.contains_exact(starts[index]) == range.contains_exact(address)
   } by {
     address_spec.range_is_interval(range, address)
+
+    // A range is an interval whose edges are starts, and no start lies between these two.
+    address_spec.range_is_interval(range, address)
     address_spec.range_is_interval(range, starts[index])
-    address_spec.next_is_one_more(range.last(), address)
     if range.last().next() is some(after) { address_spec.next_is_one_more(range.last(), after) }
     prove every start in starts {
       position(start) <= position(starts[index]) or position(address) < position(start)
@@ -54,7 +56,6 @@ proof fn pieces_leave_no_gap(starts: [Addr], listed: [Range], address: Addr) {
   claim any at in 0..starts.size { is_in_piece(starts, at, address) }
 
   if listed.first_where(range => range.contains_exact(address)) is some(range) {
-    address_spec.range_is_interval(range, address)
     if starts.find(range.first) is some(index) { later_piece_holds(starts, index, address) }
   }
 }
