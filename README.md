@@ -38,14 +38,30 @@ A network is an IPv4 or IPv6 block, or one address. The kind is `office` or `rem
 An address is "remote access" if any remote range covers it. Otherwise, if rows that cover it conflict, it gets the smallest place that contains those rows' places, which may be none. Otherwise it gets the narrowest range's place.
 
 ## What's proved
-These hold for any rows of one customer, once they've been read:
-- Every address gets the answer that's described above.
+The proofs start from a file's cells and the ranges that Python made of them. They hold for any table, in both address families, on runs that finish.
+
+**Reading**
+- A table is refused exactly when a row has no customer, no network, an unknown kind, or an office place that's incomplete. If any file is refused, the tool prints no answer and exits with 2.
+- Every row reaches its own customer, with its range, kind and place. A customer has no other rows.
+
+**Answers**
+- Every address gets the answer that's described above, from its own customer's rows alone.
 - An address in a remote-access range never gets an office location.
 - If two rows put an address in separate places, any place that it's given contains them both, and is marked as a conflict.
 - Reordering or repeating rows never changes an address's answer.
-- The search of a range for conflicts and remote desks finds the rows on both sides of each, and no innocent row. The list of ranges to search leaves none out.
+- A listed phone gets the answer that `locate` looks up for its customer and address.
+
+**The report of `check`**
+- Every conflict and remote desk has a line. That includes two office rows that put one address in separate places, and any row that gives a room to a remote-access address. The claims define these apart from the code that finds them.
+- Every address that resolves to no building is in a `too vague` line, and every listed phone that a dispatcher couldn't act on has a `phone` line.
+- Every address whose answer differs from the previous table's is in a `changed` line, and every such listed phone has a `changed phone` line.
+- The faults and changes that it finds are all real.
+- Unless output is lost, all of the report is printed, and it exits with 1 if there's a fault and with 0 if there's none.
 
 ## What's only tested
-- Reading the CSV, keeping customers apart, and Python's parsing. That Python returns a well-formed block is checked on every call.
-- Printing the faults that were found, finding vague and changed addresses, and sharing one answer among a range's phones. These are compared with a slow model on generated tables.
+- Getting cells from a file: the CSV, its headings, and tidying. So is which spellings count as one customer.
+- Python's parsing, and handing it the right cell. That it returns one well-formed block or refusal for each cell is checked on every call.
+- Reading the list of phones, and the customer and address that the `locate` command is given. So is which exit code that command chooses.
+- The wording and order of lines, that none is repeated or made up, the summary, and what's indented under a line: a fault's rows, and a change's `was` and `now`. A slow model checks the answers, spans, phones and rows in the printed report. It's tried on tables over eight neighboring addresses, and on tables with both families, ranges from /0 to one address, and each family's first and last address.
+- That a run finishes without a crash.
 - Size. A million rows took about 11 seconds and 1.1 GB, and twice that with a previous table. Time grows with the square of the number of different rows that cover one address, and 30,000 of those took about 11 seconds.
