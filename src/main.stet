@@ -83,6 +83,12 @@ fn locate(file: cli.File, customer: Str, address_text: Str) -> Outcome {
 }
 
 fn run(command: Command) -> Outcome {
+  claim if succeeds and command is :check(file, options) {
+    any check(named, given) returned outcome {
+      identical(named, file) and identical(given, options) and outcome == result
+    }
+  }
+
   match command {
     :check(file, options) => check(file, options)
     :locate(file, customer, address) => locate(file, customer, address)
@@ -103,6 +109,8 @@ fn print(lines: [Text]) fails io.Error {
 }
 
 fn perform(command: Command) -> u8 {
+  claim run(command) called
+
   // A table passes only if it has no conflict, no remote desk and no vague address.
   claim if command is :check(file, _) and result == 0 {
     any load_table(named) returned table {
@@ -139,6 +147,7 @@ fn perform(command: Command) -> u8 {
 }
 
 fn main() -> u8 {
+  claim cli.read<Command>(_, _, _, _, _) called
   claim after cli.read<Command>(_, _, _, _, _) returned command {
     any perform(given) returned code { identical(given, command) and code == result }
   }
