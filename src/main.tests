@@ -79,6 +79,30 @@ test "ditto marks can't make a remote row vanish into the office row above it" w
   })
 }
 
+test "nor can stray quotes of other shapes" with scenarios {
+  (header, office) = (table_text([]).trim(), "acme,10.0.0.0/16,office,Main,North,2,")
+  (other, pool) = ("acme,10.1.0.0/16,office", "acme,10.0.9.0/24,remote")
+  lines: List<Text> = each(
+    // Ditto marks stand for the campus, the building and the floor.
+    [header, office, other + `,",",",`, pool + `,",",",`],
+    // A quote is left open before a comma, and an inch mark closes it.
+    [header + ",note", office + `,"Smith, J`, pool + `,,,,,rack 19"`],
+    // The row between two ditto marks lacks its blank cells.
+    [header, office + `"`, pool, other + `,Main,North,2,"`],
+    // The quote is left open in the header.
+    [header + `,"note`, pool + `,,,,,rack 19"`, office + ","],
+    // The line between two ditto marks ends with just a CR.
+    [header, office + "\"\r" + pool + `,,,,"`],
+  )
+
+  with_table([], () => {
+    write_file("table.csv", lines.join("\n"))
+    outcome = run_command("locate table.csv acme 10.0.9.1")
+    expect outcome.stdout == "" and outcome.exit_code == 2
+    expect outcome.stderr.ends_with("so it may hide a row\n")
+  })
+}
+
 test "a name can't send commands to the terminal" with scenarios {
   with_table(["acme,10.0.0.0/8,office,,\x1b[2JNorth,,"], () => {
     expect run_command("locate table.csv acme 10.0.0.1")
