@@ -29,6 +29,32 @@ test "ditto marks in any column can't swallow the rows between them" {
   expect problems_in("a,b,note\n{dittoed}\n{between}{dittoed}\n").map(p => p.line) == [2]
 }
 
+// Returns every line of this many cells, each of which is plain or has a stray quote.
+fn hand_typed_lines(cell_count: Int) -> List<Text> {
+  cells: List<Text> = ["x", `"`, `"x, y`, `x"`]
+  if cell_count == 1 { return cells }
+
+  hand_typed_lines(cell_count - 1).flat_map(start => cells.map(cell => "{start},{cell}"))
+}
+
+fn loses_a_line(lines: [Text], ending: Str) -> Bool {
+  rows = read(lines.join(ending) + "\n", ["a"]) catch _ { return false }
+  rows.size != lines.size - 1
+}
+
+test "wherever quotes stray, a file is refused or every line that was typed is a row" {
+  ending = each("\n", "\r\n", "\r")
+  short_rows: List<Text> = each([], ["x"], ["x,x"])
+  last_rows: List<Text> = each([], ["x,x,x"])
+
+  full_rows = hand_typed_lines(3)
+  headers: List<List<Text>> = hand_typed_lines(2).map(others => ["a,{others}"])
+  for top in headers + full_rows.map(row => ["a,b,c", row]) {
+    files = full_rows.map(row => top + short_rows + [row] + last_rows)
+    expect files.filter(lines => loses_a_line(lines, ending)) == []
+  }
+}
+
 test "a cell may have commas, line breaks or both" {
   note = each("x, y, z", "x\ny", "x, y\nz")
   expect read("a,b,note\n1,2,\"{note}\"", ["a", "b"]) == [Row { line: 2, cells: ["1", "2"] }]
