@@ -5,7 +5,7 @@
 - **Is a narrower range with a vaguer place a conflict?** Say a /16 is on floor 2, and a /24 inside it is just "in the building". This is taken as a conflict, so the /24 resolves to the building, which is right whichever row is. The same goes for one range that's listed twice in different detail.
 - **Is a remote-access range inside an office range a fault?** A VPN pool is often carved out of a campus's, a building's or a floor's range, so that isn't one. It's a fault if the wider range is given a room. The addresses are remote either way.
 - **"Whose" location would change?** The table has only ranges, so changes are shown by customer and addresses. Phones are named too if a list of them is given.
-- **Is a quoted cell that looks like whole rows a mistake?** Two stray quotes in a column, such as ditto marks, are valid CSV that swallows the rows between them, and one of those may be a remote range. So a file is refused if a cell spans lines and has exactly the commas of one or more rows. A real note of that shape is refused too, until a comma or its line breaks are taken out.
+- **May a cell span lines?** Two stray quotes, such as ditto marks, are valid CSV that swallows the rows between them, and one of those may be a remote range. So a file is refused if a row or the header spans lines and its cells hold at least a row's worth of commas, or if the header spans lines and no row follows. A real note of that shape is refused too, until commas or its line breaks are taken out. A row can still be swallowed if a line with one of the quotes also lacks some of its commas. Refusing every cell that spans lines would end that, but would refuse all notes and postal addresses of several lines.
 
 ## Rules that must always hold
 1. A remote-access address never gets an office location.

@@ -73,9 +73,8 @@ test "ditto marks can't make a remote row vanish into the office row above it" w
   ]
 
   with_table(rows, () => {
-    expect run_command("locate table.csv acme 10.9.0.1") == refused([
-      "table.csv:3: a quoted cell spans lines and has a row's worth of commas, so it may hide a row",
-    ])
+    expect run_command("locate table.csv acme 10.9.0.1")
+      == refused(["table.csv:3: a quoted cell spans lines, and may hide a row"])
   })
 }
 
@@ -99,7 +98,7 @@ test "nor can stray quotes of other shapes" with scenarios {
     write_file("table.csv", lines.join("\n"))
     outcome = run_command("locate table.csv acme 10.0.9.1")
     expect outcome.stdout == "" and outcome.exit_code == 2
-    expect outcome.stderr.ends_with("so it may hide a row\n")
+    expect outcome.stderr.ends_with("may hide a row\n")
   })
 }
 

@@ -17,6 +17,10 @@ pub fn read(text: Str, columns: [Str]) -> List<Row> {
 
 fn read_rows(text: Str, columns: [Str]) -> List<Row> {
   var reader = csv.named_reader(text, ',')
+  header = copy reader.names
+  header_line = reader.line
+  if may_hide_rows(header) { fail hidden_rows_at(header_line) }
+
   reader.rename_columns(name => tidy(name).lower_ascii())
 
   // Even a column that may be blank is required, or a misspelled heading would lose it unnoticed.
@@ -28,25 +32,29 @@ fn read_rows(text: Str, columns: [Str]) -> List<Row> {
 
   var rows = List<Row>()
   while reader.next() {
-    if reader.row.any(cell => may_hide_rows(cell, reader.names.size)) {
-      message = "a quoted cell spans lines and has a row's worth of commas, so it may hide a row"
-      fail Unreadable { problems: [Problem { line: reader.line, message }] }
-    }
+    if may_hide_rows(reader.row) { fail hidden_rows_at(reader.line) }
 
     cells = columns.map(column => tidy(reader.get(column) else panic("the header has it")))
     if cells.any(cell => not cell.is_empty()) { rows.push(Row { line: reader.line, cells }) }
   }
 
+  // A header that swallows a row may take its cells as more headings. Only a later row shows that.
+  if rows.is_empty() and spans_lines(header) { fail hidden_rows_at(header_line) }
+
   rows
 }
 
-// Two stray quotes in one column, such as ditto marks, are valid CSV. All that lies between them
-// becomes one cell, which has the commas of a whole number of rows.
-fn may_hide_rows(cell: Str, column_count: Int) -> Bool {
-  if not cell.has('\n') { return false }
+// Two stray quotes, such as ditto marks, are valid CSV that joins their lines and those between
+// into one row. The commas of the rows that are lost end up inside its cells.
+fn may_hide_rows(cells: [Text]) -> Bool {
+  spans_lines(cells) and cells.sum(cell => cell.count(",")) >= cells.size - 1
+}
 
-  commas = cell.count(",")
-  commas > 0 and commas % max(column_count - 1, 1) == 0
+fn spans_lines(cells: [Text]) -> Bool { cells.any(cell => cell.has('\n') or cell.has('\r')) }
+
+fn hidden_rows_at(line: Int) -> Unreadable {
+  message = "a quoted cell spans lines, and may hide a row"
+  Unreadable { problems: [Problem { line, message }] }
 }
 
 // Removes the differences that a reader can't see: spacing, invisible characters, and whether an

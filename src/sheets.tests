@@ -60,5 +60,9 @@ test "a cell may have commas, line breaks or both" {
   expect read("a,b,note\n1,2,\"{note}\"", ["a", "b"]) == [Row { line: 2, cells: ["1", "2"] }]
 }
 
+test "a heading may have a line break" {
+  expect read("a,b,\"Last\nchecked\"\n1,2,x", ["a", "b"]) == [Row { line: 3, cells: ["1", "2"] }]
+}
+
 expect tidy(" North\u{a0} \tWing\u{200b} ") == "North Wing"
 expect tidy("Cafe\u{301}") == "Caf\u{e9}"
