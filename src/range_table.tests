@@ -36,6 +36,18 @@ test "a customer whose name has a control character is refused" {
     == ["3: the customer has a control character"]
 }
 
+test "no character that can't be seen can part a remote row from its customer" {
+  office_row = "Acme Inc,10.0.0.0/8,office,Main,North,,"
+  for code in 0..=0x10ffff {
+    char = Char.of(u32(code)) else continue
+    if char.is_space() or char.is_unsafe_to_print() or unicode.is_default_ignorable(char) {
+      rows: List<Str> = [office_row, "\"{char}Acme {char}Inc{char}\",10.9.0.0/16,remote,,,,"]
+      table = RangeTable.read(table_text(rows)) catch _ { continue }
+      expect table.locate("acme inc", address("10.9.0.1")) == :remote
+    }
+  }
+}
+
 test "a repeated entry keeps all of its lines" {
   row = "acme,10.1.0.0/16,office,Main,North,,"
   table = RangeTable.read(table_text([row, "", row]))
