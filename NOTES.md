@@ -28,4 +28,4 @@
 - Addresses that resolve only to a campus are a fault whether or not a listed phone is there.
 - An answer that keeps its place, but gains or loses a conflict, counts as changed.
 - A fault lists all of its own range's rows, but at most five for each wider range. Every row at fault is listed under some fault.
-- Control characters in names are printed as U+FFFD.
+- Control characters aren't ignored. A table's row can't be read if its customer has one, and in other names they're printed as U+FFFD.

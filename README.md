@@ -41,7 +41,7 @@ An address is "remote access" if any remote range covers it. Otherwise, if rows 
 The proofs start from a file's cells and the ranges that Python made of them. They hold for any table, in both address families, on runs that finish.
 
 **Reading**
-- A table is refused exactly when a row has no customer, no network, an unknown kind, or an office place that's incomplete. If any file is refused, the tool prints no answer and exits with 2.
+- A table is refused exactly when a row has no customer or one with a control character, no network, an unknown kind, or an office place that's incomplete. If any file is refused, the tool prints no answer and exits with 2.
 - Every row reaches its own customer, with its range, kind and place. A customer has no other rows.
 
 **Answers**

@@ -122,6 +122,7 @@ spec fn is_readable(cells: [Text], reading: Reading) -> Bool {
   [_, customer, kind, campus, building, floor, room] = cells else return false
   is_office_place = building != "" or (campus != "" and floor == "" and room == "")
   customer != ""
+    and not has_control_char(customer)
     and reading is :range(_)
     and (kind.lower_ascii() == "remote" or (kind.lower_ascii() == "office" and is_office_place))
 }
@@ -149,6 +150,10 @@ fn read_row(cells: [Text], reading: Reading) -> (Text, Entry) {
     cells else panic("there's a cell for each column")
 
   if customer.is_empty() { fail BadRow { message: "the customer is blank" } }
+  if has_control_char(customer) {
+    fail BadRow { message: "the customer has a control character" }
+  }
+
   range = match reading {
     :range(parsed) => parsed
     :refused(reason) => fail BadRow { message: "\"{network}\" isn't a network: {reason}" }
@@ -170,6 +175,9 @@ fn read_row(cells: [Text], reading: Reading) -> (Text, Entry) {
 
   (customer_key(customer), Entry { range, kind, place })
 }
+
+// A spreadsheet doesn't show one, so nobody would see that the row was under another customer.
+fn has_control_char(name: Str) -> Bool { name.chars.any(char => char.is_unsafe_to_print()) }
 
 // `customer` is a `customer_key`. One that isn't in the table has an empty listing.
 pub fn RangeTable.listing(self, customer: Str) -> read Listing {
