@@ -8,6 +8,10 @@ test "columns are found by name, and others are ignored" {
   expect rows == [Row { line: 2, cells: ["1", "2"] }]
 }
 
+test "columns that aren't used may have the same heading" {
+  expect read("a,Note,b,note\n1,x,2,y", ["a", "b"]) == [Row { line: 2, cells: ["1", "2"] }]
+}
+
 test "blank rows are skipped, and their lines are counted" {
   rows = read("a,b\n\n , \n\"x\ny\",\n1,2", ["a", "b"])
   expect rows == [Row { line: 4, cells: ["x y", ""] }, Row { line: 6, cells: ["1", "2"] }]
