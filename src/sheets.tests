@@ -12,6 +12,29 @@ test "columns that aren't used may have the same heading" {
   expect read("a,Note,b,note\n1,x,2,y", ["a", "b"]) == [Row { line: 2, cells: ["1", "2"] }]
 }
 
+table Heading | written: Str {
+  a           | "a"
+  loud_a      | " A"
+  b           | "b"
+  note        | "note"
+  loud_note   | "NOTE"
+  blank       | ""
+  space       | " "
+}
+
+test "a header is read exactly when each wanted column is in it once" (drawn: List<Heading>) {
+  headings = drawn + [Heading.b]
+  numbers = List.filled_by(headings.size, at => "{at}")
+  text = headings.map(heading => heading.written).join(",") + "\n" + numbers.join(",")
+
+  if drawn.count(heading => heading is :a | :loud_a) == 1 and not drawn.has(:b) {
+    a_at = drawn.find_where(heading => heading is :a | :loud_a) else panic("there's one")
+    expect read(text, ["b", "a"]) == [Row { line: 2, cells: ["{drawn.size}", "{a_at}"] }]
+  } else {
+    expect problems_in(text).map(p => p.line) == [1]
+  }
+}
+
 test "blank rows are skipped, and their lines are counted" {
   rows = read("a,b\n\n , \n\"x\ny\",\n1,2", ["a", "b"])
   expect rows == [Row { line: 4, cells: ["x y", ""] }, Row { line: 6, cells: ["1", "2"] }]
