@@ -2,6 +2,8 @@
 import csv
 import unicode
 
+const hidden_row_message = "a quoted cell spans lines, and may hide a row"
+
 pub data Row { line: Int, cells: List<Text> }
 pub data Problem { line: Int, message: Text }
 
@@ -10,38 +12,53 @@ pub data Unreadable { problems: List<Problem> }
 
 // Returns the tidied cells of these columns, in the order given, for each row that isn't blank.
 pub fn read(text: Str, columns: [Str]) -> List<Row> {
-  read_rows(text, columns) catch csv.ParseError(e) {
-    fail Unreadable { problems: [Problem { line: e.line, message: "{e.kind.message()}" }] }
-  }
+  read_rows(text, columns) catch csv.ParseError(e) { fail refusal(e.line, "{e.kind.message()}") }
+}
+
+fn refusal(line: Int, take message: Text) -> Unreadable {
+  Unreadable { problems: [Problem { line, message }] }
 }
 
 fn read_rows(text: Str, columns: [Str]) -> List<Row> {
-  var reader = csv.named_reader(text, ',')
-  header = copy reader.names
-  header_line = reader.line
-  if may_hide_rows(header) { fail hidden_rows_at(header_line) }
+  // A named reader would refuse a repeated heading, even that of a column that isn't used.
+  var reader = csv.reader(text, ',')
+  header = Row { cells: if reader.next() { copy reader.row } else { [] }, line: reader.line }
+  if may_hide_rows(header.cells) { fail refusal(header.line, hidden_row_message) }
 
-  reader.rename_columns(name => tidy(name).lower_ascii())
-
-  // Even a column that may be blank is required, or a misspelled heading would lose it unnoticed.
-  missing = columns.filter(column => not reader.names.any(name => name == column))
-  if not missing.is_empty() {
-    message = "the header lacks {missing.join(", ")}"
-    fail Unreadable { problems: [Problem { line: reader.line, message }] }
-  }
-
+  positions = positions_of(columns, header)
   var rows = List<Row>()
   while reader.next() {
-    if may_hide_rows(reader.row) { fail hidden_rows_at(reader.line) }
+    if reader.row.size != header.cells.size {
+      fail csv.ParseError { line: reader.line, kind: :wrong_cell_count }
+    }
 
-    cells = columns.map(column => tidy(reader.get(column) else panic("the header has it")))
+    if may_hide_rows(reader.row) { fail refusal(reader.line, hidden_row_message) }
+
+    cells = positions.map(at => tidy(reader.row[at]))
     if cells.any(cell => not cell.is_empty()) { rows.push(Row { line: reader.line, cells }) }
   }
 
   // A header that swallows a row may take its cells as more headings. Only a later row shows that.
-  if rows.is_empty() and spans_lines(header) { fail hidden_rows_at(header_line) }
+  if rows.is_empty() and spans_lines(header.cells) { fail refusal(header.line, hidden_row_message) }
 
   rows
+}
+
+fn positions_of(columns: [Str], header: Row) -> List<Int> {
+  names = header.cells.map(heading => tidy(heading).lower_ascii())
+
+  // Even a column that may be blank is required, or a misspelled heading would lose it unnoticed.
+  missing = columns.filter(column => not names.has(column))
+  if not missing.is_empty() {
+    fail refusal(header.line, "the header lacks {missing.join(", ")}")
+  }
+
+  repeated = columns.filter(column => names.count(name => name == column) > 1)
+  if not repeated.is_empty() {
+    fail refusal(header.line, "the header repeats {repeated.join(", ")}")
+  }
+
+  columns.map(column => names.find(column) else panic("none is missing"))
 }
 
 // Two stray quotes, such as ditto marks, are valid CSV that joins their lines and those between
@@ -51,11 +68,6 @@ fn may_hide_rows(cells: [Text]) -> Bool {
 }
 
 fn spans_lines(cells: [Text]) -> Bool { cells.any(cell => cell.has('\n') or cell.has('\r')) }
-
-fn hidden_rows_at(line: Int) -> Unreadable {
-  message = "a quoted cell spans lines, and may hide a row"
-  Unreadable { problems: [Problem { line, message }] }
-}
 
 // Removes the differences that a reader can't see: spacing, invisible characters, and whether an
 // accented letter was typed as one character or two.
