@@ -208,3 +208,14 @@ test "a wrong command line exits with 2, which can't be taken for a verdict" wit
     expect outcome.exit_code == 2 and outcome.stdout == ""
   })
 }
+
+test "an option that's given twice is refused, so that no file is passed over" with scenarios {
+  with_table([], () => {
+    write_file("lost.csv", "customer,phone,address\nacme,Al,10.0.0.1")
+    write_file("none.csv", "customer,phone,address")
+    options = each("--phones lost.csv --phones none.csv", "--previous x --previous table.csv")
+    outcome = run_command("check table.csv {options}")
+    expect outcome.stdout == "" and outcome.exit_code == 2
+    expect outcome.stderr.contains("was given twice")
+  })
+}
