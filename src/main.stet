@@ -152,6 +152,6 @@ fn main() -> u8 {
     any perform(given) returned code { identical(given, command) and code == result }
   }
 
-  command = cli.read<Command>("phone-audit") catch e { return cli.report(e) }
+  command = cli.read<Command>("phone-audit", reject_repeats: true) catch e { return cli.report(e) }
   perform(command)
 }
