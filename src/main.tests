@@ -219,3 +219,11 @@ test "an option that's given twice is refused, so that no file is passed over" w
     expect outcome.stderr.contains("was given twice")
   })
 }
+
+test "a phone that's listed twice is reported and counted once" with scenarios {
+  with_table([], () => {
+    write_file("phones.csv", "customer,phone,address\nacme,Al,10.0.0.1\nACME,Al,10.0.0.1")
+    expect run_command("check table.csv --phones phones.csv")
+      == printed(1, [`phone: acme "Al" at 10.0.0.1 has no location (not listed)`, "1 fault"])
+  })
+}
