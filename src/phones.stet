@@ -3,7 +3,7 @@ import addr { Addr }
 import ./directory { is_covered_like }
 import ./entries { Answer }
 import ./range_table { RangeTable }
-import ./ranges { Range }
+import ./ranges { Range, Reading }
 import ./sheets { Problem, Unreadable }
 
 const columns: List<Str> = ["address", "customer", "phone"]
@@ -12,11 +12,32 @@ pub data Phone { customer: Text, name: Text, address: Addr }
 
 // Returns the phones by customer, and then by address. Fails unless every row can be read.
 pub fn read(text: Str) -> List<Phone> {
+  // Every phone that's written is there once, and no other is.
+  claim if succeeds {
+    any sheets.read(given, _) returned rows {
+      given == text and any ranges.read_all(_) returned readings {
+        every phone: Phone {
+          result.has(phone) == any at in 0..rows.size { says(rows[at].cells, readings[at], phone) }
+        }
+      }
+    }
+  }
+
+  claim if succeeds {
+    every i in 0..result.size {
+      every j in 0..i { result[i] != result[j] }
+    }
+  }
+
   rows = sheets.read(text, columns)
   readings = ranges.read_all(rows.map(row => row.cells[0]))
 
   var phones = List<Phone>(), problems = List<Problem>()
   for index, row in rows {
+    invariant every phone: Phone {
+      phones.has(phone) == any at in 0..index { says(rows[at].cells, readings[at], phone) }
+    }
+
     [written, customer, name] = row.cells else panic("there's a cell for each column")
     if customer.is_empty() or name.is_empty() {
       problems.push(Problem { line: row.line, message: "the customer or the phone is blank" })
@@ -31,6 +52,16 @@ pub fn read(text: Str) -> List<Phone> {
 
   phones.sort_with(is_before)
   phones
+}
+
+// The cells are in the order of `columns`.
+spec fn says(cells: [Text], reading: Reading, phone: Phone) -> Bool {
+  [_, customer, name] = cells else return false
+  customer != ""
+    and name != ""
+    and phone.customer == range_table.customer_key(customer)
+    and phone.name == name
+    and reading.address() == phone.address
 }
 
 fn is_before(a: Phone, b: Phone) -> Bool {
