@@ -25,7 +25,7 @@
 - An unreadable row in the previous table or the list of phones stops the run too. Every such row of that file is listed, unless the CSV itself is broken.
 - An option that's given twice is refused.
 - A table with only a header is valid, and has no faults.
-- A repeated row isn't a fault.
+- A repeated row isn't a fault, and a repeated phone counts once. A phone that's listed at two addresses is checked at each.
 - Addresses that resolve only to a campus are a fault whether or not a listed phone is there.
 - An answer that keeps its place, but gains or loses a conflict, counts as changed.
 - A fault lists all of its own range's rows, but at most five for each wider range. Every row at fault is listed under some fault.

@@ -50,8 +50,18 @@ pub fn read(text: Str) -> List<Phone> {
 
   if not problems.is_empty() { fail Unreadable { problems } }
 
-  phones.sort_with(is_before)
-  phones
+  each_once_in_order(phones)
+}
+
+fn each_once_in_order(listed: [Phone]) -> List<Phone> {
+  claim every phone: Phone { result.has(phone) == listed.has(phone) }
+  claim every i in 0..result.size {
+    every j in 0..i { result[i] != result[j] }
+  }
+
+  var distinct = Set.of(listed).keys()
+  distinct.sort_with(is_before)
+  distinct
 }
 
 // The cells are in the order of `columns`.
