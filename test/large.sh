@@ -35,3 +35,14 @@ code=0
 test "$code" = 1
 test "$(grep -c '^  line ' out)" = 5000
 test "$(tail -n 1 out)" = "5,001 faults, 0 changed ranges, 0 changed phones"
+
+# Twenty times as many desks take a second or two, and minutes if every pair of rows is compared.
+awk -v header="$header" 'BEGIN {
+  print header
+  for (d = 0; d < 100000; d++) printf "acme,10.1.0.0/16,office,Main,North,1,%d\n", d
+}' > desks.csv
+
+code=0
+timeout 40 "$PROGRAM" check desks.csv > out || code=$?
+test "$code" = 1 || { echo "100,000 desks on one range: exit code $code"; exit 1; }
+test "$(tail -n 1 out)" = "1 fault"
