@@ -36,13 +36,28 @@ test "$code" = 1
 test "$(grep -c '^  line ' out)" = 5000
 test "$(tail -n 1 out)" = "5,001 faults, 0 changed ranges, 0 changed phones"
 
-# Twenty times as many desks take a second or two, and minutes if every pair of rows is compared.
-awk -v header="$header" 'BEGIN {
-  print header
-  for (d = 0; d < 100000; d++) printf "acme,10.1.0.0/16,office,Main,North,1,%d\n", d
-}' > desks.csv
+# Lists 10.0.0.0/8 for 50,000 desks as the kind $1, and the range $3 for as many more as the kind $2.
+# That takes a second or two, and minutes if every pair of rows is compared.
+expect_crowded() {
+  awk -v header="$header" -v outer="$1" -v inner="$2" -v range="$3" 'BEGIN {
+    print header
+    for (d = 0; d < 50000; d++) {
+      printf "acme,10.0.0.0/8,%s,Main,North,1,a%d\n", outer, d
+      printf "acme,%s,%s,Main,North,1,b%d\n", range, inner, d
+    }
+  }' > crowded.csv
 
-code=0
-timeout 40 "$PROGRAM" check desks.csv > out || code=$?
-test "$code" = 1 || { echo "100,000 desks on one range: exit code $code"; exit 1; }
-test "$(tail -n 1 out)" = "1 fault"
+  code=0
+  timeout 40 "$PROGRAM" check crowded.csv > out || code=$?
+  test "$code" = 1 || { echo "crowded $1 and $2 rows, on $3: exit code $code"; exit 1; }
+  test "$(tail -n 1 out)" = "$4"
+}
+
+expect_crowded remote remote 10.0.0.0/8 "1 fault"
+expect_crowded remote office 10.0.0.0/8 "2 faults"
+expect_crowded office remote 10.0.0.0/8 "2 faults"
+expect_crowded office office 10.0.0.0/8 "1 fault"
+expect_crowded remote remote 10.1.0.0/16 "2 faults"
+expect_crowded remote office 10.1.0.0/16 "3 faults"
+expect_crowded office remote 10.1.0.0/16 "2 faults"
+expect_crowded office office 10.1.0.0/16 "2 faults"
