@@ -40,19 +40,58 @@ pub spec fn has_clash_at(listed: [Entry], range: Range, clash: Clash) -> Bool {
   }
 }
 
-// The search tries each pair from its narrower side, or from both if their ranges are equal.
-pub proof fn search_test_is_right(clash: Clash) {
-  claim every a: Entry {
-    every b: Entry {
-      if clash.is_between(a, b) { are_at_odds(clash, a, b) and are_at_odds(clash, b, a) }
-    }
+// Whether the entry is at odds with one of these, and either of the two has this range.
+pub spec fn is_involved(around: [Entry], range: Range, clash: Clash, entry: Entry) -> Bool {
+  opaque
+  around.has(entry) and any other in around {
+    (entry.range == range or other.range == range) and are_at_odds(clash, entry, other)
+  }
+}
+
+// So it's enough to search the entries whose ranges contain this one.
+pub proof fn involved_are_both_sides(
+  listed: [Entry],
+  around: [Entry],
+  involved: [Entry],
+  range: Range,
+  clash: Clash,
+) {
+  require every entry: Entry {
+    around.has(entry) == (listed.has(entry) and entry.range.contains_net(range))
   }
 
-  claim every a: Entry {
-    every b: Entry {
-      if b.range.contains_net(a.range) and are_at_odds(clash, a, b) {
-        clash.is_between(a, b) or (a.range == b.range and clash.is_between(b, a))
+  require every entry: Entry {
+    involved.has(entry) == is_involved(around, range, clash, entry)
+  }
+
+  claim every inner in listed {
+    every outer in listed {
+      if inner.range == range
+          and outer.range.contains_net(range)
+          and are_at_odds(clash, inner, outer) {
+        involved.has(inner) and involved.has(outer)
       }
     }
+  } by {
+    prove range.contains_net(range)
+    prove are_at_odds(clash, inner, outer) == are_at_odds(clash, outer, inner)
+  }
+
+  claim every entry in involved {
+    listed.has(entry) and any other in listed { are_at_odds(clash, entry, other) }
+  } by {
+    prove involved.has(entry)
+  }
+
+  claim involved.is_empty() == not has_clash_at(listed, range, clash)
+
+  prove every a: Entry {
+    every b: Entry { are_at_odds(clash, a, b) == are_at_odds(clash, b, a) }
+  }
+
+  if involved.first() is some(entry) {
+    prove involved.has(entry)
+    prove is_involved(around, range, clash, entry)
+    prove has_clash_at(listed, range, clash)
   }
 }

@@ -127,41 +127,17 @@ pub fn Directory.clashing_at(self, range: Range, clash: Clash) -> List<Entry> {
   claim result.is_empty() == not clash_spec.has_clash_at(@entries, range, clash)
 
   around = @around(range)
-  own = around.filter(entry => entry.range == range)
-  involved = around.filter(
-    entry => own.any(inner => clash.is_between(inner, entry))
-      or (entry.range == range and around.any(outer => clash.is_between(entry, outer)))
-  )
-
-  prove every inner in @entries {
-    every outer in @entries {
-      if inner.range == range and clash.is_between(inner, outer) {
-        own.has(inner) and around.has(inner) and around.has(outer)
-      }
-    }
+  prove every entry in around { @entries.has(entry) and entry.range.contains_net(range) }
+  involved = match clash {
+    :conflict => entries.conflicts_at(around, range)
+    :remote_desk => entries.remote_desks_at(around, range)
   }
 
-  prove every entry in around { @entries.has(entry) }
-  prove every entry in own { @entries.has(entry) }
-  prove every inner in @entries {
-    every outer in @entries {
-      if inner.range == range and clash.is_between(inner, outer) {
-        involved.has(inner) and involved.has(outer)
-      }
-    }
+  prove every entry: Entry {
+    involved.has(entry) == clash_spec.is_involved(around, range, clash, entry)
   }
 
-  prove every entry in involved {
-    @entries.has(entry) and any other in @entries {
-      clash.is_between(entry, other) or clash.is_between(other, entry)
-    }
-  }
-
-  prove involved.is_empty() or any inner in own {
-    any outer in around { clash.is_between(inner, outer) }
-  }
-
-  proof clash_spec.search_test_is_right(clash)
+  proof clash_spec.involved_are_both_sides(@entries, around, involved, range, clash)
   involved
 }
 

@@ -33,25 +33,69 @@ pub fn are_in_conflict(a: Entry, b: Entry) -> Bool {
   a.contradicts(b) or b.contradicts(a)
 }
 
-// Whether these two, which may be one entry, give a remote-access range a fixed place. A pool may
-// be carved out of a wider office range, unless that range is one room's.
-pub fn Entry.pins_remote(self, outer: Entry) -> Bool {
-  outer.range.contains_net(@range) and match (@kind, outer.kind) {
-    (:office, :office) => false
-    (:office, :remote) => true
-    (:remote, :office) => outer.place.names_a(:room)
-    (:remote, :remote) => self == outer and not @place.is_anywhere()
-  }
-}
-
 // The ways in which an entry can be at odds with one whose range contains its own.
 pub type Clash = conflict | remote_desk
 
-pub fn Clash.is_between(self, inner: Entry, outer: Entry) -> Bool {
-  match self {
-    :conflict => inner.contradicts(outer)
-    :remote_desk => inner.pins_remote(outer)
+// Of the entries whose ranges contain `range`, returns both sides of each conflict that's there.
+pub fn conflicts_at(around: [Entry], range: Range) -> List<Entry> {
+  claim if around.all(entry => entry.range.contains_net(range)) {
+    every entry: Entry {
+      result.has(entry) == clash_spec.is_involved(around, range, :conflict, entry)
+    }
   }
+
+  // Few places contain any one place, so each search ends soon, even if a range has many rows.
+  offices = around.filter(entry => entry.kind == :office)
+  own = offices.filter(entry => entry.range == range)
+  involved = offices.filter(
+    entry => own.any(inner => inner.contradicts(entry))
+      or (entry.range == range and offices.any(outer => entry.contradicts(outer)))
+  )
+
+  prove every entry in offices { around.has(entry) }
+  prove every entry in own { around.has(entry) and entry.range == range }
+  prove every inner in around {
+    every outer in around {
+      if inner.range == range and inner.contradicts(outer) {
+        own.has(inner) and offices.has(inner) and offices.has(outer)
+      }
+    }
+  }
+
+  prove every inner in around {
+    every outer in around {
+      if inner.range == range and inner.contradicts(outer) {
+        involved.has(inner) and involved.has(outer)
+      }
+    }
+  }
+
+  prove every entry in involved {
+    around.has(entry) and any other in around {
+      (entry.range == range or other.range == range) and are_in_conflict(entry, other)
+    }
+  }
+
+  involved
+}
+
+// Likewise returns the entries that give a remote-access range a fixed place, and that range's.
+// A pool may be carved out of a wider office range, unless that range is one room's.
+pub fn remote_desks_at(around: [Entry], range: Range) -> List<Entry> {
+  claim if around.all(entry => entry.range.contains_net(range)) {
+    every entry: Entry {
+      result.has(entry) == clash_spec.is_involved(around, range, :remote_desk, entry)
+    }
+  }
+
+  is_office = around.any(entry => entry.kind == :office and entry.range == range)
+  is_pool = around.any(entry => entry.kind == :remote and entry.range == range)
+  is_in_pool = around.any(entry => entry.kind == :remote)
+  is_in_room = around.any(entry => entry.kind == :office and entry.place.names_a(:room))
+  around.filter(entry => match entry.kind {
+    :office => (entry.range == range and is_in_pool) or (is_pool and entry.place.names_a(:room))
+    :remote => is_office or (entry.range == range and (is_in_room or not entry.place.is_anywhere()))
+  })
 }
 
 // Returns the entries that conflict with one of the others.
