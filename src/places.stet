@@ -11,7 +11,8 @@ pub data Part { level: Level, name: Text }
 
 // A place is named from the outside in. It leaves out the levels that it doesn't have, so a lone
 // office has no campus. With no parts at all it's "anywhere", which contains every place.
-pub data Place { parts: List<Part> }
+// The parts are shared, since a crowded range's places are copied for each range inside it.
+pub data Place { parts: Frozen<List<Part>> }
 
 // Builds a place from a name for each level. A level whose name is empty is left out.
 pub fn Place.named(campus: Str, building: Str = "", floor: Str = "", room: Str = "") -> Place {
@@ -28,7 +29,7 @@ pub fn Place.named(campus: Str, building: Str = "", floor: Str = "", room: Str =
     Part { level: :room, name: room },
   ]
 
-  Place { parts: parts.filter(part => not part.name.is_empty()) }
+  Place { parts: Frozen.of(parts.filter(part => not part.name.is_empty())) }
 }
 
 spec fn part_if_named(level: Level, name: Str) -> [Part] {
@@ -58,7 +59,9 @@ pub fn enclosing(places: [Place]) -> Place {
 
   var shared = places[0]
   for place in places {
-    shared = Place { parts: shared.parts.common_prefix(place.parts) }
+    if not shared.contains(place) {
+      shared = Place { parts: Frozen.of(copy shared.parts.common_prefix(place.parts)) }
+    }
   }
 
   shared
