@@ -3,7 +3,9 @@ import cli
 import io
 import printf
 import system
+import ./answer_spec
 import ./audit { Outcome }
+import ./entries { Answer }
 import ./phones { Phone }
 import ./range_table { RangeTable }
 import ./ranges
@@ -74,6 +76,21 @@ fn check(file: cli.File, options: CheckOptions) -> Outcome {
 }
 
 fn locate(file: cli.File, customer: Str, address_text: Str) -> Outcome {
+  // It prints what the rules give for this file, customer and address, and nothing else.
+  claim if succeeds {
+    any load_table(named) returned table {
+      identical(named, file) and any ranges.read_all(texts) returned readings {
+        texts == [sheets.tidy(address_text)]
+          and readings.first()?.address() is some(address)
+          and any answer: Answer {
+            table.gives(range_table.customer_key(customer), address, answer)
+              and result.lines == ["{answer}"]
+              and result.has_faults == answer_spec.leaves_caller_lost(answer)
+          }
+      }
+    }
+  }
+
   address = ranges.read_all([sheets.tidy(address_text)])[0].address()
     else fail BadInput { messages: ["\"{address_text}\" isn't one IP address"] }
 
@@ -86,6 +103,12 @@ fn run(command: Command) -> Outcome {
   claim if succeeds and command is :check(file, options) {
     any check(named, given) returned outcome {
       identical(named, file) and identical(given, options) and outcome == result
+    }
+  }
+
+  claim if succeeds and command is :locate(file, customer, address) {
+    any locate(named, name, written) returned outcome {
+      identical(named, file) and name == customer and written == address and outcome == result
     }
   }
 
