@@ -37,9 +37,29 @@ fn load<T: Owned>(file: cli.File, parse: fn(Str) -> T fails Unreadable) -> T {
   }
 }
 
-fn load_table(file: cli.File) -> RangeTable { load(file, RangeTable.read) }
+fn load_table(file: cli.File) -> RangeTable {
+  claim fails == (io.read_text failed _ or RangeTable.read failed _)
+  claim if succeeds {
+    any io.read_text(path, _) returned text {
+      identical(path, file.path())
+        and any RangeTable.read(given) returned table { given == text and identical(table, result) }
+    }
+  }
 
-fn load_phones(file: cli.File) -> List<Phone> { load(file, phones.read) }
+  load(file, text => RangeTable.read(text))
+}
+
+fn load_phones(file: cli.File) -> List<Phone> {
+  claim fails == (io.read_text failed _ or phones.read failed _)
+  claim if succeeds {
+    any io.read_text(path, _) returned text {
+      identical(path, file.path())
+        and any phones.read(given) returned listed { given == text and listed == result }
+    }
+  }
+
+  load(file, text => phones.read(text))
+}
 
 fn check(file: cli.File, options: CheckOptions) -> Outcome {
   // The report is on the files that were named, each in its own role.
@@ -69,6 +89,8 @@ fn check(file: cli.File, options: CheckOptions) -> Outcome {
     any audit.report(_, _, _) returned outcome { outcome == result }
   }
 
+  claim if load_table failed _ or load_phones failed _ { fails }
+
   table = load_table(file)
   previous = options.previous.map(named => load_table(named))
   inventory = options.phones.map(named => load_phones(named))
@@ -91,6 +113,8 @@ fn locate(file: cli.File, customer: Str, address_text: Str) -> Outcome {
     }
   }
 
+  claim if load_table failed _ or load_phones failed _ { fails }
+
   address = ranges.read_all([sheets.tidy(address_text)])[0].address()
     else fail BadInput { messages: ["\"{address_text}\" isn't one IP address"] }
 
@@ -112,6 +136,8 @@ fn run(command: Command) -> Outcome {
     }
   }
 
+  claim if load_table failed _ or load_phones failed _ { fails }
+
   match command {
     :check(file, options) => check(file, options)
     :locate(file, customer, address) => locate(file, customer, address)
@@ -129,6 +155,22 @@ fn print(lines: [Text]) fails io.Error {
 
   // Names come from customers, so they mustn't be able to redraw the terminal.
   io.with_stdout(add => for line in lines { add("{printf.replace_control_chars(line)}\n") })
+}
+
+// Prints the outcome, and returns the exit code.
+fn finish(outcome: Outcome) -> u8 {
+  claim if print failed _ {
+    result == 3
+  } else {
+    io.printed() == printed_form(outcome.lines) and result == if outcome.has_faults { 1 } else { 0 }
+  }
+
+  print(outcome.lines) catch e {
+    complain("the output is incomplete: {e}")
+    return exit_lost_output
+  }
+
+  if outcome.has_faults { exit_faults } else { 0 }
 }
 
 fn perform(command: Command) -> u8 {
@@ -161,12 +203,7 @@ fn perform(command: Command) -> u8 {
     return exit_bad_input
   }
 
-  print(outcome.lines) catch e {
-    complain("the output is incomplete: {e}")
-    return exit_lost_output
-  }
-
-  if outcome.has_faults { exit_faults } else { 0 }
+  finish(outcome)
 }
 
 fn main() -> u8 {

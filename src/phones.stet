@@ -15,8 +15,8 @@ pub fn read(text: Str) -> List<Phone> {
   // Every phone that's written is there once, and no other is.
   claim if succeeds {
     any sheets.read(given, _) returned rows {
-      given == text and any ranges.read_all(_) returned readings {
-        every phone: Phone {
+      given == text and any ranges.read_all(texts) returned readings {
+        texts == rows.map(row => row.cells[0]) and every phone: Phone {
           result.has(phone) == any at in 0..rows.size { says(rows[at].cells, readings[at], phone) }
         }
       }
@@ -29,11 +29,20 @@ pub fn read(text: Str) -> List<Phone> {
     }
   }
 
+  // The list is refused exactly when a row names no phone.
+  claim sheets.read failed _ or any sheets.read(_, _) returned rows {
+    any ranges.read_all(_) returned readings {
+      succeeds == every at in 0..rows.size { is_readable(rows[at].cells, readings[at]) }
+    }
+  }
+
   rows = sheets.read(text, columns)
   readings = ranges.read_all(rows.map(row => row.cells[0]))
 
   var phones = List<Phone>(), problems = List<Problem>()
   for index, row in rows {
+    invariant problems.is_empty()
+      == every at in 0..index { is_readable(rows[at].cells, readings[at]) }
     invariant every phone: Phone {
       phones.has(phone) == any at in 0..index { says(rows[at].cells, readings[at], phone) }
     }
@@ -65,10 +74,14 @@ fn each_once_in_order(listed: [Phone]) -> List<Phone> {
 }
 
 // The cells are in the order of `columns`.
+spec fn is_readable(cells: [Text], reading: Reading) -> Bool {
+  [_, customer, name] = cells else return false
+  customer != "" and name != "" and reading.address() is not none
+}
+
 spec fn says(cells: [Text], reading: Reading, phone: Phone) -> Bool {
   [_, customer, name] = cells else return false
-  customer != ""
-    and name != ""
+  is_readable(cells, reading)
     and phone.customer == range_table.customer_key(customer)
     and phone.name == name
     and reading.address() == phone.address

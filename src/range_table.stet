@@ -42,6 +42,15 @@ pub fn RangeTable.read(text: Str) -> RangeTable {
     any sheets.read(given, _) returned found { given == text and found == grouped }
   }
 
+  // Each row is paired with what Python made of its own network.
+  claim before group_rows(rows, readings) {
+    any ranges.read_all(texts) returned found {
+      texts == rows.map(row => row.cells[0]) and found == readings
+    }
+  }
+
+  claim fails == (sheets.read failed _ or group_rows failed _)
+
   // The rows are large, and are freed before the index is built.
   sheet = sheets.read(text, columns)
   lines_by_customer = group_rows(sheet, ranges.read_all(sheet.map(row => row.cells[0])))
