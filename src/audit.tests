@@ -84,6 +84,14 @@ fn compare_phones(earlier: [Row], rows: [Row], owned: [(Customer, Text)]) {
   summary_at = outcome.lines.size - 1
   moved_at = outcome.lines.find_where(line => line.starts_with("changed phone: ")) else summary_at
   expect outcome.lines[moved_at..summary_at] == moved
+
+  // Each count in the summary is that of its own lines, and no line is repeated.
+  headlines = outcome.lines[..summary_at].filter(line => not line.starts_with("  "))
+  range_count = headlines.count(line => line.starts_with("changed: "))
+  fault_count = headlines.count(line => not line.starts_with("changed"))
+  expect outcome.lines[summary_at].words().filter_map(word => word.to_int())
+    == [fault_count, range_count, moved.size / 3]
+  expect Set.of(headlines).size == headlines.size
 }
 
 test "each phone's answer, fault and change match the model" (

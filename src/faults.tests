@@ -46,6 +46,12 @@ test "a conflict says where the places part" {
     == ["conflict: acme 10.1.2.0/24 {words}"]
 }
 
+test "a conflict counts the places that claim the range, and not the rows" {
+  rows = ["North,1", "North,2", "South,1", "East,1"].map(at => "acme,10.1.0.0/16,office,Main,{at},")
+  expect headlines(rows.map(row => row[..]))[0]
+    == "conflict: acme 10.1.0.0/16 is claimed by 3 buildings in campus Main"
+}
+
 test "a conflict is flagged even if a remote range hides it" {
   expect headlines([
     "acme,10.1.0.0/16,office,Main,North,,",

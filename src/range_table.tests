@@ -31,6 +31,11 @@ test "a remote range applies however its customer and its addresses are spelled"
   expect table.locate("acme inc", address("10.1.2.3")) == :remote
 }
 
+test "case is ignored beyond ASCII too, but accents aren't" {
+  expect customer_key("MÜLLER") == customer_key("Müller")
+  expect customer_key("Muller") != customer_key("Müller")
+}
+
 test "a customer whose name has a control character is refused" {
   expect problems_in(["acme,10.0.0.0/8,office,Main,North,,", "acme\x7f,10.9.0.0/16,remote,,,,"])
     == ["3: the customer has a control character"]
