@@ -2,10 +2,14 @@
 
 ## Open questions about the spec
 - **What does a table look like?** The spec gives no format. It's read as CSV, with one range on each row.
+- **Should a customer that has only remote rows be a fault?** It isn't one. But there's no list of customers, so a remote row under a misspelled name ("Acme Inc." for "Acme Inc", or the Turkish "IŞIK" for "Işık") is another customer's. Its addresses then get the real customer's office location, with no fault. Flagging such a customer would catch that, but would also fail one whose staff are all remote.
+- **Is "N/A", "-" or "unknown" a building?** Any name that isn't blank is taken as one, so such a range isn't flagged as too vague. The alternative is a list of names that count as blank.
+- **Should an empty table pass?** A table with only a header is valid and has no faults, even if the previous table had rows, which are then shown as changed. The alternative is to make it a fault when addresses lose their location.
 - **Is a narrower range with a vaguer place a conflict?** Say a /16 is on floor 2, and a /24 inside it is just "in the building". This is taken as a conflict, so the /24 resolves to the building, which is right whichever row is. The same goes for one range that's listed twice in different detail.
-- **Is a remote-access range inside an office range a fault?** A VPN pool is often carved out of a campus's, a building's or a floor's range, so that isn't one. It's a fault if the wider range is given a room. The addresses are remote either way.
+- **Is a remote-access range inside an office range a fault?** A VPN pool is often carved out of a campus's, a building's or a floor's range, so that isn't one. It's a fault if the wider range is given a room. A floor's range isn't a fault even if several narrower pools fill it, though one pool of its own size would be. The addresses are remote either way.
 - **"Whose" location would change?** The table has only ranges, so changes are shown by customer and addresses. Phones are named too if a list of them is given.
 - **May a cell span lines?** Two stray quotes, such as ditto marks, are valid CSV that swallows the rows between them, and one of those may be a remote range. So a file is refused if a row or the header spans lines and its cells hold at least a row's worth of commas, or if the header spans lines and no row follows. A real note of that shape is refused too, until commas or its line breaks are taken out. A row can still be swallowed if a line with one of the quotes also lacks some of its commas. Refusing every cell that spans lines would end that, but would refuse all notes and postal addresses of several lines.
+- **May thousands of rows give one range different places?** They may, and that's one conflict. But each range inside it is then compared with them all, which is slow if there are thousands of those too. Reporting just the wide range's conflict would be quick, but would leave the narrower ones unflagged.
 
 ## Rules that must always hold
 1. A remote-access address never gets an office location.
@@ -17,14 +21,13 @@
 7. A table with a row that can't be read gives no answers, since that row might be the one that marks an address as remote.
 
 ## Other rules
-- Spacing, invisible characters and the way that an accent was typed are ignored in every cell.
+- Extra spacing, invisible characters and the way that an accent was typed are ignored in every cell.
 - Customers' names ignore case, and are printed in lower case. Places' names don't, so "North" and "north" are flagged as two buildings.
 - A level that a row leaves blank is no part of its place. So a room with no floor isn't inside any floor, and a building with no campus isn't inside any campus.
 - An IPv4-mapped address or range, such as ::ffff:10.0.0.1, is read as IPv4. A wider IPv6 range, such as ::/0, covers no IPv4 address.
 - A range with bits set after its prefix, such as 10.1.2.3/16, can't be read, and nor can one with a zone.
 - An unreadable row in the previous table or the list of phones stops the run too. Every such row of that file is listed, unless the CSV itself is broken.
 - An option that's given twice is refused.
-- A table with only a header is valid, and has no faults.
 - A repeated row isn't a fault, and a repeated phone counts once. A phone that's listed at two addresses is checked at each.
 - Addresses that resolve only to a campus are a fault whether or not a listed phone is there.
 - An answer that keeps its place, but gains or loses a conflict, counts as changed.

@@ -24,7 +24,7 @@ The last prints `campus Main (conflict)`, and the first says why:
 | `phone` | This phone resolves to no building, is in a conflict or isn't in any range. |
 | `changed`, `changed phone` | The previous table gave another answer. This isn't a fault. |
 
-It exits with 0 if there are no faults, 1 if there are, 2 if the input can't be used and 3 if output was lost. `locate` exits with 1 for an answer that would be a `phone` fault.
+It exits with 0 if there are no faults, 1 if there are, 2 if the input can't be used and 3 if output was lost, or 141 if its reader closed the pipe. `locate` exits with 1 for an answer that would be a `phone` fault.
 
 ## The files
 They're CSV in UTF-8, with a header. Columns may come in any order, and others are ignored.
@@ -42,14 +42,15 @@ The proofs start from a file's cells and the ranges that Python made of them. Th
 
 **Reading**
 - A table is refused exactly when a row has no customer or one with a control character, no network, an unknown kind, or an office place that's incomplete. If any file is refused, the tool prints no answer and exits with 2.
-- Every row reaches its own customer, with its range, kind and place. A customer has no other rows.
+- Every row of the file that was named reaches its own customer, with its range, kind and place. A customer has no other rows.
+- A list of phones is refused exactly when a row lacks a customer, a name or one address. Otherwise each of its phones is checked once.
 
 **Answers**
 - Every address gets the answer that's described above, from its own customer's rows alone.
 - An address in a remote-access range never gets an office location.
 - If two rows put an address in separate places, any place that it's given contains them both, and is marked as a conflict.
 - Reordering or repeating rows never changes an address's answer.
-- A listed phone gets the answer that `locate` looks up for its customer and address.
+- `locate` prints that answer for the customer and address that it's given, and a listed phone gets the same one. Unless output is lost, `locate` exits with 1 if a dispatcher couldn't act on the answer, and with 0 if they could.
 
 **The report of `check`**
 - Every conflict and remote desk has a line. That includes two office rows that put one address in separate places, and any row that gives a room to a remote-access address. The claims define these apart from the code that finds them.
@@ -59,9 +60,9 @@ The proofs start from a file's cells and the ranges that Python made of them. Th
 - Unless output is lost, all of the report is printed, and it exits with 1 if there's a fault and with 0 if there's none.
 
 ## What's only tested
-- Getting cells from a file: the CSV, its headings, and tidying. So is which spellings count as one customer.
-- Python's parsing, and handing it the right cell. That it returns one well-formed block or refusal for each cell is checked on every call.
-- Reading the list of phones, and the customer and address that the `locate` command is given. So is which exit code that command chooses.
+- Getting cells from a file: the CSV, its headings, stray quotes and tidying, and refusing a file for any of those. So is which spellings count as one customer.
+- Python's parsing, and turning what it returns into a range or one address. That it returns one well-formed block or refusal for each cell is checked on every call.
+- Reading the command line.
 - The wording and order of lines, that none is repeated or made up, the summary, and what's indented under a line: a fault's rows, and a change's `was` and `now`. A slow model checks the answers, spans, phones and rows in the printed report. It's tried on tables over eight neighboring addresses, and on tables with both families, ranges from /0 to one address, and each family's first and last address.
 - That a run finishes without a crash.
-- Size. A million rows took about 11 seconds and 1.1 GB, and twice that with a previous table. Time grows with the square of the number of different rows that cover one address, and 30,000 of those took about 11 seconds.
+- Size. A million rows took about 17 seconds and 0.8 GB, and up to twice that with a previous table. Time also grows with the number of different rows for one range times the number of ranges inside it, and 4,000 of each took about 6 seconds.
