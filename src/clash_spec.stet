@@ -90,7 +90,6 @@ pub proof fn involved_are_both_sides(
   }
 
   if involved.first() is some(entry) {
-    prove involved.has(entry)
     prove is_involved(around, range, clash, entry)
     prove has_clash_at(listed, range, clash)
   }

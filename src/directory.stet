@@ -133,10 +133,6 @@ pub fn Directory.clashing_at(self, range: Range, clash: Clash) -> List<Entry> {
     :remote_desk => entries.remote_desks_at(around, range)
   }
 
-  prove every entry: Entry {
-    involved.has(entry) == clash_spec.is_involved(around, range, clash, entry)
-  }
-
   proof clash_spec.involved_are_both_sides(@entries, around, involved, range, clash)
   involved
 }

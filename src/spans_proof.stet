@@ -29,8 +29,6 @@ proof fn pieces_are_uniform(starts: [Addr], listed: [Range], index: Int, address
   prove every range in listed {
     range.contains_exact(starts[index]) == range.contains_exact(address)
   } by {
-    address_spec.range_is_interval(range, address)
-
     // A range is an interval whose edges are starts, and no start lies between these two.
     address_spec.range_is_interval(range, address)
     address_spec.range_is_interval(range, starts[index])
