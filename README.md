@@ -42,7 +42,7 @@ The proofs start from a file's cells and the ranges that Python made of them. Th
 
 **Reading**
 - A table is refused exactly when a row has no customer or one with a control character, no network, an unknown kind, or an office place that's incomplete. If any file is refused, the tool prints no answer and exits with 2.
-- Every row of the file that was named reaches its own customer, with its range, kind and place. A customer has no other rows.
+- Every row that's read from the named file reaches its own customer, with its range, kind and place. A customer has no other rows.
 - A list of phones is refused exactly when a row lacks a customer, a name or one address. Otherwise each of its phones is checked once.
 
 **Answers**
