@@ -227,3 +227,44 @@ test "a phone that's listed twice is reported and counted once" with scenarios {
       == printed(1, [`phone: acme "Al" at 10.0.0.1 has no location (not listed)`, "1 fault"])
   })
 }
+
+test "a remote range under a misspelled customer is a fault, and no answer changes" with scenarios {
+  rows: List<Str> = ["Acme Inc,10.0.0.0/16,office,Main,North,,", "Acme Inc.,10.0.1.0/24,remote,,,,"]
+  with_table(rows, () => {
+    expect run_command("check table.csv") == printed(1, [
+      "no office: acme inc. has only remote rows",
+      "  line 3: 10.0.1.0/24 remote",
+      "1 fault",
+    ])
+
+    expect run_command("locate table.csv 'Acme Inc' 10.0.1.1")
+      == printed(0, ["campus Main, building North"])
+    expect run_command("locate table.csv 'Acme Inc.' 10.0.1.1") == printed(0, ["remote access"])
+  })
+}
+
+test "having no office is a customer's first fault, unless it has a listed phone" with scenarios {
+  rows: List<Str> = [
+    "acme,10.0.0.0/16,office,Main,,,",
+    "ACME,10.0.9.0/24,remote,,,,",
+    "acem,10.2.0.0/24,remote,Main,North,,",
+    "acem,10.1.0.0/24,remote,,,,",
+    "Homeworks,10.0.0.0/8,remote,,,,",
+    "acem,10.1.0.0/16,remote,,,,",
+  ]
+
+  with_table(rows, () => {
+    write_file("phones.csv", "customer,phone,address\nHOMEWORKS,Ann,10.4.4.4\n")
+    expect run_command("check table.csv --phones phones.csv") == printed(1, [
+      "no office: acem has only remote rows",
+      "  line 7: 10.1.0.0/16 remote",
+      "  line 5: 10.1.0.0/24 remote",
+      "  line 4: 10.2.0.0/24 remote at campus Main, building North",
+      "remote desk: acem 10.2.0.0/24 is remote access, but is given a fixed place",
+      "  line 4: 10.2.0.0/24 remote at campus Main, building North",
+      "too vague: acme 10.0.0.0-10.0.8.255 resolves only to campus Main",
+      "too vague: acme 10.0.10.0-10.0.255.255 resolves only to campus Main",
+      "4 faults",
+    ])
+  })
+}
