@@ -52,6 +52,16 @@ pub spec fn flags_every_lost_phone(outcome: Outcome, table: RangeTable, listed: 
   }
 }
 
+// A remote row protects nobody unless an office row or a phone is under the same customer.
+pub spec fn has_no_stray_remote_row(table: RangeTable, listed: [Phone]) -> Bool {
+  every customer: Text {
+    if any row in table.entries_of(customer) { row.kind == :remote } {
+      any row in table.entries_of(customer) { row.kind == :office }
+        or any phone in listed { phone.customer == customer }
+    }
+  }
+}
+
 pub spec fn has_real_fault(table: RangeTable, inventory: List<Phone>?) -> Bool {
   any fault: Fault {
     fault.is_true_of(table)
