@@ -2,7 +2,6 @@
 
 ## Open questions about the spec
 - **What does a table look like?** The spec gives no format. It's read as CSV, with one range on each row.
-- **Should a customer that has only remote rows be a fault?** It isn't one. But there's no list of customers, so a remote row under a misspelled name ("Acme Inc." for "Acme Inc", or the Turkish "IŞIK" for "Işık") is another customer's. Its addresses then get the real customer's office location, with no fault. Flagging such a customer would catch that, but would also fail one whose staff are all remote.
 - **Is "N/A", "-" or "unknown" a building?** Any name that isn't blank is taken as one, so such a range isn't flagged as too vague. The alternative is a list of names that count as blank.
 - **Should an empty table pass?** A table with only a header is valid and has no faults, even if the previous table had rows, which are then shown as changed. The alternative is to make it a fault when addresses lose their location.
 - **Is a narrower range with a vaguer place a conflict?** Say a /16 is on floor 2, and a /24 inside it is just "in the building". This is taken as a conflict, so the /24 resolves to the building, which is right whichever row is. The same goes for one range that's listed twice in different detail.
@@ -19,6 +18,8 @@
 5. An address whose entries agree gets the most exact place that they give, and only from its own customer's rows.
 6. Every address whose answer would change from the previous table is shown.
 7. A table with a row that can't be read gives no answers, since that row might be the one that marks an address as remote.
+8. A table never passes `check` if it has a customer with only remote rows and no listed phone.
+9. A table with none of the faults that README.md lists passes.
 
 ## Other rules
 - Extra spacing, invisible characters and the way that an accent was typed are ignored in every cell.
@@ -31,5 +32,6 @@
 - A repeated row isn't a fault, and a repeated phone counts once. A phone that's listed at two addresses is checked at each.
 - Addresses that resolve only to a campus are a fault whether or not a listed phone is there.
 - An answer that keeps its place, but gains or loses a conflict, counts as changed.
-- A fault lists all of its own range's rows, but at most five for each wider range. Every row at fault is listed under some fault.
+- A conflict or a remote desk lists all of its own range's rows, but at most five for each wider range. Every row at fault is listed under some fault.
+- `no office` comes first among its customer's faults. It lists all of that customer's rows, by address and then wider first. Rows for one range keep the file's order.
 - Control characters aren't ignored. A table's row can't be read if its customer has one, and in other names they're printed as U+FFFD.

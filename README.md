@@ -18,11 +18,14 @@ The last prints `campus Main (conflict)`, and the first says why:
 
 | A line that begins with | Means |
 |-|-|
+| `no office` | All of this customer's rows are remote, and `--phones` lists none of its phones. Its name may be a misspelling of another's. |
 | `conflict` | A range is inside another, or equal to it, but its place isn't inside the other's. |
 | `remote desk` | A remote row names a place, an office range is inside a remote one, or a remote range is inside a room's. |
 | `too vague` | These office addresses resolve to no building. |
 | `phone` | This phone resolves to no building, is in a conflict or isn't in any range. |
 | `changed`, `changed phone` | The previous table gave another answer. This isn't a fault. |
+
+Spellings are never guessed at, and names are never joined. So a misspelling that's also on an office row or a listed phone isn't caught. A customer that really has no office passes once one of its phones is listed.
 
 It exits with 0 if there are no faults, 1 if there are, 2 if the input can't be used and 3 if output was lost, or 141 if its reader closed the pipe. `locate` exits with 1 for an answer that would be a `phone` fault.
 
@@ -53,6 +56,7 @@ The proofs start from a file's cells and the ranges that Python made of them. Th
 - `locate` prints that answer for the customer and address that it's given, and a listed phone gets the same one. Unless output is lost, `locate` exits with 1 if a dispatcher couldn't act on the answer, and with 0 if they could.
 
 **The report of `check`**
+- Every customer that has only remote rows and no listed phone has a `no office` line. So in a table that passes, each remote row's customer also has an office row or a listed phone.
 - Every conflict and remote desk has a line. That includes two office rows that put one address in separate places, and any row that gives a room to a remote-access address. The claims define these apart from the code that finds them.
 - Every address that resolves to no building is in a `too vague` line, and every listed phone that a dispatcher couldn't act on has a `phone` line.
 - Every address whose answer differs from the previous table's is in a `changed` line, and every such listed phone has a `changed phone` line.

@@ -9,6 +9,7 @@ import ./report_spec
 pub data Outcome { lines: List<Text>, has_faults: Bool }
 
 pub fn report(table: RangeTable, previous: RangeTable?, inventory: List<Phone>?) -> Outcome {
+  claim report_spec.flags_every_missing_office(result, table, inventory else [])
   claim report_spec.flags_every_clash(result, table)
   claim report_spec.flags_every_vague_address(result, table)
   claim if inventory is some(listed) { report_spec.flags_every_lost_phone(result, table, listed) }
@@ -17,7 +18,7 @@ pub fn report(table: RangeTable, previous: RangeTable?, inventory: List<Phone>?)
   claim result.has_faults or report_spec.has_no_stray_remote_row(table, inventory else [])
 
   // A sound table isn't held up.
-  claim if result.has_faults { report_spec.has_real_fault(table, inventory) }
+  claim if result.has_faults { report_spec.has_real_fault(table, inventory else []) }
 
   claim if previous is some(earlier) {
     report_spec.shows_every_change(result.lines, earlier, table)
@@ -27,7 +28,7 @@ pub fn report(table: RangeTable, previous: RangeTable?, inventory: List<Phone>?)
     report_spec.shows_every_changed_phone(result.lines, earlier, table, listed)
   }
 
-  var found = faults.in_table(table)
+  var found = faults.in_table(table, inventory else [])
   if inventory is some(listed) { found.append(faults.in_phones(table, listed)) }
 
   prove every customer: Text { faults.flags_clashes(found, table, customer) }

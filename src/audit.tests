@@ -79,7 +79,13 @@ fn compare_phones(earlier: [Row], rows: [Row], owned: [(Customer, Text)]) {
 
   outcome = report(table, table_of(earlier), listed)
   expect outcome.lines.filter(line => line.starts_with("phone: ")) == lost
-  expect outcome.has_faults == (report(table, none, none).has_faults or not lost.is_empty())
+
+  owners = owned.map(((customer, _)) => customer)
+  expect outcome.has_faults == (model.fails_check(rows, owners) or not lost.is_empty())
+  expect outcome.lines.filter(line => line.starts_with("no office: "))
+    == Customer.all
+      .filter(customer => model.has_no_office(rows, owners, customer))
+      .map(customer => "no office: {customer} has only remote rows")
 
   summary_at = outcome.lines.size - 1
   moved_at = outcome.lines.find_where(line => line.starts_with("changed phone: ")) else summary_at
@@ -150,19 +156,37 @@ test "changes match the model on wide tables" (
   compare_changes(wide_rows(removed + kept), wide_rows(kept + added), hosts)
 }
 
+// Returns the line numbers of the rows that are listed under the faults with this label.
+fn rows_under(lines: [Text], label: Str) -> List<Int> {
+  var numbers = List<Int>(), is_wanted = false
+  for line in lines {
+    if not line.starts_with("  ") { is_wanted = line.starts_with(label) }
+    if is_wanted and line.strip_prefix("  line ") is some(rest) {
+      numbers.push(rest.cut(':').0.to_int() else panic("that's a line number"))
+    }
+  }
+
+  numbers
+}
+
 fn compare_flagged_rows(rows: [Row]) {
   // A row that's repeated is shown once, by its first line.
   distinct = rows.group_by(row => row.csv()).values().map(group => group[0])
   outcome = report(table_of(distinct), none, none)
+  clashing = rows_under(outcome.lines, "conflict: ") + rows_under(outcome.lines, "remote desk: ")
   for index, row in distinct {
-    expect outcome.lines.any(line => line.starts_with("  line {index + 2}:"))
-      == model.is_at_fault(distinct, row)
+    expect clashing.has(index + 2) == model.is_at_fault(distinct, row)
   }
 
-  has_vague_address = model.landmarks(rows)
-    .any(host => Customer.all.any(customer => model.is_vague(model.answer(rows, customer, host))))
+  // The model's blocks sort by address, and then wider first.
+  for customer in Customer.all {
+    expect rows_under(outcome.lines, "no office: {customer} ").map(line => distinct[line - 2])
+      == distinct
+        .filter(row => row.customer == customer and model.has_no_office(rows, [], customer))
+        .sorted_by(row => row.block[..])
+  }
 
-  expect outcome.has_faults == (has_vague_address or rows.any(row => model.is_at_fault(rows, row)))
+  expect outcome.has_faults == model.fails_check(rows, [])
 }
 
 test "the rows that are flagged are those that the model faults" (

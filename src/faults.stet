@@ -14,6 +14,7 @@ import ./spans { Run, Span }
 const max_rows_per_wider_range = 5
 
 pub type Fault =
+  | no_office(customer: Text, rows: List<Text>)
   | clash(customer: Text, Range, Clash, Evidence)
   | too_vague(customer: Text, Span, Answer)
   | lost_phone(Phone, Answer)
@@ -23,6 +24,7 @@ pub data Evidence { summary: Text, rows: List<Text> }
 
 pub fn Fault.headline(self) -> Text {
   match self {
+    :no_office(customer, _) => "no office: {customer} has only remote rows"
     :clash(customer, range, :conflict, evidence) =>
       "conflict: {customer} {range} {evidence.summary}"
     :clash(customer, range, :remote_desk, evidence) =>
@@ -33,13 +35,36 @@ pub fn Fault.headline(self) -> Text {
 }
 
 fn Fault.details(self) -> [Text] {
-  if self is :clash(_, _, _, evidence) { evidence.rows } else { [] }
+  match self {
+    :no_office(_, rows) => rows
+    :clash(_, _, _, evidence) => evidence.rows
+    else => []
+  }
 }
 
 pub fn Fault.lines(self) -> List<Text> {
   claim result.has(@headline())
 
   [@headline()] + @details().map(detail => "  {detail}")
+}
+
+pub spec fn lacks_office(table: RangeTable, listed: [Phone], customer: Str) -> Bool {
+  table.entries_of(customer).size > 0
+    and every entry in table.entries_of(customer) { entry.kind == :remote }
+    and every phone in listed { phone.customer != customer }
+}
+
+pub spec fn Fault.says_no_office(self, customer: Str) -> Bool {
+  self is :no_office(name, _) and name == customer
+}
+
+pub spec fn flags_missing_office(
+  found: [Fault],
+  table: RangeTable,
+  listed: [Phone],
+  customer: Str,
+) -> Bool {
+  not lacks_office(table, listed, customer) or any fault in found { fault.says_no_office(customer) }
 }
 
 pub spec fn Fault.flags(self, customer: Str, range: Range, clash: Clash) -> Bool {
@@ -77,35 +102,49 @@ pub spec fn flags_vague_addresses(found: [Fault], table: RangeTable, customer: S
   }
 }
 
-// Whether the table really has this fault.
-pub spec fn Fault.is_true_of(self, table: RangeTable) -> Bool {
+// Whether the table, with these phones, really has this fault.
+pub spec fn Fault.is_true_of(self, table: RangeTable, listed: [Phone]) -> Bool {
   match self {
+    :no_office(customer, _) => lacks_office(table, listed, customer)
     :clash(customer, range, clash, _) => has_clash_at(table.entries_of(customer), range, clash)
     :too_vague(customer, span, answer) => lacks_building(answer)
       and span.holds(span.first)
       and every address: Addr {
         if span.holds(address) { table.gives(customer, address, answer) }
       }
-    :lost_phone(phone, answer) =>
-      table.gives(phone.customer, phone.address, answer) and leaves_caller_lost(answer)
+    :lost_phone(phone, answer) => listed.has(phone)
+      and table.gives(phone.customer, phone.address, answer)
+      and leaves_caller_lost(answer)
   }
 }
 
-pub spec fn are_table_faults(found: [Fault], table: RangeTable) -> Bool {
-  every fault in found { fault.is_true_of(table) and fault is not :lost_phone(_, _) }
+// Whether the table has these faults, whichever phones are listed.
+spec fn are_table_faults(found: [Fault], table: RangeTable) -> Bool {
+  every fault in found {
+    fault is :clash(_, _, _, _) | :too_vague(_, _, _) and fault.is_true_of(table, [])
+  }
 }
 
-// Returns each customer's clashes and then its vague addresses, both in order of address.
-pub fn in_table(table: RangeTable) -> List<Fault> {
+// For each customer, returns its lack of an office, its clashes and then its vague addresses. The
+// last two are in order of address.
+pub fn in_table(table: RangeTable, listed: [Phone]) -> List<Fault> {
+  claim every customer: Text { flags_missing_office(result, table, listed, customer) }
   claim every customer: Text { flags_clashes(result, table, customer) }
   claim every customer: Text { flags_vague_addresses(result, table, customer) }
-  claim are_table_faults(result, table)
+  claim every fault in result { fault.is_true_of(table, listed) }
 
   customers = table.customers.keys().sorted()
+  phone_owners = Set.of(listed.map(phone => phone.customer))
   var found = List<Fault>()
   for at, customer in customers {
+    invariant every done in customers[..at] { flags_missing_office(found, table, listed, done) }
     invariant every done in customers[..at] { flags_clashes(found, table, done) }
     invariant every done in customers[..at] { flags_vague_addresses(found, table, done) }
+
+    // Some customers really have no office, and a listed phone shows that the name is one's.
+    if not phone_owners.has(customer) and missing_office(table, customer) is some(fault) {
+      found.push(fault)
+    }
 
     found.append(clashes(table, customer) + vague_spans(table, customer))
   }
@@ -128,7 +167,7 @@ pub fn in_phones(table: RangeTable, listed: [Phone]) -> List<Fault> {
   }
 
   claim every fault in result {
-    fault is :lost_phone(phone, _) and listed.has(phone) and fault.is_true_of(table)
+    fault is :lost_phone(_, _) and fault.is_true_of(table, listed)
   }
 
   answers = phones.locate_all(table, listed)
@@ -139,6 +178,16 @@ pub fn in_phones(table: RangeTable, listed: [Phone]) -> List<Fault> {
   }
 
   found
+}
+
+// Remote rows with no office beside them may be another customer's, under a misspelled name.
+fn missing_office(table: RangeTable, customer: Str) -> Fault? {
+  listing = table.listing(customer)
+  if listing.directory.entries.any(entry => entry.kind == :office) { return none }
+
+  var pools = copy listing.directory.entries
+  pools.sort_with((a, b) => a.range.is_before(b.range))
+  Fault.no_office(customer, pools.map(entry => describe_row(entry, listing.lines[entry])))
 }
 
 fn clashes(table: RangeTable, customer: Str) -> List<Fault> {

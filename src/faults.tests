@@ -1,12 +1,12 @@
-import ./samples { table_text }
+import ./samples { address, table_text }
 
-fn report(rows: [Str]) -> List<Text> {
-  in_table(RangeTable.read(table_text(rows))).flat_map(fault => fault.lines())
+fn faults_in(rows: [Str], listed: [Phone] = []) -> List<Fault> {
+  in_table(RangeTable.read(table_text(rows)), listed)
 }
 
-fn headlines(rows: [Str]) -> List<Text> {
-  in_table(RangeTable.read(table_text(rows))).map(fault => fault.headline())
-}
+fn report(rows: [Str]) -> List<Text> { faults_in(rows).flat_map(fault => fault.lines()) }
+
+fn headlines(rows: [Str]) -> List<Text> { faults_in(rows).map(fault => fault.headline()) }
 
 test "places that nest as their ranges do have no faults" {
   expect report([
@@ -63,6 +63,8 @@ test "a conflict is flagged even if a remote range hides it" {
 
 test "a remote row that names a place is flagged" {
   expect report(["acme,10.9.0.0/16,remote,Main,North,2,201"]) == [
+    "no office: acme has only remote rows",
+    "  line 2: 10.9.0.0/16 remote at campus Main, building North, floor 2, room 201",
     "remote desk: acme 10.9.0.0/16 is remote access, but is given a fixed place",
     "  line 2: 10.9.0.0/16 remote at campus Main, building North, floor 2, room 201",
   ]
@@ -88,8 +90,7 @@ test "a range's many rows are shown in full just once" {
   var rows: List<Text> = ["acme,10.1.0.0/16,office,Main,North,,"]
   for number in 0..8 { rows.push("acme,10.0.0.0/8,office,Main,B{number},,") }
 
-  [wide, narrow, _vague] =
-    in_table(RangeTable.read(table_text(rows.map(row => row[..])))) else panic("three faults")
+  [wide, narrow, _vague] = faults_in(rows.map(row => row[..])) else panic("three faults")
   expect wide.details().size == 8
   expect narrow.details()[5..]
     == ["and 3 more for 10.0.0.0/8", "line 2: 10.1.0.0/16 office at campus Main, building North"]
@@ -131,4 +132,22 @@ test "a conflict can leave addresses with no location" {
     "conflict: acme 10.1.0.0/16 is claimed by 2 buildings",
     "too vague: acme 10.1.0.0/16 has no location (conflict)",
   ]
+}
+
+test "a customer with no office has all its rows listed, by address and then wider first" {
+  var rows: List<Text> = ["acme,::/0,remote,,,,", "acme,10.0.0.0/24,remote,,,,"]
+  for number in 0..6 { rows.push("acme,10.0.0.0/8,remote,,B{number},,") }
+  rows.append(["acme,9.0.0.1,remote,,,,", "ACME,10.0.0.0/24,remote,,,,"])
+
+  expect faults_in(rows.map(row => row[..]))[0].details()
+    == ["line 10: 9.0.0.1/32 remote"]
+      + List.filled_by(6, n => "line {n + 4}: 10.0.0.0/8 remote at building B{n}")
+      + ["line 3 (and 1 more like it): 10.0.0.0/24 remote", "line 2: ::/0 remote"]
+}
+
+test "only a customer's own phone excuses it from having an office, at any address" {
+  rows: List<Str> = ["acme,10.9.0.0/16,remote,,,,", "birch,10.9.0.0/16,remote,,,,"]
+  phone = Phone { customer: "acme", name: "Al", address: address(each("10.9.0.1", "::1")) }
+  expect faults_in(rows, [phone]).map(fault => fault.headline())
+    == ["no office: birch has only remote rows"]
 }

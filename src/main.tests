@@ -118,10 +118,11 @@ test "a reader that goes away ends the tool with 141" with scenarios {
 }
 
 test "check exits with 1 only if there's a fault" with scenarios {
-  with_table(["acme,10.9.0.0/16,remote,,,,"], () => {
+  depot = "acme,10.1.0.0/16,office,,Depot,,"
+  with_table(["acme,10.9.0.0/16,remote,,,,", depot], () => {
     expect run_command("check table.csv") == printed(0, ["0 faults"])
 
-    write_file("table.csv", table_text(["acme,10.9.0.0/16,remote,Main,,,"]))
+    write_file("table.csv", table_text(["acme,10.9.0.0/16,remote,Main,,,", depot]))
     expect run_command("check table.csv") == printed(1, [
       "remote desk: acme 10.9.0.0/16 is remote access, but is given a fixed place",
       "  line 2: 10.9.0.0/16 remote at campus Main",

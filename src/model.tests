@@ -66,6 +66,18 @@ pub fn is_at_fault(rows: [Row], row: Row) -> Bool {
     or rows.any(other => disagree(row, other) or gives_desk(row, other) or gives_desk(other, row))
 }
 
+pub fn has_no_office(rows: [Row], phone_owners: [Customer], customer: Customer) -> Bool {
+  own = rows.filter(row => row.customer == customer)
+  not own.is_empty() and spots_of(own).is_empty() and not phone_owners.has(customer)
+}
+
+pub fn fails_check(rows: [Row], phone_owners: [Customer]) -> Bool {
+  hosts = landmarks(rows)
+  rows.any(row => is_at_fault(rows, row))
+    or Customer.all.any(customer => has_no_office(rows, phone_owners, customer))
+    or Customer.all.any(customer => hosts.any(host => is_vague(answer(rows, customer, host))))
+}
+
 pub fn is_vague(words: Str) -> Bool {
   words is "campus Main" | "campus Main (conflict)" | "no location (conflict)"
 }

@@ -15,7 +15,9 @@ const columns: List<Str> = ["network", "customer", "kind", "campus", "building",
 // Customers reuse the same private ranges, so each has its own listing. `lines` says where in the
 // file each entry was written.
 pub data Listing { directory: Directory, lines: Map<Entry, List<Int>> }
+
 pub type RangeTable { pub readonly customers: Map<Text, Listing> }
+  claim every _, listing in @customers { listing.directory.entries.size > 0 }
 
 const no_rows = Listing { directory: Directory.of([]), lines: Map() }
 
@@ -66,6 +68,10 @@ fn group_rows(rows: [Row], readings: [Reading]) -> LinesByCustomer {
   proved require readings.size == rows.size
   claim succeeds == every at in 0..rows.size { is_readable(rows[at].cells, readings[at]) }
   claim if succeeds {
+    every _, lines in result { not lines.is_empty() }
+  }
+
+  claim if succeeds {
     every customer: Text {
       every entry: Entry {
         is_listed(result, customer, entry) == is_written(rows, readings, customer, entry)
@@ -102,6 +108,7 @@ spec fn is_listed(lines_by_customer: LinesByCustomer, customer: Text, entry: Ent
 }
 
 fn RangeTable.indexing(lines_by_customer: LinesByCustomer) -> RangeTable {
+  proved require every _, lines in lines_by_customer { not lines.is_empty() }
   claim every customer: Text {
     every entry: Entry {
       result.entries_of(customer).has(entry) == is_listed(lines_by_customer, customer, entry)

@@ -14,6 +14,18 @@ pub spec fn reports(outcome: Outcome, fault: Fault) -> Bool {
   outcome.has_faults and outcome.lines.has(fault.headline())
 }
 
+pub spec fn flags_every_missing_office(
+  outcome: Outcome,
+  table: RangeTable,
+  listed: [Phone],
+) -> Bool {
+  every customer: Text {
+    if faults.lacks_office(table, listed, customer) {
+      any fault: Fault { fault.says_no_office(customer) and reports(outcome, fault) }
+    }
+  }
+}
+
 pub spec fn flags_every_clash(outcome: Outcome, table: RangeTable) -> Bool {
   every customer: Text {
     every range: Range {
@@ -62,15 +74,8 @@ pub spec fn has_no_stray_remote_row(table: RangeTable, listed: [Phone]) -> Bool 
   }
 }
 
-pub spec fn has_real_fault(table: RangeTable, inventory: List<Phone>?) -> Bool {
-  any fault: Fault {
-    fault.is_true_of(table)
-      and if fault is :lost_phone(phone, _) {
-        inventory is some(listed) and listed.has(phone)
-      } else {
-        true
-      }
-  }
+pub spec fn has_real_fault(table: RangeTable, listed: [Phone]) -> Bool {
+  any fault: Fault { fault.is_true_of(table, listed) }
 }
 
 pub spec fn shows_every_change(lines: [Text], previous: RangeTable, table: RangeTable) -> Bool {

@@ -53,11 +53,11 @@ expect_crowded() {
   test "$(tail -n 1 out)" = "$4"
 }
 
-expect_crowded remote remote 10.0.0.0/8 "1 fault"
+expect_crowded remote remote 10.0.0.0/8 "2 faults"
 expect_crowded remote office 10.0.0.0/8 "2 faults"
 expect_crowded office remote 10.0.0.0/8 "2 faults"
 expect_crowded office office 10.0.0.0/8 "1 fault"
-expect_crowded remote remote 10.1.0.0/16 "2 faults"
+expect_crowded remote remote 10.1.0.0/16 "3 faults"
 expect_crowded remote office 10.1.0.0/16 "3 faults"
 expect_crowded office remote 10.1.0.0/16 "2 faults"
 expect_crowded office office 10.1.0.0/16 "2 faults"
