@@ -269,3 +269,42 @@ test "having no office is a customer's first fault, unless it has a listed phone
     ])
   })
 }
+
+test "a placeholder isn't a building, but may be a phone's name" with scenarios {
+  with_table(["acme,10.0.0.0/16,office,Main,N/A,,"], () => {
+    expect run_command("locate table.csv acme 10.0.0.7") == printed(1, ["campus Main"])
+
+    write_file("table.csv", table_text(["acme,10.0.0.0/16,office,Main, n/a ,-,?"]))
+    write_file("phones.csv", "customer,phone,address\nacme,Unknown,10.0.0.7\n")
+    expect run_command("check table.csv --phones phones.csv") == printed(1, [
+      "too vague: acme 10.0.0.0/16 resolves only to campus Main",
+      `phone: acme "Unknown" at 10.0.0.7 resolves only to campus Main`,
+      "2 faults",
+    ])
+
+    write_file("table.csv", table_text(["acme,10.0.0.0/16,office,Main,TBD,2,"]))
+    expect run_command("check table.csv")
+      == refused(["table.csv:2: a floor or a room needs a building"])
+  })
+}
+
+test "placeholders are blank in remote rows and in the previous table too" with scenarios {
+  rows: List<Str> = [
+    "acme,10.0.0.0/24,office,,Depot,,",
+    "acme,10.0.1.0/24,office,None,NA,-1,Unknown Hall",
+    "acme,10.9.0.0/16,remote,N/A,N/A,N/A,N/A",
+  ]
+
+  with_table(rows, () => {
+    write_file("old.csv", table_text([
+      "acme,10.0.0.0/24,office,NONE,Depot,tbd,Unknown", "acme,10.9.0.0/16,remote,,,,",
+    ]))
+
+    expect run_command("check table.csv --previous old.csv") == printed(0, [
+      "changed: acme 10.0.1.0/24",
+      "  was: no location (not listed)",
+      "  now: building NA, floor -1, room Unknown Hall",
+      "0 faults, 1 changed range",
+    ])
+  })
+}
