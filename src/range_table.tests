@@ -100,3 +100,17 @@ test "each column is read as what its heading says, in any order" {
 
   expect table.locate("acme", address("10.1.2.3")) == :located(place("Main/North/2/201"))
 }
+
+test "a name that's only like a placeholder is kept, at every level" {
+  name =
+    each("NA", "N/A 2", "N / A", "-1", "--", "\u{2013}", "??", "Unknown Hall", "TBD.", "null", "0")
+  table = RangeTable.read(table_text(["acme,10.1.0.0/16,office,{name},{name},{name},{name}"]))
+  expect table.locate("acme", address("10.1.2.3")) == :located(Place.named(name, name, name, name))
+}
+
+test "a placeholder isn't blank outside a place" {
+  word = each("N/A", "none", "unknown", "TBD", "-", "?")
+  table = RangeTable.read(table_text(["{word},10.1.0.0/16,office,,Depot,,"]))
+  expect table.locate(customer_key(word), address("10.1.2.3")) == :located(place("/Depot"))
+  expect problems_in([each("{word},,,,,,", ",{word},,,,,", ",,{word},,,,")]).size == 1
+}
