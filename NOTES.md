@@ -2,7 +2,6 @@
 
 ## Open questions about the spec
 - **What does a table look like?** The spec gives no format. It's read as CSV, with one range on each row.
-- **Is "N/A", "-" or "unknown" a building?** Any name that isn't blank is taken as one, so such a range isn't flagged as too vague. The alternative is a list of names that count as blank.
 - **Should an empty table pass?** A table with only a header is valid and has no faults, even if the previous table had rows, which are then shown as changed. The alternative is to make it a fault when addresses lose their location.
 - **Is a narrower range with a vaguer place a conflict?** Say a /16 is on floor 2, and a /24 inside it is just "in the building". This is taken as a conflict, so the /24 resolves to the building, which is right whichever row is. The same goes for one range that's listed twice in different detail.
 - **Is a remote-access range inside an office range a fault?** A VPN pool is often carved out of a campus's, a building's or a floor's range, so that isn't one. It's a fault if the wider range is given a room. A floor's range isn't a fault even if several narrower pools fill it, though one pool of its own size would be. The addresses are remote either way.
@@ -19,11 +18,13 @@
 6. Every address whose answer would change from the previous table is shown.
 7. A table with a row that can't be read gives no answers, since that row might be the one that marks an address as remote.
 8. A table never passes `check` if it has a customer with only remote rows and no listed phone.
-9. A table with none of the faults that README.md lists passes.
+9. A table gives the same report and answers whether a part of a place is blank or is one of the six placeholders.
+10. A table with none of the faults that README.md lists passes.
 
 ## Other rules
 - Extra spacing, invisible characters and the way that an accent was typed are ignored in every cell.
 - Customers' names ignore case, and are printed in lower case. Places' names don't, so "North" and "north" are flagged as two buildings.
+- A row is skipped if all seven of its cells are blank. So is one that has only placeholders for its place, and nothing else.
 - A level that a row leaves blank is no part of its place. So a room with no floor isn't inside any floor, and a building with no campus isn't inside any campus.
 - An IPv4-mapped address or range, such as ::ffff:10.0.0.1, is read as IPv4. A wider IPv6 range, such as ::/0, covers no IPv4 address.
 - A range with bits set after its prefix, such as 10.1.2.3/16, can't be read, and nor can one with a zone.

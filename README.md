@@ -38,6 +38,8 @@ They're CSV in UTF-8, with a header. Columns may come in any order, and others a
 
 A network is an IPv4 or IPv6 block, or one address. The kind is `office` or `remote`. An office row needs a campus or a building, and a floor or a room needs a building. A list of phones has the columns `customer,phone,address`.
 
+A campus, building, floor or room counts as blank if its whole cell is one of six placeholders: `N/A`, `none`, `unknown`, `TBD`, `-` or `?`. Case, extra spacing and invisible characters are ignored, and this goes for the previous table too. Anything else is a name, such as "NA", "-1" or "Unknown Hall". Customers' and phones' names aren't affected.
+
 An address is "remote access" if any remote range covers it. Otherwise, if rows that cover it conflict, it gets the smallest place that contains those rows' places, which may be none. Otherwise it gets the narrowest range's place.
 
 ## What's proved
@@ -46,6 +48,7 @@ The proofs start from a file's cells and the ranges that Python made of them. Th
 **Reading**
 - A table is refused exactly when a row has no customer or one with a control character, no network, an unknown kind, or an office place that's incomplete. If any file is refused, the tool prints no answer and exits with 2.
 - Every row that's read from the named file reaches its own customer, with its range, kind and place. A customer has no other rows.
+- No part of a row's place is a placeholder once it's read. Which words those are is only tested.
 - A list of phones is refused exactly when a row lacks a customer, a name or one address. Otherwise each of its phones is checked once.
 
 **Answers**
@@ -64,7 +67,7 @@ The proofs start from a file's cells and the ranges that Python made of them. Th
 - Unless output is lost, all of the report is printed, and it exits with 1 if there's a fault and with 0 if there's none.
 
 ## What's only tested
-- Getting cells from a file: the CSV, its headings, stray quotes and tidying, and refusing a file for any of those. So is which spellings count as one customer.
+- Getting cells from a file: the CSV, its headings, stray quotes and tidying, and refusing a file for any of those. So is which spellings count as one customer, and that a table with placeholders gets the same report and answers as one with blanks.
 - Python's parsing, and turning what it returns into a range or one address. That it returns one well-formed block or refusal for each cell is checked on every call.
 - Reading the command line.
 - The wording and order of lines, that none is repeated or made up, the summary, and what's indented under a line: a fault's rows, and a change's `was` and `now`. A slow model checks the answers, spans, phones and rows in the printed report. It's tried on tables over eight neighboring addresses, and on tables with both families, ranges from /0 to one address, and each family's first and last address.

@@ -14,7 +14,7 @@ pub data Phone { customer: Text, name: Text, address: Addr }
 pub fn read(text: Str) -> List<Phone> {
   // Every phone that's written is there once, and no other is.
   claim if succeeds {
-    any sheets.read(given, _) returned rows {
+    any sheets.read(given, _, _) returned rows {
       given == text and any ranges.read_all(texts) returned readings {
         texts == rows.map(row => row.cells[0]) and every phone: Phone {
           result.has(phone) == any at in 0..rows.size { says(rows[at].cells, readings[at], phone) }
@@ -30,7 +30,7 @@ pub fn read(text: Str) -> List<Phone> {
   }
 
   // The list is refused exactly when a row names no phone.
-  claim sheets.read failed _ or any sheets.read(_, _) returned rows {
+  claim sheets.read failed _ or any sheets.read(_, _, _) returned rows {
     any ranges.read_all(_) returned readings {
       succeeds == every at in 0..rows.size { is_readable(rows[at].cells, readings[at]) }
     }

@@ -11,6 +11,7 @@ import ./sheets { Problem, Row, Unreadable }
 import ./spans
 
 const columns: List<Str> = ["network", "customer", "kind", "campus", "building", "floor", "room"]
+const place_columns: List<Str> = ["campus", "building", "floor", "room"]
 
 // Customers reuse the same private ranges, so each has its own listing. `lines` says where in the
 // file each entry was written.
@@ -40,8 +41,17 @@ pub fn RangeTable.read(text: Str) -> RangeTable {
     }
   }
 
+  // No answer can send help to a place such as building "N/A".
+  claim if succeeds {
+    every customer: Text {
+      every entry in result.entries_of(customer) {
+        every part in entry.place.parts { not sheets.is_placeholder(part.name) }
+      }
+    }
+  }
+
   claim before group_rows(grouped, _) {
-    any sheets.read(given, _) returned found { given == text and found == grouped }
+    any sheets.read(given, _, _) returned found { given == text and found == grouped }
   }
 
   // Each row is paired with what Python made of its own network.
@@ -54,7 +64,7 @@ pub fn RangeTable.read(text: Str) -> RangeTable {
   claim fails == (sheets.read failed _ or group_rows failed _)
 
   // The rows are large, and are freed before the index is built.
-  sheet = sheets.read(text, columns)
+  sheet = sheets.read(text, columns, optional: place_columns)
   lines_by_customer = group_rows(sheet, ranges.read_all(sheet.map(row => row.cells[0])))
   RangeTable.indexing(lines_by_customer)
 }

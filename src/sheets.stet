@@ -3,6 +3,7 @@ import csv
 import unicode
 
 const hidden_row_message = "a quoted cell spans lines, and may hide a row"
+const placeholders: List<Str> = ["N/A", "none", "unknown", "TBD", "-", "?"]
 
 pub data Row { line: Int, cells: List<Text> }
 pub data Problem { line: Int, message: Text }
@@ -11,15 +12,27 @@ pub data Problem { line: Int, message: Text }
 pub data Unreadable { problems: List<Problem> }
 
 // Returns the tidied cells of these columns, in the order given, for each row that isn't blank.
-pub fn read(text: Str, columns: [Str]) -> List<Row> {
-  read_rows(text, columns) catch csv.ParseError(e) { fail refusal(e.line, "{e.kind.message()}") }
+// In the `optional` columns a placeholder is a blank, so a row that has nothing else is skipped.
+pub fn read(text: Str, columns: [Str], optional: [Str] = []) -> List<Row> {
+  claim if succeeds {
+    every row in result { has_no_placeholder(row.cells, columns, optional) }
+  }
+
+  read_rows(text, columns, optional) catch csv.ParseError(e) {
+    fail refusal(e.line, "{e.kind.message()}")
+  }
+}
+
+pub spec fn has_no_placeholder(cells: [Text], columns: [Str], optional: [Str]) -> Bool {
+  cells.size == columns.size
+    and every at, column in columns { not (optional.has(column) and is_placeholder(cells[at])) }
 }
 
 fn refusal(line: Int, take message: Text) -> Unreadable {
   Unreadable { problems: [Problem { line, message }] }
 }
 
-fn read_rows(text: Str, columns: [Str]) -> List<Row> {
+fn read_rows(text: Str, columns: [Str], optional: [Str]) -> List<Row> {
   // A named reader would refuse a repeated heading, even that of a column that isn't used.
   var reader = csv.reader(text, ',')
   header = Row { cells: if reader.next() { copy reader.row } else { [] }, line: reader.line }
@@ -34,7 +47,8 @@ fn read_rows(text: Str, columns: [Str]) -> List<Row> {
 
     if may_hide_rows(reader.row) { fail refusal(reader.line, hidden_row_message) }
 
-    cells = positions.map(at => tidy(reader.row[at]))
+    var cells = positions.map(at => tidy(reader.row[at]))
+    clear_placeholders(edit cells, columns, optional)
     if cells.any(cell => not cell.is_empty()) { rows.push(Row { line: reader.line, cells }) }
   }
 
@@ -59,6 +73,20 @@ fn positions_of(columns: [Str], header: Row) -> List<Int> {
   }
 
   columns.map(column => names.find(column) else panic("none is missing"))
+}
+
+fn clear_placeholders(edit cells: List<Text>, columns: [Str], optional: [Str]) {
+  require cells.size == columns.size
+  claim has_no_placeholder(cells, columns, optional)
+
+  for at, column in columns {
+    if is_placeholder(cells[at]) and optional.has(column) { cells[at] = "" }
+  }
+}
+
+// Whether a tidied cell is one of the things that people write when they have nothing to put.
+pub fn is_placeholder(cell: Str) -> Bool {
+  placeholders.any(word => cell.bytes.equals_no_case_ascii(word))
 }
 
 // Two stray quotes, such as ditto marks, are valid CSV that joins their lines and those between
