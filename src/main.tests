@@ -308,3 +308,40 @@ test "placeholders are blank in remote rows and in the previous table too" with 
     ])
   })
 }
+
+test "a table with no rows is a fault, and its phones and changes follow" with scenarios {
+  with_table([",,,,,,"], () => {
+    expect run_command("check table.csv") == printed(1, ["empty: the table has no rows", "1 fault"])
+    expect run_command("locate table.csv acme 10.0.0.1") == printed(1, ["no location (not listed)"])
+
+    write_file("old.csv", table_text(["acme,10.0.0.0/16,office,Main,North,,"]))
+    write_file("phones.csv", "customer,phone,address\nacme,Ann,10.0.0.1\n")
+    expect run_command("check table.csv --previous old.csv --phones phones.csv") == printed(1, [
+      "empty: the table has no rows",
+      `phone: acme "Ann" at 10.0.0.1 has no location (not listed)`,
+      "changed: acme 10.0.0.0/16",
+      "  was: campus Main, building North",
+      "  now: no location (not listed)",
+      `changed phone: acme "Ann" at 10.0.0.1`,
+      "  was: campus Main, building North",
+      "  now: no location (not listed)",
+      "2 faults, 1 changed range, 1 changed phone",
+    ])
+  })
+}
+
+test "the previous table may be empty, as it is for a first load" with scenarios {
+  with_table(["homeworks,10.9.0.0/16,remote,,,,"], () => {
+    write_file("old.csv", table_text([]))
+    write_file("phones.csv", "customer,phone,address\nhomeworks,Ann,10.9.0.1\n")
+    expect run_command("check table.csv --previous old.csv --phones phones.csv") == printed(0, [
+      "changed: homeworks 10.9.0.0/16",
+      "  was: no location (not listed)",
+      "  now: remote access",
+      `changed phone: homeworks "Ann" at 10.9.0.1`,
+      "  was: no location (not listed)",
+      "  now: remote access",
+      "0 faults, 1 changed range, 1 changed phone",
+    ])
+  })
+}
