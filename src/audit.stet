@@ -15,6 +15,7 @@ pub fn report(table: RangeTable, previous: RangeTable?, inventory: List<Phone>?)
   claim if inventory is some(listed) { report_spec.flags_every_lost_phone(result, table, listed) }
 
   // An unsafe table doesn't pass.
+  claim result.has_faults or table.lists_an_address()
   claim result.has_faults or report_spec.has_no_stray_remote_row(table, inventory else [])
 
   // A sound table isn't held up.

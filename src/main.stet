@@ -176,10 +176,13 @@ fn finish(outcome: Outcome) -> u8 {
 fn perform(command: Command) -> u8 {
   claim run(command) called
 
-  // A table passes only if it has no conflict, no remote desk and no vague address.
+  // A table passes only if it lists an address, and has no conflict, remote desk or vague address.
   claim if command is :check(file, _) and result == 0 {
     any load_table(named) returned table {
-      identical(named, file) and table.has_no_clash() and table.has_no_vague_address()
+      identical(named, file)
+        and table.lists_an_address()
+        and table.has_no_clash()
+        and table.has_no_vague_address()
     }
   }
 

@@ -216,6 +216,14 @@ pub spec fn RangeTable.entries_of(self, customer: Str) -> [Entry] {
   if @customers.get(customer) is some(listing) { listing.directory.entries } else { [] }
 }
 
+pub spec fn RangeTable.lists_an_address(self) -> Bool {
+  any customer: Text {
+    any address: Addr {
+      any entry in @entries_of(customer) { entry.covers(address) }
+    }
+  }
+}
+
 pub spec fn RangeTable.has_no_clash(self) -> Bool {
   every customer: Text {
     every range: Range {
