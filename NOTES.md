@@ -2,7 +2,6 @@
 
 ## Open questions about the spec
 - **What does a table look like?** The spec gives no format. It's read as CSV, with one range on each row.
-- **Should an empty table pass?** A table with only a header is valid and has no faults, even if the previous table had rows, which are then shown as changed. The alternative is to make it a fault when addresses lose their location.
 - **Is a narrower range with a vaguer place a conflict?** Say a /16 is on floor 2, and a /24 inside it is just "in the building". This is taken as a conflict, so the /24 resolves to the building, which is right whichever row is. The same goes for one range that's listed twice in different detail.
 - **Is a remote-access range inside an office range a fault?** A VPN pool is often carved out of a campus's, a building's or a floor's range, so that isn't one. It's a fault if the wider range is given a room. A floor's range isn't a fault even if several narrower pools fill it, though one pool of its own size would be. The addresses are remote either way.
 - **"Whose" location would change?** The table has only ranges, so changes are shown by customer and addresses. Phones are named too if a list of them is given.
@@ -17,7 +16,7 @@
 5. An address whose entries agree gets the most exact place that they give, and only from its own customer's rows.
 6. Every address whose answer would change from the previous table is shown.
 7. A table with a row that can't be read gives no answers, since that row might be the one that marks an address as remote.
-8. A table never passes `check` if it has a customer with only remote rows and no listed phone.
+8. A table never passes `check` if it has no rows, or has a customer with only remote rows and no listed phone.
 9. A table gives the same report and answers whether a part of a place is blank or is one of the six placeholders.
 10. A table with none of the faults that README.md lists passes.
 
@@ -34,5 +33,6 @@
 - Addresses that resolve only to a campus are a fault whether or not a listed phone is there.
 - An answer that keeps its place, but gains or loses a conflict, counts as changed.
 - A conflict or a remote desk lists all of its own range's rows, but at most five for each wider range. Every row at fault is listed under some fault.
+- `empty` is the report's first line. The previous table may be empty, and dropping only some ranges or customers is a change and no fault. `locate` on an empty table says that the address isn't listed.
 - `no office` comes first among its customer's faults. It lists all of that customer's rows, by address and then wider first. Rows for one range keep the file's order.
 - Control characters aren't ignored. A table's row can't be read if its customer has one, and in other names they're printed as U+FFFD.

@@ -18,6 +18,7 @@ The last prints `campus Main (conflict)`, and the first says why:
 
 | A line that begins with | Means |
 |-|-|
+| `empty` | The table has no rows, blank ones aside, so loading it would wipe every location. |
 | `no office` | All of this customer's rows are remote, and `--phones` lists none of its phones. Its name may be a misspelling of another's. |
 | `conflict` | A range is inside another, or equal to it, but its place isn't inside the other's. |
 | `remote desk` | A remote row names a place, an office range is inside a remote one, or a remote range is inside a room's. |
@@ -59,6 +60,7 @@ The proofs start from a file's cells and the ranges that Python made of them. Th
 - `locate` prints that answer for the customer and address that it's given, and a listed phone gets the same one. Unless output is lost, `locate` exits with 1 if a dispatcher couldn't act on the answer, and with 0 if they could.
 
 **The report of `check`**
+- A table with no rows never passes, and its report begins with the `empty` line.
 - Every customer that has only remote rows and no listed phone has a `no office` line. So in a table that passes, each remote row's customer also has an office row or a listed phone.
 - Every conflict and remote desk has a line. That includes two office rows that put one address in separate places, and any row that gives a room to a remote-access address. The claims define these apart from the code that finds them.
 - Every address that resolves to no building is in a `too vague` line, and every listed phone that a dispatcher couldn't act on has a `phone` line.

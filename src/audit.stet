@@ -1,6 +1,6 @@
 // Puts together the report that `check` prints.
 import ./changes
-import ./faults
+import ./faults { Fault }
 import ./phones { Phone }
 import ./range_table { RangeTable }
 import ./report_spec
@@ -9,6 +9,7 @@ import ./report_spec
 pub data Outcome { lines: List<Text>, has_faults: Bool }
 
 pub fn report(table: RangeTable, previous: RangeTable?, inventory: List<Phone>?) -> Outcome {
+  claim table.lists_an_address() or result.lines.first() == Fault.empty.headline()
   claim report_spec.flags_every_missing_office(result, table, inventory else [])
   claim report_spec.flags_every_clash(result, table)
   claim report_spec.flags_every_vague_address(result, table)
@@ -36,6 +37,7 @@ pub fn report(table: RangeTable, previous: RangeTable?, inventory: List<Phone>?)
 
   var lines = found.flat_map(fault => fault.lines())
   prove every fault in found { lines.has(fault.headline()) }
+  prove table.lists_an_address() or lines.first() == Fault.empty.headline()
   var summary = found.size.with_noun("fault", "faults")
 
   if previous is some(earlier) {

@@ -80,6 +80,8 @@ fn compare_phones(earlier: [Row], rows: [Row], owned: [(Customer, Text)]) {
   outcome = report(table, table_of(earlier), listed)
   expect outcome.lines.filter(line => line.starts_with("phone: ")) == lost
 
+  expect (outcome.lines[0] == "empty: the table has no rows") == rows.is_empty()
+
   owners = owned.map(((customer, _)) => customer)
   expect outcome.has_faults == (model.fails_check(rows, owners) or not lost.is_empty())
   expect outcome.lines.filter(line => line.starts_with("no office: "))

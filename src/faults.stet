@@ -14,6 +14,7 @@ import ./spans { Run, Span }
 const max_rows_per_wider_range = 5
 
 pub type Fault =
+  | empty
   | no_office(customer: Text, rows: List<Text>)
   | clash(customer: Text, Range, Clash, Evidence)
   | too_vague(customer: Text, Span, Answer)
@@ -24,6 +25,7 @@ pub data Evidence { summary: Text, rows: List<Text> }
 
 pub fn Fault.headline(self) -> Text {
   match self {
+    :empty => "empty: the table has no rows"
     :no_office(customer, _) => "no office: {customer} has only remote rows"
     :clash(customer, range, :conflict, evidence) =>
       "conflict: {customer} {range} {evidence.summary}"
@@ -43,7 +45,7 @@ fn Fault.details(self) -> [Text] {
 }
 
 pub fn Fault.lines(self) -> List<Text> {
-  claim result.has(@headline())
+  claim result.has(@headline()) and result[0] == @headline()
 
   [@headline()] + @details().map(detail => "  {detail}")
 }
@@ -105,6 +107,7 @@ pub spec fn flags_vague_addresses(found: [Fault], table: RangeTable, customer: S
 // Whether the table, with these phones, really has this fault.
 pub spec fn Fault.is_true_of(self, table: RangeTable, listed: [Phone]) -> Bool {
   match self {
+    :empty => not table.lists_an_address()
     :no_office(customer, _) => lacks_office(table, listed, customer)
     :clash(customer, range, clash, _) => has_clash_at(table.entries_of(customer), range, clash)
     :too_vague(customer, span, answer) => lacks_building(answer)
@@ -128,10 +131,13 @@ spec fn are_table_faults(found: [Fault], table: RangeTable) -> Bool {
 // For each customer, returns its lack of an office, its clashes and then its vague addresses. The
 // last two are in order of address.
 pub fn in_table(table: RangeTable, listed: [Phone]) -> List<Fault> {
+  claim table.lists_an_address() or result == [:empty]
   claim every customer: Text { flags_missing_office(result, table, listed, customer) }
   claim every customer: Text { flags_clashes(result, table, customer) }
   claim every customer: Text { flags_vague_addresses(result, table, customer) }
   claim every fault in result { fault.is_true_of(table, listed) }
+
+  if table.is_empty() { return [:empty] }
 
   customers = table.customers.keys().sorted()
   phone_owners = Set.of(listed.map(phone => phone.customer))

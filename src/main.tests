@@ -224,8 +224,11 @@ test "an option that's given twice is refused, so that no file is passed over" w
 test "a phone that's listed twice is reported and counted once" with scenarios {
   with_table([], () => {
     write_file("phones.csv", "customer,phone,address\nacme,Al,10.0.0.1\nACME,Al,10.0.0.1")
-    expect run_command("check table.csv --phones phones.csv")
-      == printed(1, [`phone: acme "Al" at 10.0.0.1 has no location (not listed)`, "1 fault"])
+    expect run_command("check table.csv --phones phones.csv") == printed(1, [
+      "empty: the table has no rows",
+      `phone: acme "Al" at 10.0.0.1 has no location (not listed)`,
+      "2 faults",
+    ])
   })
 }
 
@@ -327,6 +330,16 @@ test "a table with no rows is a fault, and its phones and changes follow" with s
       "  now: no location (not listed)",
       "2 faults, 1 changed range, 1 changed phone",
     ])
+  })
+}
+
+test "dropping only some ranges or customers is a change, and no fault" with scenarios {
+  kept = "acme,10.1.0.0/16,office,,Depot,,"
+  with_table([kept], () => {
+    earlier: List<Str> = [kept, "acme,10.2.0.0/16,office,,Shop,,", "birch,10.9.0.0/16,remote,,,,"]
+    write_file("old.csv", table_text(earlier))
+    outcome = run_command("check table.csv --previous old.csv")
+    expect outcome.exit_code == 0 and outcome.stdout.ends_with("\n0 faults, 2 changed ranges\n")
   })
 }
 

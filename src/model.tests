@@ -73,7 +73,8 @@ pub fn has_no_office(rows: [Row], phone_owners: [Customer], customer: Customer) 
 
 pub fn fails_check(rows: [Row], phone_owners: [Customer]) -> Bool {
   hosts = landmarks(rows)
-  rows.any(row => is_at_fault(rows, row))
+  rows.is_empty()
+    or rows.any(row => is_at_fault(rows, row))
     or Customer.all.any(customer => has_no_office(rows, phone_owners, customer))
     or Customer.all.any(customer => hosts.any(host => is_vague(answer(rows, customer, host))))
 }

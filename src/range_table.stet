@@ -205,6 +205,16 @@ fn read_row(cells: [Text], reading: Reading) -> (Text, Entry) {
 // A spreadsheet doesn't show one, so nobody would see that the row was under another customer.
 fn has_control_char(name: Str) -> Bool { name.chars.any(char => char.is_unsafe_to_print()) }
 
+pub fn RangeTable.is_empty(self) -> Bool {
+  claim result == not @lists_an_address()
+
+  prove every customer, _ in @customers {
+    @entries_of(customer)[0].covers(@entries_of(customer)[0].range.first)
+  }
+
+  @customers.is_empty()
+}
+
 // `customer` is a `customer_key`. One that isn't in the table has an empty listing.
 pub fn RangeTable.listing(self, customer: Str) -> read Listing {
   claim result.directory.entries == @entries_of(customer)
@@ -217,6 +227,7 @@ pub spec fn RangeTable.entries_of(self, customer: Str) -> [Entry] {
 }
 
 pub spec fn RangeTable.lists_an_address(self) -> Bool {
+  opaque
   any customer: Text {
     any address: Addr {
       any entry in @entries_of(customer) { entry.covers(address) }
