@@ -1,12 +1,7 @@
 # Notes
 
 ## Open questions about the spec
-- **What does a table look like?** The spec gives no format. It's read as CSV, with one range on each row.
-- **Is a narrower range with a vaguer place a conflict?** Say a /16 is on floor 2, and a /24 inside it is just "in the building". This is taken as a conflict, so the /24 resolves to the building, which is right whichever row is. The same goes for one range that's listed twice in different detail.
-- **Is a remote-access range inside an office range a fault?** A VPN pool is often carved out of a campus's, a building's or a floor's range, so that isn't one. It's a fault if the wider range is given a room. A floor's range isn't a fault even if several narrower pools fill it, though one pool of its own size would be. The addresses are remote either way.
-- **"Whose" location would change?** The table has only ranges, so changes are shown by customer and addresses. Phones are named too if a list of them is given.
-- **May a cell span lines?** Two stray quotes, such as ditto marks, are valid CSV that swallows the rows between them, and one of those may be a remote range. So a file is refused if a row or the header spans lines and its cells hold at least a row's worth of commas, or if the header spans lines and no row follows. A real note of that shape is refused too, until commas or its line breaks are taken out. A row can still be swallowed if a line with one of the quotes also lacks some of its commas. Refusing every cell that spans lines would end that, but would refuse all notes and postal addresses of several lines.
-- **May thousands of rows give one range different places?** They may, and that's one conflict. But each range inside it is then compared with them all, which is slow if there are thousands of those too. Reporting just the wide range's conflict would be quick, but would leave the narrower ones unflagged.
+None.
 
 ## Rules that must always hold
 1. A remote-access address never gets an office location.
@@ -21,9 +16,14 @@
 10. A table with none of the faults that README.md lists passes.
 
 ## Other rules
+- Tables are CSV, with one range on each row. README.md gives the rule for cells that span lines, and its limit.
+- A narrower range with a vaguer place is a conflict. So if a /16 is on floor 2, and a /24 inside it is just in the building, the /24 resolves to the building. The same goes for one range that's listed twice in different detail.
+- A remote range inside a wider office range is a fault only if that range names a room, even where several pools fill it. One pool of the office range's own size is a fault. The addresses are remote either way.
+- Changes are shown by customer and range, and by phone too if phones are listed.
+- Thousands of rows may give one range different places, and that's one conflict. Each range inside it is still compared with them all, which may be slow.
 - Extra spacing, invisible characters and the way that an accent was typed are ignored in every cell.
 - Customers' names ignore case, and are printed in lower case. Places' names don't, so "North" and "north" are flagged as two buildings.
-- A row is skipped if all seven of its cells are blank. So is one that has only placeholders for its place, and nothing else.
+- A table's row is skipped if all seven of its cells are blank, and a placeholder in its place counts as blank for that too.
 - A level that a row leaves blank is no part of its place. So a room with no floor isn't inside any floor, and a building with no campus isn't inside any campus.
 - An IPv4-mapped address or range, such as ::ffff:10.0.0.1, is read as IPv4. A wider IPv6 range, such as ::/0, covers no IPv4 address.
 - A range with bits set after its prefix, such as 10.1.2.3/16, can't be read, and nor can one with a zone.

@@ -41,6 +41,8 @@ A network is an IPv4 or IPv6 block, or one address. The kind is `office` or `rem
 
 A campus, building, floor or room counts as blank if its whole cell is one of six placeholders: `N/A`, `none`, `unknown`, `TBD`, `-` or `?`. Case, extra spacing and invisible characters are ignored, and this goes for the previous table too. Anything else is a name, such as "NA", "-1" or "Unknown Hall". Customers' and phones' names aren't affected.
 
+A quoted cell may span lines. But two stray quotes, such as ditto marks, are valid CSV that swallows the rows between them. So a file is refused if a row or the header spans lines and its cells hold at least a row's worth of commas, or if the header spans lines and no row follows. A real note of that shape is refused too, until some commas or its line breaks are taken out. The limit is that a row can still be swallowed, unnoticed, if a line with one of the stray quotes also lacks some of its commas.
+
 An address is "remote access" if any remote range covers it. Otherwise, if rows that cover it conflict, it gets the smallest place that contains those rows' places, which may be none. Otherwise it gets the narrowest range's place.
 
 ## What's proved
