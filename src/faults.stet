@@ -128,8 +128,8 @@ spec fn are_table_faults(found: [Fault], table: RangeTable) -> Bool {
   }
 }
 
-// For each customer, returns its lack of an office, its clashes and then its vague addresses. The
-// last two are in order of address.
+// Returns the faults by customer. A missing office comes first, then the clashes and then the vague
+// addresses, both in order of address.
 pub fn in_table(table: RangeTable, listed: [Phone]) -> List<Fault> {
   claim table.lists_an_address() or result == [:empty]
   claim every customer: Text { flags_missing_office(result, table, listed, customer) }
@@ -147,7 +147,7 @@ pub fn in_table(table: RangeTable, listed: [Phone]) -> List<Fault> {
     invariant every done in customers[..at] { flags_clashes(found, table, done) }
     invariant every done in customers[..at] { flags_vague_addresses(found, table, done) }
 
-    // Some customers really have no office, and a listed phone shows that the name is one's.
+    // Some customers really have no office, and a listed phone vouches for the name.
     if not phone_owners.has(customer) and missing_office(table, customer) is some(fault) {
       found.push(fault)
     }
