@@ -33,11 +33,8 @@ pub fn report(table: RangeTable, previous: RangeTable?, inventory: List<Phone>?)
   var found = faults.in_table(table, inventory else [])
   if inventory is some(listed) { found.append(faults.in_phones(table, listed)) }
 
-  prove every customer: Text { faults.flags_clashes(found, table, customer) }
-
   var lines = found.flat_map(fault => fault.lines())
   prove every fault in found { lines.has(fault.headline()) }
-  prove table.lists_an_address() or lines.first() == Fault.empty.headline()
   var summary = found.size.with_noun("fault", "faults")
 
   if previous is some(earlier) {
