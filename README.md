@@ -26,7 +26,7 @@ The last prints `campus Main (conflict)`, and the first says why:
 | `phone` | This phone resolves to no building, is in a conflict or isn't in any range. |
 | `changed`, `changed phone` | The previous table gave another answer. This isn't a fault. |
 
-Spellings are never guessed at, and names are never joined. So a misspelling that's also on an office row or a listed phone isn't caught. A customer that really has no office passes once one of its phones is listed.
+`no office` is the only guard against a misspelled customer, since spellings aren't guessed at and names aren't joined. A misspelling that's also on an office row or a listed phone isn't caught. A customer that really has no office loses this fault once one of its phones is listed, at any address.
 
 It exits with 0 if there are no faults, 1 if there are, 2 if the input can't be used and 3 if output was lost, or 141 if its reader closed the pipe. `locate` exits with 1 for an answer that would be a `phone` fault.
 
