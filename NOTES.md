@@ -14,6 +14,9 @@ None.
 8. A table never passes `check` if it has no rows, or has a customer with only remote rows and no listed phone.
 9. A table gives the same report and answers whether a part of a place is blank or is one of the six placeholders.
 10. A table with none of the faults that README.md lists passes.
+11. For every customer and address, a full export gives exactly the answer that `locate` gives, in one row at most.
+12. Applying the removes and adds to the previous table's export gives exactly the new table's export, and no ranges of one customer overlap on the way.
+13. A table with an `empty` or `no office` fault is never exported. No other fault stops an export, and nor does any of the previous table's.
 
 ## Other rules
 - Tables are CSV, with one range on each row. README.md gives the rule for cells that span lines, and its limit.
@@ -36,3 +39,7 @@ None.
 - `empty` is the report's first line. The previous table may be empty, and dropping only some ranges or customers is a change and no fault. `locate` on an empty table says that the address isn't listed.
 - `no office` comes first among its customer's faults. It lists all of that customer's rows, by address and then wider first. Rows for one range keep the file's order.
 - Control characters aren't ignored. A table's row can't be read if its customer has one, and in other names they're printed as U+FFFD.
+- An export joins and compares places as they're printed. So two names that differ only in which control character they have are one name there, though `check` tells them apart.
+- An export never has the block ::ffff:0:0/96, which can be left over when a wider IPv6 range is cut up. It would be read as all of IPv4, so it could give a remote or unlisted address an office. A wider block, such as ::/0, is printed whole, and covers no IPv4 address.
+- An export's count of faults, and the faults that stop it, go to standard error without the "phone-audit: " that errors have. The count comes after the rows, and not at all if output was lost.
+- An unreadable file is reported in place of the faults that would stop an export.
