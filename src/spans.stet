@@ -183,6 +183,28 @@ fn cut_at_edges(listed: [Range]) -> List<Span> {
   pieces
 }
 
+// Cuts the span into the fewest CIDR blocks, in order.
+pub fn Span.blocks(self) -> List<Range> {
+  var blocks = List<Range>(), first = @first
+  loop {
+    block = widest_block(first, @last)
+    blocks.push(block)
+    if block.last() == @last { return blocks }
+    first = block.last().next() else panic("it's before the span's end")
+  }
+}
+
+// Returns the widest block that begins at `first` and doesn't go past `limit`.
+fn widest_block(first: Addr, limit: Addr) -> Range {
+  single = ranges.only(first)
+  for length in 0..single.prefix_length {
+    block = Net.new(first, length) else panic("a shorter prefix fits the family too")
+    if block.first == first and not limit.is_before(block.last()) { return block }
+  }
+
+  single
+}
+
 pub Span is Shown {
   // A span that's exactly a CIDR block is written as one.
   fn text(self) -> Text {
