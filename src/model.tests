@@ -83,6 +83,37 @@ pub fn is_vague(words: Str) -> Bool {
   words is "campus Main" | "campus Main (conflict)" | "no location (conflict)"
 }
 
+// ## Exports
+
+// Returns each block and its answer. A block is halved until no row is inside it, and two halves
+// with one answer are put back together.
+fn uniform_blocks(rows: [Row], customer: Customer, block: Str) -> List<(Text, Text)> {
+  if not rows.any(row => row.block != block and row.block.starts_with(block)) {
+    return [(block, answer(rows, customer, filled(block, "0")))]
+  }
+
+  halves = uniform_blocks(rows, customer, block + "0") + uniform_blocks(rows, customer, block + "1")
+  if halves is [low, high] and low.1 == high.1 { [(block, low.1)] } else { halves }
+}
+
+// Returns the status and the place, or none for an address that isn't listed.
+fn cells_for(words: Str) -> Text? {
+  if words == "remote access" { return "remote,,,," }
+  if words == "no location (conflict)" { return "conflict,,,," }
+
+  spot = try Spot.all.first_where(spot => spot.words == words.trim_suffix(" (conflict)"))
+  if words != spot.words { return "conflict,{spot.cells}" }
+  if spot == :main { "vague,{spot.cells}" } else { "office,{spot.cells}" }
+}
+
+// Returns the customer's lines of a full export.
+pub fn exported(rows: [Row], customer: Customer) -> List<Text> {
+  blocks = Family.all.flat_map(family => uniform_blocks(rows, customer, family.digit))
+  blocks.filter_map(((block, words)) => {
+    "{customer},{samples.address(written(block))}/{block.size - 1},{try cells_for(words)}"
+  })
+}
+
 // ## Addresses
 
 fn family_of(block: Str) -> Family {

@@ -47,6 +47,10 @@ pub fn Place.contains(self, other: Place) -> Bool {
 
 pub fn Place.names_a(self, level: Level) -> Bool { @parts.any(part => part.level == level) }
 
+pub fn Place.name_of(self, level: Level) -> Str? {
+  @parts.first_where(part => part.level == level)?.name
+}
+
 pub fn Place.is_anywhere(self) -> Bool { @parts.is_empty() }
 
 // Returns the smallest place that contains all of these.

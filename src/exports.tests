@@ -1,0 +1,70 @@
+import ./model { CloseRow, Customer, Family, WideRow, close_rows, wide_rows }
+import ./samples { table_text }
+
+fn exported(rows: [Str]) -> List<Text> { copy full_lines(RangeTable.read(table_text(rows)))[1..] }
+
+test "neighbors with one answer are joined, and then cut into the fewest blocks" {
+  expect exported([
+    "acme,10.0.9.5,office,Main,West,1,105",
+    "acme,10.0.9.0/29,office,Main,West,1,",
+    "acme,10.0.6.0/24,office,Main,South,,",
+    "acme,10.0.5.0/24,office,Main,South,,",
+    "acme,10.0.2.0/24,office,Main,North,,",
+    "acme,10.0.1.0/24,office,Main,North,,",
+    "acme,10.0.0.128/25,office,Main,North,,",
+    "acme,10.0.0.0/25,office,Main,North,,",
+    "acme,10.0.0.0/26,office,Main,North,,",
+  ])
+    == [
+      "acme,10.0.0.0/23,office,Main,North,,",
+      "acme,10.0.2.0/24,office,Main,North,,",
+      "acme,10.0.5.0/24,office,Main,South,,",
+      "acme,10.0.6.0/24,office,Main,South,,",
+      "acme,10.0.9.0/30,office,Main,West,1,",
+      "acme,10.0.9.4/32,office,Main,West,1,",
+      "acme,10.0.9.5/32,office,Main,West,1,105",
+      "acme,10.0.9.6/31,office,Main,West,1,",
+    ]
+}
+
+test "rows go by customer, family and address, and are spelled as in the report" {
+  expect exported([
+    `"Birch, Inc",2001:DB8:0:0::/32,office,,"The ""Old"" Mill",,`,
+    `"birch, inc",2001:db8:8000::/33,remote,,,,`,
+    `"BIRCH, INC",::ffff:192.168.0.1,office,,"Depot, East",,`,
+    "Acme,0.0.0.0/0,office,Main,North,,",
+    "acme,192.0.0.0/2,remote,,,,",
+    "acme,ffff:ffff:ffff:ffff:ffff:ffff:ffff:ffff,remote,,,,",
+  ])
+    == [
+      "acme,0.0.0.0/1,office,Main,North,,",
+      "acme,128.0.0.0/2,office,Main,North,,",
+      "acme,192.0.0.0/2,remote,,,,",
+      "acme,ffff:ffff:ffff:ffff:ffff:ffff:ffff:ffff/128,remote,,,,",
+      `"birch, inc",192.168.0.1/32,office,,"Depot, East",,`,
+      `"birch, inc",2001:db8::/33,office,,"The ""Old"" Mill",,`,
+      `"birch, inc",2001:db8:8000::/33,remote,,,,`,
+    ]
+}
+
+test "nothing but a comma or a quote makes a cell quoted, and no name is altered" {
+  expect exported(["\u{feff}#1,10.0.0.0/8,office,=A1,\"St John's;\r\nEast\",-1,\\."])
+    == ["#1,10.0.0.0/8,office,=A1,St John's; East,-1,\\."]
+}
+
+fn table_of(rows: [model.Row]) -> RangeTable {
+  RangeTable.read(table_text([]) + rows.map(row => row.csv()).join("\n"))
+}
+
+fn compare_exports(rows: [model.Row]) {
+  expect full_lines(table_of(rows))[1..]
+    == Customer.all.flat_map(customer => model.exported(rows, customer))
+}
+
+test "an export matches the model" (rows: List<CloseRow>, family: Family) {
+  compare_exports(close_rows(rows, family))
+}
+
+test "an export matches the model on wide tables" (rows: List<WideRow>) {
+  compare_exports(wide_rows(rows))
+}
