@@ -5,8 +5,10 @@ import ./phones { Phone }
 import ./range_table { RangeTable }
 import ./report_spec
 
-// What a command found, as lines to print. A change isn't a fault.
-pub data Outcome { lines: List<Text>, has_faults: Bool }
+// What a command found, as lines to print. `has_faults` says whether those show a fault, which a
+// change isn't. An export's lines are safe to load, so it counts the table's faults in `notice`,
+// which goes to standard error.
+pub data Outcome { lines: List<Text>, has_faults: Bool, notice: Text? = none }
 
 pub fn report(table: RangeTable, previous: RangeTable?, inventory: List<Phone>?) -> Outcome {
   claim table.lists_an_address() or result.lines.first() == Fault.empty.headline()
@@ -30,12 +32,10 @@ pub fn report(table: RangeTable, previous: RangeTable?, inventory: List<Phone>?)
     report_spec.shows_every_changed_phone(result.lines, earlier, table, listed)
   }
 
-  var found = faults.in_table(table, inventory else [])
-  if inventory is some(listed) { found.append(faults.in_phones(table, listed)) }
-
+  found = faults.find(table, inventory)
   var lines = found.flat_map(fault => fault.lines())
   prove every fault in found { lines.has(fault.headline()) }
-  var summary = found.size.with_noun("fault", "faults")
+  var summary = faults.summarize(found)
 
   if previous is some(earlier) {
     changed = changes.between(earlier, table)

@@ -1,6 +1,9 @@
 // Turns a table's answers into rows that a dispatch system can load.
 import csv
+import ./audit { Outcome }
 import ./entries { Answer }
+import ./faults
+import ./phones { Phone }
 import ./places { Level, Place }
 import ./range_table { RangeTable }
 import ./ranges { Range }
@@ -10,6 +13,20 @@ const header = "customer,network,status,campus,building,floor,room"
 
 // Every address in the network has this answer.
 pub data Row { customer: Text, network: Range, answer: Answer }
+
+// The failure for a table none of whose answers can be trusted. It has each reason's first line.
+pub data Untrusted { headlines: List<Text> }
+
+pub fn report(table: RangeTable, inventory: List<Phone>?) -> Outcome {
+  found = faults.find(table, inventory)
+  stopping = found.filter(fault => fault is :empty | :no_office(_, _))
+  if not stopping.is_empty() {
+    fail Untrusted { headlines: stopping.map(fault => fault.headline()) }
+  }
+
+  notice = if found.is_empty() { none } else { some(faults.summarize(found)) }
+  Outcome { lines: full_lines(table), has_faults: false, notice }
+}
 
 // Returns the rows by customer, and then by address. None of a customer's overlap.
 pub fn rows_of(table: RangeTable) -> List<Row> {
@@ -30,9 +47,7 @@ fn answered_runs(table: RangeTable, customer: Str) -> List<Run<Answer>> {
   })
 }
 
-pub fn full_lines(table: RangeTable) -> List<Text> {
-  [header] + rows_of(table).map(row => row.line())
-}
+fn full_lines(table: RangeTable) -> List<Text> { [header] + rows_of(table).map(row => row.line()) }
 
 fn Row.line(self) -> Text {
   (status, place) = match @answer {

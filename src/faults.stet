@@ -128,6 +128,15 @@ spec fn are_table_faults(found: [Fault], table: RangeTable) -> Bool {
   }
 }
 
+// Returns the table's faults, and then those of any listed phones.
+pub fn find(table: RangeTable, inventory: List<Phone>?) -> List<Fault> {
+  var found = in_table(table, inventory else [])
+  if inventory is some(listed) { found.append(in_phones(table, listed)) }
+  found
+}
+
+pub fn summarize(found: [Fault]) -> Text { found.size.with_noun("fault", "faults") }
+
 // Returns the faults by customer. A missing office comes first, then the clashes and then the vague
 // addresses, both in order of address.
 pub fn in_table(table: RangeTable, listed: [Phone]) -> List<Fault> {

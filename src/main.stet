@@ -6,6 +6,7 @@ import system
 import ./answer_spec
 import ./audit { Outcome }
 import ./entries { Answer }
+import ./exports { Untrusted }
 import ./phones { Phone }
 import ./range_table { RangeTable }
 import ./ranges
@@ -15,14 +16,20 @@ import ./sheets { Unreadable }
 type Command =
   | check(table: cli.File, CheckOptions)                    // print the table's faults
   | locate(table: cli.File, customer: Text, address: Text)  // print one address's location
+  | export(table: cli.File, ExportOptions)                  // print every answer as CSV to load
 
 data CheckOptions {
   previous: cli.File?,  // also show whose location would change from this table
   phones: cli.File?,    // also check these phones, and name those that would change
 }
 
+data ExportOptions {
+  phones: cli.File?,  // also check these phones, which never changes a row
+}
+
 Command is cli.Cli
 CheckOptions is cli.Cli { previous as "--previous TABLE", phones as "--phones FILE" }
+ExportOptions is cli.Cli { phones as "--phones FILE" }
 
 const exit_faults: u8 = 1
 const exit_bad_input: u8 = 2
@@ -123,6 +130,12 @@ fn locate(file: cli.File, customer: Str, address_text: Str) -> Outcome {
   Outcome { lines: ["{answer}"], has_faults: not answer.is_usable() }
 }
 
+fn export(file: cli.File, options: ExportOptions) -> Outcome {
+  table = load_table(file)
+  inventory = options.phones.map(named => load_phones(named))
+  exports.report(table, inventory)
+}
+
 fn run(command: Command) -> Outcome {
   claim if succeeds and command is :check(file, options) {
     any check(named, given) returned outcome {
@@ -141,6 +154,7 @@ fn run(command: Command) -> Outcome {
   match command {
     :check(file, options) => check(file, options)
     :locate(file, customer, address) => locate(file, customer, address)
+    :export(file, options) => export(file, options)
   }
 }
 
@@ -170,6 +184,7 @@ fn finish(outcome: Outcome) -> u8 {
     return exit_lost_output
   }
 
+  if outcome.notice is some(notice) { io.print_error(notice) }
   if outcome.has_faults { exit_faults } else { 0 }
 }
 
@@ -202,7 +217,11 @@ fn perform(command: Command) -> u8 {
   }
 
   outcome = run(command) catch e {
-    for message in e.messages { complain(message) }
+    match e {
+      BadInput(input) => for message in input.messages { complain(message) }
+      Untrusted(table) => for headline in table.headlines { io.print_error(headline) }
+    }
+
     return exit_bad_input
   }
 

@@ -358,3 +358,138 @@ test "the previous table may be empty, as it is for a first load" with scenarios
     ])
   })
 }
+
+const export_header = "customer,network,status,campus,building,floor,room"
+
+fn exported(lines: [Str], stderr: Str = "") -> CommandResult {
+  CommandResult { ..printed(0, lines), stderr }
+}
+
+test "export gives safe answers for a table with faults, and counts the faults" with scenarios {
+  rows: List<Str> = [
+    "acme,10.1.0.0/22,office,Main,,,",
+    "acme,10.1.0.0/23,office,Main,North,,",
+    "acme,10.1.1.0/24,office,Main,South,2,",
+    "acme,10.1.2.0/24,office,Main,South,,",
+    "acme,10.9.0.0/16,remote,,,,",
+    "acme,10.9.4.7,office,Main,North,1,104",
+    "birch,10.1.0.0/16,office,,Depot,,",
+  ]
+
+  with_table(rows, () => {
+    expect run_command("export table.csv") == exported(
+      [
+        export_header,
+        "acme,10.1.0.0/24,office,Main,North,,",
+        "acme,10.1.1.0/24,conflict,Main,,,",
+        "acme,10.1.2.0/24,office,Main,South,,",
+        "acme,10.1.3.0/24,vague,Main,,,",
+        "acme,10.9.0.0/16,remote,,,,",
+        "birch,10.1.0.0/16,office,,Depot,,",
+      ],
+      stderr: "4 faults\n",
+    )
+  })
+}
+
+test "export keeps each status apart, and each part of a place in its column" with scenarios {
+  rows: List<Str> = [
+    "acme,10.0.0.0/24,office,Main,North,,",
+    "acme,10.0.0.0/24,office,East,Lab,,",
+    "acme,10.0.2.0/23,office,Main,North,,",
+    "acme,10.0.3.0/24,office,Main,North,1,",
+    "acme,10.0.3.0/24,office,Main,North,2,",
+    "acme,10.0.4.0/24,office,Main,North,N/A,12",
+    "acme,10.0.5.0/24,office,Main,TBD,,",
+    "acme,10.0.6.0/24,remote,Main,North,1,101",
+    "acme,10.0.7.0/24,remote,,,,",
+  ]
+
+  with_table(rows, () => {
+    expect run_command("export table.csv") == exported(
+      [
+        export_header,
+        "acme,10.0.0.0/24,conflict,,,,",
+        "acme,10.0.2.0/24,office,Main,North,,",
+        "acme,10.0.3.0/24,conflict,Main,North,,",
+        "acme,10.0.4.0/24,office,Main,North,,12",
+        "acme,10.0.5.0/24,vague,Main,,,",
+        "acme,10.0.6.0/23,remote,,,,",
+      ],
+      stderr: "5 faults\n",
+    )
+  })
+}
+
+test "a sound table's export has nothing on standard error, and isn't a table" with scenarios {
+  with_table(["acme,10.1.0.0/16,office,,Depot,,"], () => {
+    outcome = run_command("export table.csv")
+    expect outcome == exported([export_header, "acme,10.1.0.0/16,office,,Depot,,"])
+
+    write_file("export.csv", outcome.stdout)
+    expect run_command("{each("check", "export")} export.csv")
+      == refused(["export.csv:1: the header lacks kind"])
+  })
+}
+
+fn stopped(headlines: [Str]) -> CommandResult {
+  CommandResult { exit_code: 2, stderr: headlines.join("\n") + "\n" }
+}
+
+test "each customer with no office stops an export, until it has a listed phone" with scenarios {
+  rows: List<Str> = [
+    "acme,10.0.0.0/16,office,Main,,,",
+    "homework,10.0.1.0/24,remote,,,,",
+    "acem,10.0.2.0/24,remote,,,,",
+  ]
+
+  with_table(rows, () => {
+    acem = "no office: acem has only remote rows"
+    expect run_command("export table.csv")
+      == stopped([acem, "no office: homework has only remote rows"])
+
+    write_file("phones.csv", "customer,phone,address\nHomework,Ann,10.0.1.9")
+    expect run_command("export table.csv --phones phones.csv") == stopped([acem])
+
+    // Bo isn't in any range, which is a fault, as acme's campus is.
+    write_file("phones.csv", "customer,phone,address\nHomework,Ann,10.0.1.9\nacem,Bo,10.7.0.1")
+    expect run_command("export table.csv --phones phones.csv") == exported(
+      [
+        export_header,
+        "acem,10.0.2.0/24,remote,,,,",
+        "acme,10.0.0.0/16,vague,Main,,,",
+        "homework,10.0.1.0/24,remote,,,,",
+      ],
+      stderr: "2 faults\n",
+    )
+  })
+}
+
+test "an empty table stops an export, whichever phones are listed" with scenarios {
+  with_table([",,,,,,"], () => {
+    write_file("phones.csv", "customer,phone,address\nacme,Ann,10.0.0.1")
+    expect run_command(each("export table.csv", "export table.csv --phones phones.csv"))
+      == stopped(["empty: the table has no rows"])
+  })
+}
+
+test "export refuses the files and options that check does, in the same words" with scenarios {
+  with_table([], () => {
+    write_file("bad.csv", table_text(["acme,10.9.0.1/16,remote,,,,"]))
+    arguments = each("missing.csv", "bad.csv", "table.csv --phones bad.csv")
+    outcome = run_command("export {arguments}")
+    expect outcome.exit_code == 2 and outcome == run_command("check {arguments}")
+
+    repeated = run_command("export table.csv --phones a.csv --phones b.csv")
+    expect repeated.stdout == "" and repeated.exit_code == 2
+    expect repeated.stderr.contains("was given twice")
+  })
+}
+
+test "a reader that goes away ends an export with 141" with scenarios {
+  with_table(["acme,10.1.0.0/16,office,Main,,,"], () => {
+    process = start_command("export table.csv")
+    process.close_output()
+    expect process.wait_for_exit(1m) == 141
+  })
+}

@@ -32,8 +32,15 @@ echo 'acme,10.1.2.0/24,office,Main,South,,' >> table.csv
 expect_exit 1 "$PROGRAM" check table.csv
 expect_text out 'conflict: acme 10.1.2.0/24 is claimed by 2 buildings'
 
+expect_exit 0 "$PROGRAM" export table.csv
+expect_text out 'acme,10.1.2.0/24,conflict,Main,,,'
+expect_text err '2 faults'
+
 if [ -w /dev/full ]; then
   expect_exit 3 sh -c '"$PROGRAM" check table.csv > /dev/full'
+  expect_text err 'the output is incomplete'
+
+  expect_exit 3 sh -c '"$PROGRAM" export table.csv > /dev/full'
   expect_text err 'the output is incomplete'
 fi
 
