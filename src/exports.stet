@@ -14,10 +14,14 @@ const header = "customer,network,status,campus,building,floor,room"
 // Every address in the network has this answer.
 pub data Row { customer: Text, network: Range, answer: Answer }
 
+// A customer's removes come before its adds, so that its ranges never overlap in between.
+pub type Action = remove | add
+pub data Step { action: Action, row: Row }
+
 // The failure for a table none of whose answers can be trusted. It has each reason's first line.
 pub data Untrusted { headlines: List<Text> }
 
-pub fn report(table: RangeTable, inventory: List<Phone>?) -> Outcome {
+pub fn report(table: RangeTable, previous: RangeTable?, inventory: List<Phone>?) -> Outcome {
   found = faults.find(table, inventory)
   stopping = found.filter(fault => fault is :empty | :no_office(_, _))
   if not stopping.is_empty() {
@@ -25,7 +29,8 @@ pub fn report(table: RangeTable, inventory: List<Phone>?) -> Outcome {
   }
 
   notice = if found.is_empty() { none } else { some(faults.summarize(found)) }
-  Outcome { lines: full_lines(table), has_faults: false, notice }
+  lines = if previous is some(earlier) { changed_lines(earlier, table) } else { full_lines(table) }
+  Outcome { lines, has_faults: false, notice }
 }
 
 // Returns the rows by customer, and then by address. None of a customer's overlap.
@@ -47,7 +52,27 @@ fn answered_runs(table: RangeTable, customer: Str) -> List<Run<Answer>> {
   })
 }
 
+// Returns what turns one export into the other, by customer.
+pub fn steps_between(before: [Row], after: [Row]) -> List<Step> {
+  var steps = rows_only_in(before, after).map(row => Step { action: :remove, row })
+    + rows_only_in(after, before).map(row => Step { action: :add, row })
+
+  // The sort is stable, so each customer's steps keep their order.
+  steps.sort_by(step => step.row.customer[..])
+  steps
+}
+
+fn rows_only_in(rows: [Row], others: [Row]) -> List<Row> {
+  shared = Set.of(others)
+  rows.filter(row => not shared.has(row))
+}
+
 fn full_lines(table: RangeTable) -> List<Text> { [header] + rows_of(table).map(row => row.line()) }
+
+fn changed_lines(previous: RangeTable, table: RangeTable) -> List<Text> {
+  steps = steps_between(rows_of(previous), rows_of(table))
+  ["action,{header}"] + steps.map(step => "{step.action},{step.row.line()}")
+}
 
 fn Row.line(self) -> Text {
   (status, place) = match @answer {

@@ -68,3 +68,25 @@ test "an export matches the model" (rows: List<CloseRow>, family: Family) {
 test "an export matches the model on wide tables" (rows: List<WideRow>) {
   compare_exports(wide_rows(rows))
 }
+
+fn compare_changes(earlier: [model.Row], rows: [model.Row]) {
+  expect changed_lines(table_of(earlier), table_of(rows))[1..]
+    == Customer.all.flat_map(customer => model.exported_changes(earlier, rows, customer))
+}
+
+test "the removes and adds match the model" (
+  kept: List<CloseRow>,
+  removed: List<CloseRow>,
+  added: List<CloseRow>,
+  family: Family,
+) {
+  compare_changes(close_rows(removed + kept, family), close_rows(kept + added, family))
+}
+
+test "the removes and adds match the model on wide tables" (
+  kept: List<WideRow>,
+  removed: List<WideRow>,
+  added: List<WideRow>,
+) {
+  compare_changes(wide_rows(removed + kept), wide_rows(kept + added))
+}

@@ -24,12 +24,13 @@ data CheckOptions {
 }
 
 data ExportOptions {
-  phones: cli.File?,  // also check these phones, which never changes a row
+  previous: cli.File?,  // print only the rows to remove and add, if this table's are loaded
+  phones: cli.File?,    // also check these phones, which never changes a row
 }
 
 Command is cli.Cli
 CheckOptions is cli.Cli { previous as "--previous TABLE", phones as "--phones FILE" }
-ExportOptions is cli.Cli { phones as "--phones FILE" }
+ExportOptions is cli.Cli { previous as "--previous TABLE", phones as "--phones FILE" }
 
 const exit_faults: u8 = 1
 const exit_bad_input: u8 = 2
@@ -132,8 +133,9 @@ fn locate(file: cli.File, customer: Str, address_text: Str) -> Outcome {
 
 fn export(file: cli.File, options: ExportOptions) -> Outcome {
   table = load_table(file)
+  previous = options.previous.map(named => load_table(named))
   inventory = options.phones.map(named => load_phones(named))
-  exports.report(table, inventory)
+  exports.report(table, previous, inventory)
 }
 
 fn run(command: Command) -> Outcome {

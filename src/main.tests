@@ -476,11 +476,13 @@ test "an empty table stops an export, whichever phones are listed" with scenario
 test "export refuses the files and options that check does, in the same words" with scenarios {
   with_table([], () => {
     write_file("bad.csv", table_text(["acme,10.9.0.1/16,remote,,,,"]))
-    arguments = each("missing.csv", "bad.csv", "table.csv --phones bad.csv")
+    arguments =
+      each("missing.csv", "bad.csv", "table.csv --phones bad.csv", "table.csv --previous bad.csv")
     outcome = run_command("export {arguments}")
     expect outcome.exit_code == 2 and outcome == run_command("check {arguments}")
 
-    repeated = run_command("export table.csv --phones a.csv --phones b.csv")
+    option = each("--phones", "--previous")
+    repeated = run_command("export table.csv {option} a.csv {option} b.csv")
     expect repeated.stdout == "" and repeated.exit_code == 2
     expect repeated.stderr.contains("was given twice")
   })
@@ -491,5 +493,62 @@ test "a reader that goes away ends an export with 141" with scenarios {
     process = start_command("export table.csv")
     process.close_output()
     expect process.wait_for_exit(1m) == 141
+  })
+}
+
+test "with a previous table, export prints each customer's removes and then its adds"
+    with scenarios {
+  rows: List<Str> = [
+    "acme,10.0.0.0/23,office,Main,North,,",
+    "acme,10.0.1.0/24,remote,,,,",
+    "acme,10.0.4.0/24,office,Main,South,3,",
+    "acme,10.0.8.0/24,office,Main,West,,",
+    "birch,10.0.0.0/24,office,,Depot,,",
+    "dale,10.0.0.0/24,office,,Shop,,",
+  ]
+
+  // Cedar has no office, which doesn't stop the export and isn't counted.
+  earlier: List<Str> = [
+    "acme,10.0.0.0/23,office,Main,North,,",
+    "acme,10.0.4.0/24,office,Main,South,2,",
+    "acme,10.0.8.0/24,office,Main,West,,",
+    "Birch,10.0.0.0/25,office,,Depot,,",
+    "Birch,10.0.0.128/25,office,,Depot,,",
+    "cedar,10.0.0.0/24,remote,,,,",
+  ]
+
+  with_table(rows, () => {
+    write_file("old.csv", table_text(earlier))
+    expect run_command("export table.csv --previous old.csv") == exported([
+      "action,{export_header}",
+      "remove,acme,10.0.0.0/23,office,Main,North,,",
+      "remove,acme,10.0.4.0/24,office,Main,South,2,",
+      "add,acme,10.0.0.0/24,office,Main,North,,",
+      "add,acme,10.0.1.0/24,remote,,,,",
+      "add,acme,10.0.4.0/24,office,Main,South,3,",
+      "remove,cedar,10.0.0.0/24,remote,,,,",
+      "add,dale,10.0.0.0/24,office,,Shop,,",
+    ])
+
+    expect run_command("export table.csv --previous table.csv")
+      == exported(["action,{export_header}"])
+  })
+}
+
+test "an export may start from an empty table, but may not lead to one" with scenarios {
+  with_table(["acme,10.0.0.0/16,office,Main,North,,", "homework,10.0.1.0/24,remote,,,,"], () => {
+    write_file("empty.csv", table_text([]))
+    write_file("phones.csv", "customer,phone,address\nhomework,Ann,10.0.1.9\nacme,Gate,10.7.0.1")
+    expect run_command("export table.csv --phones phones.csv --previous empty.csv") == exported(
+      [
+        "action,{export_header}",
+        "add,acme,10.0.0.0/16,office,Main,North,,",
+        "add,homework,10.0.1.0/24,remote,,,,",
+      ],
+      stderr: "1 fault\n",
+    )
+
+    expect run_command("export empty.csv --previous table.csv")
+      == stopped(["empty: the table has no rows"])
   })
 }

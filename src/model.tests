@@ -114,6 +114,13 @@ pub fn exported(rows: [Row], customer: Customer) -> List<Text> {
   })
 }
 
+// Returns the customer's lines of an export that has a previous table.
+pub fn exported_changes(earlier: [Row], rows: [Row], customer: Customer) -> List<Text> {
+  (before, after) = (exported(earlier, customer), exported(rows, customer))
+  before.filter(line => not after.has(line)).map(line => "remove,{line}")
+    + after.filter(line => not before.has(line)).map(line => "add,{line}")
+}
+
 // ## Addresses
 
 fn family_of(block: Str) -> Family {
