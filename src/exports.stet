@@ -38,7 +38,10 @@ pub fn rows_of(table: RangeTable) -> List<Row> {
   var rows = List<Row>()
   for customer in table.customers.keys().sorted() {
     for run in answered_runs(table, customer) {
-      for network in run.span.blocks() { rows.push(Row { customer, network, answer: run.value }) }
+      // Cutting up an IPv6 range can leave ::ffff:0:0/96, which would be read as all of IPv4.
+      for network in run.span.blocks().filter(block => not ranges.is_mapped(block.first)) {
+        rows.push(Row { customer, network, answer: run.value })
+      }
     }
   }
 

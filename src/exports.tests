@@ -52,6 +52,15 @@ test "nothing but a comma or a quote makes a cell quoted, and no name is altered
     == ["#1,10.0.0.0/8,office,=A1,St John's; East,-1,\\."]
 }
 
+test "what's left of an IPv6 range can't give IPv4 addresses an office" {
+  (office, pool) = ("acme,::fffc:0:0/94,office,,Depot,,", "acme,10.9.0.0/16,remote,,,,")
+  expect exported([office, pool, "acme,::fffe:0:0/96,remote,,,,"])
+    == [pool, "acme,::fffc:0:0/95,office,,Depot,,", "acme,::fffe:0:0/96,remote,,,,"]
+
+  // A wider block covers no IPv4 address, so it stays whole.
+  expect exported([office, pool]) == [pool, office]
+}
+
 fn table_of(rows: [model.Row]) -> RangeTable {
   RangeTable.read(table_text([]) + rows.map(row => row.csv()).join("\n"))
 }

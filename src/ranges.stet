@@ -39,3 +39,6 @@ pub fn only(address: Addr) -> Range {
 
   Net.new(address, if address is :v4(_) { 32 } else { 128 }) else panic("that's the family's width")
 }
+
+// Whether it's an IPv4 address in IPv6's form, such as ::ffff:10.0.0.1. Those are read as IPv4.
+pub fn is_mapped(address: Addr) -> Bool { address.unmapped() != address }
