@@ -140,6 +140,14 @@ pub fn Answer.is_usable(self) -> Bool {
   }
 }
 
+pub fn Answer.as_printed(self) -> Answer {
+  match self {
+    :located(place) => :located(place.as_printed())
+    :disputed(place) => :disputed(place.as_printed())
+    :remote | :unlisted => self
+  }
+}
+
 pub Answer is Shown {
   fn text(self) -> Text {
     match self {

@@ -11,7 +11,7 @@ import ./spans { Run }
 
 const header = "customer,network,status,campus,building,floor,room"
 
-// Every address in the network has this answer.
+// Every address in the network has this answer, as it's printed.
 pub data Row { customer: Text, network: Range, answer: Answer }
 
 // A customer's removes come before its adds, so that its ranges never overlap in between.
@@ -48,10 +48,11 @@ pub fn rows_of(table: RangeTable) -> List<Row> {
   rows
 }
 
+// Answers that are printed alike are one answer to whoever loads them, so they're joined too.
 fn answered_runs(table: RangeTable, customer: Str) -> List<Run<Answer>> {
   spans.survey(table.listing(customer).directory.ranges(), address => {
     answer = table.locate(customer, address)
-    if answer == :unlisted { none } else { some(answer) }
+    if answer == :unlisted { none } else { some(answer.as_printed()) }
   })
 }
 

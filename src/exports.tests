@@ -61,6 +61,14 @@ test "what's left of an IPv6 range can't give IPv4 addresses an office" {
   expect exported([office, pool]) == [pool, office]
 }
 
+test "places that are printed alike are joined, and aren't a change" {
+  halves: List<Str> = ["acme,10.0.0.0/24,office,,A\x01,,", "acme,10.0.1.0/24,office,,A\x02,,"]
+  expect exported(halves) == ["acme,10.0.0.0/23,office,,A\u{fffd},,"]
+
+  previous = RangeTable.read(table_text(["acme,10.0.0.0/23,office,,A\u{fffd},,"]))
+  expect changed_lines(previous, RangeTable.read(table_text(halves))) == ["action,{header}"]
+}
+
 fn table_of(rows: [model.Row]) -> RangeTable {
   RangeTable.read(table_text([]) + rows.map(row => row.csv()).join("\n"))
 }

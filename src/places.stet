@@ -1,4 +1,5 @@
 // Places, and how they nest.
+import printf
 
 pub table Level | plural: Str {
   campus        | "campuses"
@@ -52,6 +53,12 @@ pub fn Place.name_of(self, level: Level) -> Str? {
 }
 
 pub fn Place.is_anywhere(self) -> Bool { @parts.is_empty() }
+
+// Control characters are all printed as U+FFFD, so different places may be printed alike.
+pub fn Place.as_printed(self) -> Place {
+  parts = @parts.map(part => Part { ..part, name: printf.replace_control_chars(part.name) })
+  Place { parts: Frozen.of(parts) }
+}
 
 // Returns the smallest place that contains all of these.
 pub fn enclosing(places: [Place]) -> Place {
