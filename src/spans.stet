@@ -13,6 +13,14 @@ pub spec fn Span.holds(self, address: Addr) -> Bool {
   position(@first) <= position(address) <= position(@last)
 }
 
+pub spec fn Span.precedes(self, other: Span) -> Bool { position(@last) < position(other.first) }
+
+pub spec fn are_in_order<T: Equal + Owned>(runs: [Run<T>]) -> Bool {
+  every j in 0..runs.size {
+    every i in 0..j { runs[i].span.precedes(runs[j].span) }
+  }
+}
+
 pub spec fn is_in_any(listed: [Range], address: Addr) -> Bool {
   any range in listed { range.contains_exact(address) }
 }
@@ -48,6 +56,7 @@ pub fn survey<T: Equal + Owned>(listed: [Range], value_at: fn(Addr) -> T?) -> Li
   }
 
   claim every run in result { run.span.holds(run.span.first) }
+  claim are_in_order(result)
 
   pieces = cut_at_edges(listed)
   var runs = List<Run<T>>()
@@ -57,6 +66,11 @@ pub fn survey<T: Equal + Owned>(listed: [Range], value_at: fn(Addr) -> T?) -> Li
       every address: Addr {
         if piece.holds(address) { is_recorded(runs, address, value_at(piece.first)) }
       }
+    }
+
+    invariant are_in_order(runs)
+    invariant every run in runs {
+      every later in at..pieces.size { run.span.precedes(pieces[later]) }
     }
 
     found = ask(value_at, span.first) else continue
@@ -81,7 +95,10 @@ pub spec fn is_recorded<T: Equal + Owned>(runs: [Run<T>], address: Addr, found: 
 // Joins the span to the last run if it follows on from it, and has the same value.
 fn add_run<T: Equal + Owned>(edit runs: List<Run<T>>, span: Span, take value: T) {
   proved require span.holds(span.first), every run in runs { run.span.holds(run.span.first) }
+  proved require are_in_order(runs), every run in runs { run.span.precedes(span) }
   claim every run in runs { run.span.holds(run.span.first) }
+  claim are_in_order(runs)
+  claim every run in runs { position(run.span.last) <= position(span.last) }
   claim every address: Addr {
     every other: T {
       has_run(runs, address, other)
@@ -120,6 +137,7 @@ fn piece_at(starts: [Addr], index: Int) -> Span {
   proved require 0 <= index < starts.size
   proved require index + 1 == starts.size or position(starts[index]) < position(starts[index + 1])
   claim result.first == starts[index]
+  claim index + 1 == starts.size or position(result.last) < position(starts[index + 1])
   claim every address: Addr { result.holds(address) == is_in_piece(starts, index, address) }
 
   // IPv6 sorts after IPv4, so a family's last piece runs to the end of that family.
@@ -156,6 +174,10 @@ fn cut_at_edges(listed: [Range]) -> List<Span> {
     }
   }
 
+  claim every j in 0..result.size {
+    every i in 0..j { result[i].precedes(result[j]) }
+  }
+
   starts = edges_of(listed)
   var pieces = List<Span>()
   for index in 0..starts.size {
@@ -183,11 +205,38 @@ fn cut_at_edges(listed: [Range]) -> List<Span> {
   pieces
 }
 
+pub spec fn are_ascending(blocks: [Range]) -> Bool {
+  every j in 0..blocks.size {
+    every i in 0..j { position(blocks[i].last()) < position(blocks[j].first) }
+  }
+}
+
 // Cuts the span into the fewest CIDR blocks, in order.
 pub fn Span.blocks(self) -> List<Range> {
+  proved require @holds(@first)
+  claim every address: Addr { is_in_any(result, address) == @holds(address) }
+  claim every block in result { @holds(block.first) and @holds(block.last()) }
+  claim are_ascending(result)
+
   var blocks = List<Range>(), first = @first
   loop {
+    invariant @holds(first) and are_ascending(blocks)
+    invariant every done in blocks {
+      @holds(done.first) and @holds(done.last()) and position(done.last()) < position(first)
+    }
+
+    invariant every address: Addr {
+      is_in_any(blocks, address) == (position(@first) <= position(address) < position(first))
+    }
+
     block = widest_block(first, @last)
+    prove every address: Addr {
+      block.contains_exact(address)
+        == (position(first) <= position(address) <= position(block.last()))
+    } by {
+      address_spec.range_is_interval(block, address)
+    }
+
     blocks.push(block)
     if block.last() == @last { return blocks }
     first = block.last().next() else panic("it's before the span's end")
@@ -196,6 +245,9 @@ pub fn Span.blocks(self) -> List<Range> {
 
 // Returns the widest block that begins at `first` and doesn't go past `limit`.
 fn widest_block(first: Addr, limit: Addr) -> Range {
+  proved require position(first) <= position(limit)
+  claim result.first == first and position(first) <= position(result.last()) <= position(limit)
+
   single = ranges.only(first)
   for length in 0..single.prefix_length {
     block = Net.new(first, length) else panic("a shorter prefix fits the family too")
