@@ -58,3 +58,9 @@ pub proof fn family_is_whole(family: Net, first: Addr, address: Addr) {
   claim are_same_family(first, family.last())
   claim if are_same_family(first, address) { position(address) <= position(family.last()) }
 }
+
+// A range can't begin among the IPv4-mapped addresses and reach past them.
+pub proof fn mapped_range_stays_mapped(range: Range, address: Addr) {
+  require ranges.is_mapped(range.first), range.contains_exact(address)
+  claim ranges.is_mapped(address)
+}

@@ -140,7 +140,17 @@ pub fn Answer.is_usable(self) -> Bool {
   }
 }
 
+pub spec fn Answer.prints_as(self, printed: Answer) -> Bool {
+  match self {
+    :located(place) => printed is :located(shown) and place.prints_as(shown)
+    :disputed(place) => printed is :disputed(shown) and place.prints_as(shown)
+    :remote | :unlisted => printed == self
+  }
+}
+
 pub fn Answer.as_printed(self) -> Answer {
+  claim @prints_as(result)
+
   match self {
     :located(place) => :located(place.as_printed())
     :disputed(place) => :disputed(place.as_printed())

@@ -1,7 +1,10 @@
 // Turns a table's answers into rows that a dispatch system can load.
+import addr { Addr }
 import csv
+import ./address_spec { position }
 import ./audit { Outcome }
 import ./entries { Answer }
+import ./export_spec { are_in_order, covers, is_right, omits_nothing, prints }
 import ./faults
 import ./phones { Phone }
 import ./places { Level, Place }
@@ -35,25 +38,116 @@ pub fn report(table: RangeTable, previous: RangeTable?, inventory: List<Phone>?)
 
 // Returns the rows by customer, and then by address. None of a customer's overlap.
 pub fn rows_of(table: RangeTable) -> List<Row> {
+  claim export_spec.is_export_of(result, table)
+
+  customers = table.customers.keys().sorted()
   var rows = List<Row>()
-  for customer in table.customers.keys().sorted() {
-    for run in answered_runs(table, customer) {
-      // Cutting up an IPv6 range can leave ::ffff:0:0/96, which would be read as all of IPv4.
-      for network in run.span.blocks().filter(block => not ranges.is_mapped(block.first)) {
-        rows.push(Row { customer, network, answer: run.value })
-      }
-    }
+  for at, customer in customers {
+    invariant every row in rows { is_right(row, table) and customers[..at].has(row.customer) }
+    invariant every done in customers[..at] { omits_nothing(rows, table, done) }
+    invariant are_in_order(rows)
+
+    prove every done in customers[..at] { done < customer }
+    rows.append(of_customer(table, customer))
+  }
+
+  prove every customer: Text {
+    customers.has(customer) or table.entries_of(customer).size == 0
   }
 
   rows
 }
 
+fn of_customer(table: RangeTable, customer: Str) -> List<Row> {
+  claim every row in result { is_right(row, table) and row.customer == customer }
+  claim omits_nothing(result, table, customer)
+  claim are_in_order(result)
+
+  runs = answered_runs(table, customer)
+  var rows = List<Row>()
+  for at, run in runs {
+    invariant every row in rows { is_right(row, table) and row.customer == customer }
+    invariant are_in_order(rows)
+    invariant every row in rows {
+      every later in at..runs.size {
+        position(row.network.last()) < position(runs[later].span.first)
+      }
+    }
+
+    invariant every done in runs[..at] {
+      every address: Addr {
+        if done.span.holds(address) and not ranges.is_mapped(address) {
+          any row in rows { covers(row, customer, address) }
+        }
+      }
+    }
+
+    rows.append(of_run(customer, run))
+  }
+
+  rows
+}
+
+fn of_run(customer: Str, run: Run<Answer>) -> List<Row> {
+  proved require run.span.holds(run.span.first)
+  claim every row in result {
+    row.customer == customer
+      and row.answer == run.value
+      and not ranges.is_mapped(row.network.first)
+      and run.span.holds(row.network.first)
+      and run.span.holds(row.network.last())
+      and every address: Addr {
+        if row.network.contains_exact(address) { run.span.holds(address) }
+      }
+  }
+
+  claim every address: Addr {
+    if run.span.holds(address) and not ranges.is_mapped(address) {
+      any row in result { covers(row, customer, address) }
+    }
+  }
+
+  claim are_in_order(result)
+
+  // Cutting up an IPv6 range can leave ::ffff:0:0/96, which would be read as all of IPv4.
+  networks = run.span.blocks().filter(block => not ranges.is_mapped(block.first))
+  prove spans.are_ascending(networks)
+  prove every block: Range {
+    every address: Addr {
+      if ranges.is_mapped(block.first) and block.contains_exact(address) {
+        ranges.is_mapped(address)
+      }
+    }
+  } by {
+    address_spec.mapped_range_stays_mapped(block, address)
+  }
+
+  networks.map(network => Row { customer, network, answer: run.value })
+}
+
 // Answers that are printed alike are one answer to whoever loads them, so they're joined too.
 fn answered_runs(table: RangeTable, customer: Str) -> List<Run<Answer>> {
-  spans.survey(table.listing(customer).directory.ranges(), address => {
+  claim spans.are_in_order(result)
+  claim every run in result {
+    run.span.holds(run.span.first) and every address: Addr {
+      if run.span.holds(address) { prints(table, customer, address, run.value) }
+    }
+  }
+
+  claim every address: Addr {
+    if any entry in table.entries_of(customer) { entry.covers(address) } {
+      any run in result { run.span.holds(address) }
+    }
+  }
+
+  listed = table.listing(customer).directory.ranges()
+  runs = spans.survey(listed, address => {
     answer = table.locate(customer, address)
     if answer == :unlisted { none } else { some(answer.as_printed()) }
   })
+
+  proof range_table.ranges_decide_answers(table, customer, listed)
+  runs
 }
 
 // Returns what turns one export into the other, by customer.

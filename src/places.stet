@@ -56,8 +56,17 @@ pub fn Place.is_anywhere(self) -> Bool { @parts.is_empty() }
 
 // Control characters are all printed as U+FFFD, so different places may be printed alike.
 pub fn Place.as_printed(self) -> Place {
+  claim @prints_as(result)
+
   parts = @parts.map(part => Part { ..part, name: printf.replace_control_chars(part.name) })
   Place { parts: Frozen.of(parts) }
+}
+
+pub spec fn Place.prints_as(self, printed: Place) -> Bool {
+  printed.parts.size == @parts.size and every at, part in @parts {
+    printed.parts[at].level == part.level
+      and printed.parts[at].name == printf.replace_control_chars(part.name)
+  }
 }
 
 // Returns the smallest place that contains all of these.

@@ -41,4 +41,8 @@ pub fn only(address: Addr) -> Range {
 }
 
 // Whether it's an IPv4 address in IPv6's form, such as ::ffff:10.0.0.1. Those are read as IPv4.
-pub fn is_mapped(address: Addr) -> Bool { address.unmapped() != address }
+pub fn is_mapped(address: Addr) -> Bool {
+  claim result == (address is :v6(high, low) and high == 0 and low >> 32 == 0xffff)
+
+  address.unmapped() != address
+}

@@ -1,0 +1,108 @@
+// What an export has to hold. Only proofs use this.
+import addr { Addr }
+import ./address_spec { position }
+import ./entries { Answer, Entry }
+import ./exports { Row }
+import ./range_table { RangeTable }
+import ./ranges
+
+pub spec fn covers(row: Row, customer: Str, address: Addr) -> Bool {
+  row.customer == customer and row.network.contains_exact(address)
+}
+
+// Whether `locate` has this answer for the address, as it's printed.
+pub spec fn prints(table: RangeTable, customer: Str, address: Addr, printed: Answer) -> Bool {
+  any answer: Answer {
+    table.gives(customer, address, answer) and answer != :unlisted and answer.prints_as(printed)
+  }
+}
+
+// The network isn't one that would be read as IPv4, and all of it has the row's answer.
+pub spec fn is_right(row: Row, table: RangeTable) -> Bool {
+  not ranges.is_mapped(row.network.first) and every address: Addr {
+    if row.network.contains_exact(address) { prints(table, row.customer, address, row.answer) }
+  }
+}
+
+// `locate` reads a mapped address as IPv4, so it's never asked about one.
+pub spec fn omits_nothing(rows: [Row], table: RangeTable, customer: Str) -> Bool {
+  every address: Addr {
+    if not ranges.is_mapped(address)
+        and any entry in table.entries_of(customer) { entry.covers(address) } {
+      any row in rows { covers(row, customer, address) }
+    }
+  }
+}
+
+pub spec fn precedes(a: Row, b: Row) -> Bool {
+  a.customer < b.customer
+    or (a.customer == b.customer and position(a.network.last()) < position(b.network.first))
+}
+
+pub spec fn are_in_order(rows: [Row]) -> Bool {
+  every j in 0..rows.size {
+    every i in 0..j { precedes(rows[i], rows[j]) }
+  }
+}
+
+pub spec fn is_export_of(rows: [Row], table: RangeTable) -> Bool {
+  are_in_order(rows)
+    and every row in rows { is_right(row, table) }
+    and every customer: Text { omits_nothing(rows, table, customer) }
+}
+
+pub proof fn address_is_in_one_row_at_most(rows: [Row], customer: Str, address: Addr) {
+  require are_in_order(rows)
+  claim every j in 0..rows.size {
+    every i in 0..j {
+      not (covers(rows[i], customer, address) and covers(rows[j], customer, address))
+    }
+  } by {
+    address_spec.range_is_interval(rows[i].network, address)
+    address_spec.range_is_interval(rows[j].network, address)
+  }
+}
+
+// `answer` is what `locate` returns, by `range_table.locate_is_the_only_answer`.
+pub proof fn rows_agree_with_locate(
+  rows: [Row],
+  table: RangeTable,
+  customer: Str,
+  address: Addr,
+  answer: Answer,
+) {
+  require is_export_of(rows, table), not ranges.is_mapped(address)
+  require table.gives(customer, address, answer)
+  claim (answer != :unlisted) == any row in rows { covers(row, customer, address) }
+  claim every row in rows {
+    if covers(row, customer, address) { answer.prints_as(row.answer) }
+  }
+
+  prove every row in rows {
+    if covers(row, customer, address) { answer != :unlisted and answer.prints_as(row.answer) }
+  } by {
+    row_has_the_answer(table, row, address, answer)
+  }
+
+  prove omits_nothing(rows, table, customer)
+  prove answer == :unlisted or any entry in table.entries_of(customer) { entry.covers(address) }
+}
+
+// This says what would hurt a caller, without leaning on the rules for an answer.
+pub proof fn remote_address_gets_no_place(table: RangeTable, row: Row, pool: Entry, address: Addr) {
+  require table.entries_of(row.customer).has(pool), pool.kind == :remote, pool.covers(address)
+  require is_right(row, table), row.network.contains_exact(address)
+  claim row.answer == :remote
+
+  prove table.gives(row.customer, address, :remote)
+
+  row_has_the_answer(table, row, address, :remote)
+}
+
+proof fn row_has_the_answer(table: RangeTable, row: Row, address: Addr, answer: Answer) {
+  require is_right(row, table), row.network.contains_exact(address)
+  require table.gives(row.customer, address, answer)
+  claim answer != :unlisted and answer.prints_as(row.answer)
+
+  range_table.answers_are_unique(table)
+}
