@@ -2,7 +2,7 @@
 import addr { Addr }
 import ./address_spec { position }
 import ./entries { Answer, Entry }
-import ./exports { Row }
+import ./exports { Row, Step }
 import ./range_table { RangeTable }
 import ./ranges
 
@@ -105,4 +105,71 @@ proof fn row_has_the_answer(table: RangeTable, row: Row, address: Addr, answer: 
   claim answer != :unlisted and answer.prints_as(row.answer)
 
   range_table.answers_are_unique(table)
+}
+
+// ## Only what changed
+
+pub spec fn are_the_difference(steps: [Step], before: [Row], after: [Row]) -> Bool {
+  every row: Row {
+    steps.has(Step { action: :remove, row }) == (before.has(row) and not after.has(row))
+      and steps.has(Step { action: :add, row }) == (after.has(row) and not before.has(row))
+  }
+}
+
+pub spec fn removes_come_first(steps: [Step]) -> Bool {
+  every j in 0..steps.size {
+    every i in 0..j {
+      if steps[i].row.customer == steps[j].row.customer and steps[i].action == :add {
+        steps[j].action == :add
+      }
+    }
+  }
+}
+
+// Whether a system that began with `before` has the row once it's applied the first `count` steps.
+spec fn is_loaded(row: Row, before: [Row], steps: [Step], count: Int) -> Bool {
+  step = steps.get(count - 1) else return before.has(row)
+  if step.row == row { step.action == :add } else { is_loaded(row, before, steps, count - 1) }
+}
+
+proof fn one_step_decides(row: Row, before: [Row], after: [Row], steps: [Step], count: Int) {
+  require are_the_difference(steps, before, after), 0 <= count <= steps.size
+  claim is_loaded(row, before, steps, count)
+    == if any at in 0..count { steps[at].row == row } { after.has(row) } else { before.has(row) }
+  decreases count
+
+  if count > 0 {
+    prove steps.has(Step { action: steps[count - 1].action, row: steps[count - 1].row })
+    one_step_decides(row, before, after, steps, count - 1)
+  }
+}
+
+pub proof fn steps_lead_to_the_new_export(row: Row, before: [Row], after: [Row], steps: [Step]) {
+  require are_the_difference(steps, before, after)
+  claim is_loaded(row, before, steps, steps.size) == after.has(row)
+
+  one_step_decides(row, before, after, steps, steps.size)
+}
+
+// At no point while the steps are applied is an address in two rows.
+pub proof fn loaded_rows_never_overlap(
+  before: [Row],
+  after: [Row],
+  steps: [Step],
+  count: Int,
+  a: Row,
+  b: Row,
+  address: Addr,
+) {
+  require are_in_order(before), are_in_order(after), 0 <= count <= steps.size
+  require are_the_difference(steps, before, after), removes_come_first(steps)
+  require is_loaded(a, before, steps, count), is_loaded(b, before, steps, count)
+  require a.network.contains_exact(address), covers(b, a.customer, address)
+  claim a == b
+
+  one_step_decides(a, before, after, steps, count)
+  one_step_decides(b, before, after, steps, count)
+  prove (before.has(a) and before.has(b)) or (after.has(a) and after.has(b))
+  address_is_in_one_row_at_most(before, a.customer, address)
+  address_is_in_one_row_at_most(after, a.customer, address)
 }

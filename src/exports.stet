@@ -152,6 +152,9 @@ fn answered_runs(table: RangeTable, customer: Str) -> List<Run<Answer>> {
 
 // Returns what turns one export into the other, by customer.
 pub fn steps_between(before: [Row], after: [Row]) -> List<Step> {
+  claim export_spec.are_the_difference(result, before, after)
+  claim export_spec.removes_come_first(result)
+
   var steps = rows_only_in(before, after).map(row => Step { action: :remove, row })
     + rows_only_in(after, before).map(row => Step { action: :add, row })
 
@@ -161,6 +164,8 @@ pub fn steps_between(before: [Row], after: [Row]) -> List<Step> {
 }
 
 fn rows_only_in(rows: [Row], others: [Row]) -> List<Row> {
+  claim every row: Row { result.has(row) == (rows.has(row) and not others.has(row)) }
+
   shared = Set.of(others)
   rows.filter(row => not shared.has(row))
 }
