@@ -19,6 +19,7 @@ pub fn report(table: RangeTable, previous: RangeTable?, inventory: List<Phone>?)
 
   // An unsafe table doesn't pass.
   claim result.has_faults or table.lists_an_address()
+  claim result.has_faults or (table.has_no_clash() and table.has_no_vague_address())
   claim result.has_faults or report_spec.has_no_stray_remote_row(table, inventory else [])
 
   // A sound table isn't held up.

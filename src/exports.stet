@@ -4,7 +4,7 @@ import csv
 import ./address_spec { position }
 import ./audit { Outcome }
 import ./entries { Answer }
-import ./export_spec { are_in_order, covers, is_right, omits_nothing, prints }
+import ./export_spec { are_in_order, covers, is_export_of, is_right, omits_nothing, prints }
 import ./faults
 import ./phones { Phone }
 import ./places { Level, Place }
@@ -25,6 +25,22 @@ pub data Step { action: Action, row: Row }
 pub data Untrusted { headlines: List<Text> }
 
 pub fn report(table: RangeTable, previous: RangeTable?, inventory: List<Phone>?) -> Outcome {
+  claim fails
+    == (not table.lists_an_address()
+      or any customer: Text { faults.lacks_office(table, inventory else [], customer) })
+  claim if succeeds { not result.has_faults }
+
+  // The phones have no say in the lines.
+  claim if succeeds and previous is none {
+    any full_lines(given) returned lines { identical(given, table) and lines == result.lines }
+  }
+
+  claim if succeeds and previous is some(earlier) {
+    any changed_lines(from, to) returned lines {
+      identical(from, earlier) and identical(to, table) and lines == result.lines
+    }
+  }
+
   found = faults.find(table, inventory)
   stopping = found.filter(fault => fault is :empty | :no_office(_, _))
   if not stopping.is_empty() {
@@ -38,7 +54,7 @@ pub fn report(table: RangeTable, previous: RangeTable?, inventory: List<Phone>?)
 
 // Returns the rows by customer, and then by address. None of a customer's overlap.
 pub fn rows_of(table: RangeTable) -> List<Row> {
-  claim export_spec.is_export_of(result, table)
+  claim is_export_of(result, table)
 
   customers = table.customers.keys().sorted()
   var rows = List<Row>()
@@ -170,12 +186,26 @@ fn rows_only_in(rows: [Row], others: [Row]) -> List<Row> {
   rows.filter(row => not shared.has(row))
 }
 
-fn full_lines(table: RangeTable) -> List<Text> { [header] + rows_of(table).map(row => row.line()) }
+fn full_lines(table: RangeTable) -> List<Text> {
+  claim any rows_of(_) returned rows {
+    is_export_of(rows, table) and result == [header] + rows.map(row => row.line())
+  }
+
+  [header] + rows_of(table).map(row => row.line())
+}
 
 fn changed_lines(previous: RangeTable, table: RangeTable) -> List<Text> {
+  claim any steps_between(before, after) returned steps {
+    is_export_of(before, previous)
+      and is_export_of(after, table)
+      and result == ["action,{header}"] + steps.map(step => step.line())
+  }
+
   steps = steps_between(rows_of(previous), rows_of(table))
-  ["action,{header}"] + steps.map(step => "{step.action},{step.row.line()}")
+  ["action,{header}"] + steps.map(step => step.line())
 }
+
+fn Step.line(self) -> Text { "{@action},{@row.line()}" }
 
 fn Row.line(self) -> Text {
   (status, place) = match @answer {

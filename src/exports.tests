@@ -1,4 +1,4 @@
-import ./model { CloseRow, Customer, Family, WideRow, close_rows, wide_rows }
+import ./model { CloseRow, Customer, Family, Host, WideRow, close_rows, wide_rows }
 import ./samples { table_text }
 
 fn exported(rows: [Str]) -> List<Text> { copy full_lines(RangeTable.read(table_text(rows)))[1..] }
@@ -106,4 +106,32 @@ test "the removes and adds match the model on wide tables" (
   added: List<WideRow>,
 ) {
   compare_changes(wide_rows(removed + kept), wide_rows(kept + added))
+}
+
+test "an export is stopped by the model's faults, or counts all that check finds" (
+  rows: List<CloseRow>,
+  earlier: List<CloseRow>,
+  owned: List<(Customer, Host)>,
+) {
+  (drawn, previous) = (close_rows(rows, :v4), table_of(close_rows(earlier, :v4)))
+  listed = owned.map(((customer, host)) => Phone {
+    customer: customer.name,
+    name: "Al",
+    address: samples.address("10.0.0.{host}"),
+  })
+
+  var reasons = Customer.all
+    .filter(customer => model.has_no_office(drawn, owned.map(((owner, _)) => owner), customer))
+    .map(customer => "no office: {customer} has only remote rows")
+  if drawn.is_empty() { reasons.push("empty: the table has no rows") }
+
+  table = table_of(drawn)
+  outcome = report(table, previous, listed) catch e {
+    expect e.headlines == reasons
+    return
+  }
+
+  checked = audit.report(table, none, listed)
+  expect reasons.is_empty()
+  expect outcome.notice == if checked.has_faults { checked.lines.last() } else { none }
 }

@@ -132,6 +132,35 @@ fn locate(file: cli.File, customer: Str, address_text: Str) -> Outcome {
 }
 
 fn export(file: cli.File, options: ExportOptions) -> Outcome {
+  // The export is of the files that were named, each in its own role.
+  claim before exports.report(table, _, _) {
+    any load_table(named) returned loaded { identical(named, file) and identical(loaded, table) }
+  }
+
+  claim before exports.report(_, previous, _) {
+    if options.previous is some(wanted) {
+      any load_table(named) returned loaded {
+        identical(named, wanted) and identical(some(loaded), previous)
+      }
+    } else {
+      previous is none
+    }
+  }
+
+  claim before exports.report(_, _, inventory) {
+    if options.phones is some(wanted) {
+      any load_phones(named) returned loaded { identical(named, wanted) and inventory == loaded }
+    } else {
+      inventory is none
+    }
+  }
+
+  claim if succeeds {
+    any exports.report(_, _, _) returned outcome { outcome == result }
+  }
+
+  claim fails == (load_table failed _ or load_phones failed _ or exports.report failed _)
+
   table = load_table(file)
   previous = options.previous.map(named => load_table(named))
   inventory = options.phones.map(named => load_phones(named))
@@ -151,7 +180,13 @@ fn run(command: Command) -> Outcome {
     }
   }
 
-  claim if load_table failed _ or load_phones failed _ { fails }
+  claim if succeeds and command is :export(file, options) {
+    not result.has_faults and any export(named, given) returned outcome {
+      identical(named, file) and identical(given, options) and outcome == result
+    }
+  }
+
+  claim if load_table failed _ or load_phones failed _ or exports.report failed _ { fails }
 
   match command {
     :check(file, options) => check(file, options)
@@ -213,8 +248,8 @@ fn perform(command: Command) -> u8 {
     }
   }
 
-  // Input that can't be used gives no answers.
-  claim if run failed _ or load_table failed _ or load_phones failed _ {
+  // Input that can't be used gives no answers, and nor does a table that can't be trusted.
+  claim if run failed _ or load_table failed _ or load_phones failed _ or exports.report failed _ {
     result == 2 and print never called
   }
 
