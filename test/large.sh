@@ -20,6 +20,26 @@ vendor_table Mezzanine > new.csv
 "$PROGRAM" check new.csv --previous old.csv > out
 test "$(tail -n 1 out)" = "0 faults, 1,000 changed ranges"
 
+# Each building has 99 floors, and the rest of its /16 takes 5 blocks.
+"$PROGRAM" export new.csv > out 2> err
+test "$(wc -l < out)" -eq 104001
+test ! -s err
+"$PROGRAM" export new.csv --previous old.csv > out
+test "$(grep -c '^remove,.*,5,$' out) $(grep -c '^add,.*,Mezzanine,$' out)" = "1000 1000"
+test "$(wc -l < out)" -eq 2001
+
+# 1,000 customers each list every address, and the lowest of each family is remote.
+awk -v header="$header" 'BEGIN {
+  print header
+  for (c = 0; c < 1000; c++) {
+    printf "c%d,0.0.0.0/0,office,Main,,,\nc%d,0.0.0.0,remote,,,,\n", c, c
+    printf "c%d,::/0,office,Main,North,,\nc%d,::,remote,,,,\n", c, c
+  }
+}' > wide.csv
+timeout 40 "$PROGRAM" export wide.csv > out 2> err
+test "$(wc -l < out)" -eq $((1 + 1000 * (33 + 129)))
+test "$(cat err)" = "1,000 faults"
+
 # One range is listed for each of 5,000 desks, and every desk has a phone.
 awk -v header="$header" 'BEGIN {
   print header
