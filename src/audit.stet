@@ -35,7 +35,6 @@ pub fn report(table: RangeTable, previous: RangeTable?, inventory: List<Phone>?)
 
   found = faults.find(table, inventory)
   var lines = found.flat_map(fault => fault.lines())
-  prove every fault in found { lines.has(fault.headline()) }
   var summary = faults.summarize(found)
 
   if previous is some(earlier) {

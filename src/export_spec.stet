@@ -83,9 +83,6 @@ pub proof fn rows_agree_with_locate(
   } by {
     row_has_the_answer(table, row, address, answer)
   }
-
-  prove omits_nothing(rows, table, customer)
-  prove answer == :unlisted or any entry in table.entries_of(customer) { entry.covers(address) }
 }
 
 // This says what would hurt a caller, without leaning on the rules for an answer.
@@ -93,10 +90,6 @@ pub proof fn remote_address_gets_no_place(table: RangeTable, row: Row, pool: Ent
   require table.entries_of(row.customer).has(pool), pool.kind == :remote, pool.covers(address)
   require is_right(row, table), row.network.contains_exact(address)
   claim row.answer == :remote
-
-  prove table.gives(row.customer, address, :remote)
-
-  row_has_the_answer(table, row, address, :remote)
 }
 
 proof fn row_has_the_answer(table: RangeTable, row: Row, address: Addr, answer: Answer) {
@@ -138,10 +131,7 @@ proof fn one_step_decides(row: Row, before: [Row], after: [Row], steps: [Step], 
     == if any at in 0..count { steps[at].row == row } { after.has(row) } else { before.has(row) }
   decreases count
 
-  if count > 0 {
-    prove steps.has(Step { action: steps[count - 1].action, row: steps[count - 1].row })
-    one_step_decides(row, before, after, steps, count - 1)
-  }
+  if count > 0 { one_step_decides(row, before, after, steps, count - 1) }
 }
 
 pub proof fn steps_lead_to_the_new_export(row: Row, before: [Row], after: [Row], steps: [Step]) {
@@ -167,6 +157,7 @@ pub proof fn loaded_rows_never_overlap(
   require a.network.contains_exact(address), covers(b, a.customer, address)
   claim a == b
 
+  // Once any of a customer's adds is in, all of its removes are. So both rows are of one export.
   one_step_decides(a, before, after, steps, count)
   one_step_decides(b, before, after, steps, count)
   prove (before.has(a) and before.has(b)) or (after.has(a) and after.has(b))

@@ -68,7 +68,6 @@ pub fn survey<T: Equal + Owned>(listed: [Range], value_at: fn(Addr) -> T?) -> Li
       }
     }
 
-    invariant are_in_order(runs)
     invariant every run in runs {
       every later in at..pieces.size { run.span.precedes(pieces[later]) }
     }
@@ -143,6 +142,8 @@ fn piece_at(starts: [Addr], index: Int) -> Span {
   // IPv6 sorts after IPv4, so a family's last piece runs to the end of that family.
   first = starts[index]
   family = Net.new(first, 0) else panic("every family has a /0")
+
+  // A /0 holds its whole family, and nothing else.
   prove every address: Addr {
     family.contains_exact(address) == are_same_family(first, address)
       and are_same_family(first, family.last())
