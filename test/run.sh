@@ -42,6 +42,7 @@ if [ -w /dev/full ]; then
 
   expect_exit 3 sh -c '"$PROGRAM" export table.csv > /dev/full'
   expect_text err 'the output is incomplete'
+  test "$(wc -l < err)" -eq 1
 fi
 
 expect_exit 0 "$PROGRAM" --help
