@@ -1,6 +1,6 @@
 # Office Phone Location Audit
 
-Checks the tables that turn an office phone's network address into an emergency location. It reads the ranges with Python's `ipaddress`, compares how they nest with how their places nest, and prints the faults. It can also show whose location would change from the previous table.
+Checks the tables that turn an office phone's network address into an emergency location. It reads the ranges with Python's `ipaddress`, compares how they nest with how their places nest, and prints the faults. It can also show whose location would change from the previous table, and export answers that are safe to load.
 
 ## Running it
 Building needs Python 3.11 or later and a C compiler. Keep the folder main.foreign beside the program.
@@ -29,6 +29,49 @@ The last prints `campus Main (conflict)`, and the first says why:
 `no office` is the only guard against a misspelled customer, since spellings aren't guessed at and names aren't joined. A misspelling that's also on an office row or a listed phone isn't caught. A customer that really has no office loses this fault once one of its phones is listed, at any address.
 
 It exits with 0 if there are no faults, 1 if there are, 2 if the input can't be used and 3 if output was lost, or 141 if its reader closed the pipe. `locate` exits with 1 for an answer that would be a `phone` fault.
+
+## From checking to exporting
+A dispatch system takes the narrowest range. So the sample table itself would give a remote-access address room 104, and send responders to one of two disputed buildings. Check it to see what needs repair:
+
+    $ tmp/main check samples/table.csv
+    conflict: acme 10.1.1.0/24 is claimed by 2 buildings in campus Main
+    …
+    4 faults
+
+The repairs needn't hold up the load. `export TABLE [--phones FILE] [--previous TABLE]` prints the answers of `locate`, in the fewest blocks, and none of a customer's overlap:
+
+    $ tmp/main export samples/table.csv > answers.csv
+    4 faults
+    $ cat answers.csv
+    customer,network,status,campus,building,floor,room
+    acme,10.1.0.0/24,office,Main,North,,
+    acme,10.1.1.0/24,conflict,Main,,,
+    acme,10.1.2.0/24,office,Main,South,,
+    acme,10.1.3.0/24,vague,Main,,,
+    acme,10.9.0.0/16,remote,,,,
+    birch,10.1.0.0/16,office,,Depot,,
+
+| Status | Means |
+|-|-|
+| `remote` | Remote access, with no place. |
+| `conflict` | Rows disagree. The place contains them all, and may be none. |
+| `vague` | Any other answer with no building. |
+| `office` | A building, or a place inside one. |
+
+Rows go by customer, then IPv4 before IPv6, then by address. A network always has its prefix, and an unlisted address is in no row. A cell is quoted only if it has a comma or a quote, and lines end in a line feed. An export has no `kind` column, so it's refused as a table, since checking one would hide its conflicts.
+
+If an earlier table's export is already loaded, name that table to get only the rows that differ. Apply them in order, since each customer's removes come before its adds. If nothing differs, there's only the header.
+
+    $ tmp/main export samples/table.csv --previous samples/previous.csv
+    action,customer,network,status,campus,building,floor,room
+    remove,acme,10.1.1.0/24,office,Main,North,2,
+    remove,acme,10.1.2.0/23,office,Main,South,,
+    add,acme,10.1.1.0/24,conflict,Main,,,
+    add,acme,10.1.2.0/24,office,Main,South,,
+    add,acme,10.1.3.0/24,vague,Main,,,
+    4 faults
+
+`export` exits with 0 once it's all printed, and standard error has the number of faults that `check` would find, if there are any. But `empty` and `no office` stop it: it prints nothing, puts each such fault's first line on standard error, and exits with 2. `--phones` lifts `no office` as it does for `check`, and never changes a row. The previous table's faults don't count, and it may be empty. Unusable input and lost output exit as they do for `check`, so load the output only after a 0.
 
 ## The files
 They're CSV in UTF-8, with a header. Columns may come in any order, and others are ignored.
@@ -70,10 +113,20 @@ The proofs start from a file's cells and the ranges that Python made of them. Th
 - The faults and changes that it finds are all real.
 - Unless output is lost, all of the report is printed, and it exits with 1 if there's a fault and with 0 if there's none.
 
+**The export**
+
+These are about the rows before they're written as CSV, which is only tested.
+- Every address that a customer lists is in exactly one of its rows, which has the answer that `locate` gives, with control characters replaced. An unlisted address is in none. This leaves out IPv4-mapped addresses, which `locate` reads as IPv4. No row's block is made of those alone.
+- A row that holds a remote-access address has no place.
+- A full export's rows go by customer, then family, then address.
+- The removes are the rows that only the previous table gives, and the adds are those that only the new one gives. Applying them in order gives exactly the new table's rows, and at no point is a customer's address in two rows.
+- If its files can be read, an export is stopped exactly when the table is empty, or has a customer with only remote rows and no listed phone. It then prints nothing to standard output, and exits with 2. Otherwise, unless output is lost, it prints a line for every row, or for every remove and add, and exits with 0.
+
 ## What's only tested
 - Getting cells from a file: the CSV, its headings, stray quotes and tidying, and refusing a file for any of those. So is which spellings count as one customer, and that a table with placeholders gets the same report and answers as one with blanks.
 - Python's parsing, and turning what it returns into a range or one address. That it returns one well-formed block or refusal for each cell is checked on every call.
 - Reading the command line.
 - The wording and order of lines, that none is repeated or made up, the summary, and what's indented under a line: a fault's rows, and a change's `was` and `now`. A slow model checks the answers, spans, phones and rows in the printed report. It's tried on tables over eight neighboring addresses, and on tables with both families, ranges from /0 to one address, and each family's first and last address.
+- How an export's row is written: its status, columns, spelling and quotes. So is that there are as few rows as can be, that the removes and adds are in the usual order and aren't repeated, and what goes to standard error. The slow model checks exports, on the same kinds of table.
 - That a run finishes without a crash.
-- Size. A million rows took about 17 seconds and 0.8 GB, and up to twice that with a previous table. Time also grows with the number of different rows for one range times the number of ranges inside it, and 4,000 of each took about 6 seconds.
+- Size. A million rows took about 17 seconds and 0.8 GB, and up to twice that with a previous table. Time also grows with the number of different rows for one range times the number of ranges inside it, and 4,000 of each took about 6 seconds. An export takes about a tenth more time than `check`, and a fifth more memory, however wide its ranges are. But it holds all of its rows in memory, and one IPv6 address inside a wide range can make over 100 of them: 50,000 such addresses gave 5.6 million rows, in 5 seconds and 1 GB.
