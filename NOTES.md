@@ -1,12 +1,12 @@
 # Notes
 
 ## Open questions about the spec
-None.
+- Should `--in-use` pass over a conflict or a remote desk in a range that no phone uses? Its ticket passes over "unused ranges, such as" the `too vague` ones, but rule 3 says that these are always flagged, and so does SPEC.md of conflicts. The rule is kept: only `too vague` lines are passed over, and a table with a conflict or a remote desk still fails.
 
 ## Rules that must always hold
 1. A remote-access address never gets an office location.
 2. Conflicting entries resolve only to a place that contains them both.
-3. Conflicting entries are always flagged, and so is a remote-access range that's given a desk.
+3. Conflicting entries are always flagged, and so is a remote-access range that's given a desk. That holds with `--in-use` too.
 4. Reordering the table's rows never changes an answer.
 5. An address whose entries agree gets the most exact place that they give, and only from its own customer's rows.
 6. Every address whose answer would change from the previous table is shown.
@@ -17,6 +17,8 @@ None.
 11. For every customer and address, a full export gives exactly the answer that `locate` gives, in one row at most.
 12. Applying the removes and adds to the previous table's export gives exactly the new table's export, and no ranges of one customer overlap on the way.
 13. A table with an `empty` or `no office` fault is never exported. No other fault stops an export, and nor does any of the previous table's.
+14. A listed phone that a dispatcher couldn't act on is always reported, and fails the check, with or without `--in-use`.
+15. Without `--in-use`, no range is passed over, and no report or export mentions unused ranges. With it, an export has the same rows.
 
 ## Other rules
 - Tables are CSV, with one range on each row. README.md gives the rule for cells that span lines, and its limit.
@@ -33,7 +35,10 @@ None.
 - An unreadable row in the previous table or the list of phones stops the run too. Every such row of that file is listed, unless the CSV itself is broken.
 - An option that's given twice is refused.
 - A repeated row isn't a fault, and a repeated phone counts once. A phone that's listed at two addresses is checked at each.
-- Addresses that resolve only to a campus are a fault whether or not a listed phone is there.
+- Addresses that resolve only to a campus are a fault whether or not a listed phone is there, unless `--in-use` is given. That passes over a `too vague` line if its customer has a listed phone, and none is in the line's range.
+- `--in-use` also passes over an unused `too vague` line that comes of a conflict. The `conflict` line stays.
+- Any listed phone means that its customer isn't checked in full by `--in-use`, even one that's remote, in no range or in the other address family.
+- `--in-use` without `--phones` is refused before any file is read. A list with no phones is accepted, and passes over nothing.
 - An answer that keeps its place, but gains or loses a conflict, counts as changed.
 - A conflict or a remote desk lists all of its own range's rows, but at most five for each wider range. Every row at fault is listed under some fault.
 - `empty` is the report's first line. The previous table may be empty, and dropping only some ranges or customers is a change and no fault. `locate` on an empty table says that the address isn't listed.
