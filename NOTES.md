@@ -33,7 +33,7 @@
 - An IPv4-mapped address or range, such as ::ffff:10.0.0.1, is read as IPv4. A wider IPv6 range, such as ::/0, covers no IPv4 address.
 - A range with bits set after its prefix, such as 10.1.2.3/16, can't be read, and nor can one with a zone.
 - An unreadable row in the previous table or the list of phones stops the run too. Every such row of that file is listed, unless the CSV itself is broken.
-- An option that's given twice is refused.
+- An option that names a file is refused if it's given twice. `--in-use` may be repeated, since that loses nothing.
 - A repeated row isn't a fault, and a repeated phone counts once. A phone that's listed at two addresses is checked at each.
 - Addresses that resolve only to a campus are a fault whether or not a listed phone is there, unless `--in-use` is given. That passes over a `too vague` line if its customer has a listed phone, and none is in the line's range.
 - `--in-use` also passes over an unused `too vague` line that comes of a conflict. The `conflict` line stays.

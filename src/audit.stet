@@ -1,6 +1,6 @@
 // Puts together the report that `check` prints.
 import ./changes
-import ./faults { Fault }
+import ./faults { Fault, Findings }
 import ./phones { Phone }
 import ./range_table { RangeTable }
 import ./report_spec
@@ -10,16 +10,22 @@ import ./report_spec
 // which goes to standard error.
 pub data Outcome { lines: List<Text>, has_faults: Bool, notice: Text? = none }
 
-pub fn report(table: RangeTable, previous: RangeTable?, inventory: List<Phone>?) -> Outcome {
+pub fn report(
+  table: RangeTable,
+  previous: RangeTable?,
+  inventory: List<Phone>?,
+  in_use: Bool = false,
+) -> Outcome {
   claim table.lists_an_address() or result.lines.first() == Fault.empty.headline()
   claim report_spec.flags_every_missing_office(result, table, inventory else [])
   claim report_spec.flags_every_clash(result, table)
-  claim report_spec.flags_every_vague_address(result, table)
+  claim report_spec.flags_every_vague_address(result, table, inventory else [], in_use)
   claim if inventory is some(listed) { report_spec.flags_every_lost_phone(result, table, listed) }
 
   // An unsafe table doesn't pass.
   claim result.has_faults or table.lists_an_address()
-  claim result.has_faults or (table.has_no_clash() and table.has_no_vague_address())
+  claim result.has_faults or table.has_no_clash()
+  claim result.has_faults or in_use or table.has_no_vague_address()
   claim result.has_faults or report_spec.has_no_stray_remote_row(table, inventory else [])
 
   // A sound table isn't held up.
@@ -33,7 +39,7 @@ pub fn report(table: RangeTable, previous: RangeTable?, inventory: List<Phone>?)
     report_spec.shows_every_changed_phone(result.lines, earlier, table, listed)
   }
 
-  found = faults.find(table, inventory)
+  Findings { faults: found, unused_count } = faults.find(table, inventory, in_use)
   var lines = found.flat_map(fault => fault.lines())
   var summary = faults.summarize(found)
 
@@ -51,6 +57,10 @@ pub fn report(table: RangeTable, previous: RangeTable?, inventory: List<Phone>?)
       prove every change in moved { lines.has(change.headline()) }
       prove report_spec.shows_every_changed_phone(lines, earlier, table, listed)
     }
+  }
+
+  if in_use {
+    summary.add(", {unused_count.with_noun("unused range", "unused ranges")}")
   }
 
   lines.push(summary)

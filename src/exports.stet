@@ -41,7 +41,7 @@ pub fn report(table: RangeTable, previous: RangeTable?, inventory: List<Phone>?)
     }
   }
 
-  found = faults.find(table, inventory)
+  found = faults.find(table, inventory, in_use: false).faults
   stopping = found.filter(fault => fault is :empty | :no_office(_, _))
   if not stopping.is_empty() {
     fail Untrusted { headlines: stopping.map(fault => fault.headline()) }

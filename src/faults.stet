@@ -8,6 +8,7 @@ import ./places
 import ./range_table { Listing, RangeTable }
 import ./ranges { Range }
 import ./spans { Run, Span }
+import ./usage { Usage }
 
 // A range with many rows has a fault of its own that shows them all. Repeating them under every
 // range inside it would bury the rest of the report.
@@ -128,11 +129,31 @@ spec fn are_table_faults(found: [Fault], table: RangeTable) -> Bool {
   }
 }
 
-// Returns the table's faults, and then those of any listed phones.
-pub fn find(table: RangeTable, inventory: List<Phone>?) -> List<Fault> {
+// Whether it's a vague span, whose customer has listed phones, none of which is in it.
+pub spec fn Fault.is_unused_range(self, listed: [Phone]) -> Bool {
+  self is :too_vague(customer, span, _)
+    and any phone in listed { phone.customer == customer }
+    and every phone in listed { phone.customer != customer or not span.holds(phone.address) }
+}
+
+// The faults to report, and how many unused ranges were passed over.
+pub data Findings { faults: List<Fault>, unused_count: Int }
+
+// Finds the table's faults, and then those of any listed phones. `in_use` passes over the vague
+// spans that no phone uses. A conflict or a remote desk is flagged wherever it is.
+pub fn find(table: RangeTable, inventory: List<Phone>?, in_use: Bool) -> Findings {
   var found = in_table(table, inventory else [])
   if inventory is some(listed) { found.append(in_phones(table, listed)) }
-  found
+
+  full_count = found.size
+  if in_use {
+    used = Usage.of(inventory else [])
+    found.retain(
+      fault => not (fault is :too_vague(customer, span, _) and used.is_unused(customer, span))
+    )
+  }
+
+  Findings { unused_count: full_count - found.size, faults: found }
 }
 
 pub fn summarize(found: [Fault]) -> Text { found.size.with_noun("fault", "faults") }

@@ -21,7 +21,8 @@ type Command =
 data CheckOptions {
   previous: cli.File?,  // also show whose location would change from this table
   phones: cli.File?,    // also check these phones, and name those that would change
-}
+  in_use: Bool,         // pass over vague ranges that none of those phones is in
+} where phones is not none or not in_use, "--in-use needs --phones"
 
 data ExportOptions {
   previous: cli.File?,  // print only the rows to remove and add, if this table's are loaded
@@ -71,11 +72,11 @@ fn load_phones(file: cli.File) -> List<Phone> {
 
 fn check(file: cli.File, options: CheckOptions) -> Outcome {
   // The report is on the files that were named, each in its own role.
-  claim before audit.report(table, _, _) {
+  claim before audit.report(table, _, _, _) {
     any load_table(named) returned loaded { identical(named, file) and identical(loaded, table) }
   }
 
-  claim before audit.report(_, previous, _) {
+  claim before audit.report(_, previous, _, _) {
     if options.previous is some(wanted) {
       any load_table(named) returned loaded {
         identical(named, wanted) and identical(some(loaded), previous)
@@ -85,7 +86,7 @@ fn check(file: cli.File, options: CheckOptions) -> Outcome {
     }
   }
 
-  claim before audit.report(_, _, inventory) {
+  claim before audit.report(_, _, inventory, _) {
     if options.phones is some(wanted) {
       any load_phones(named) returned loaded { identical(named, wanted) and inventory == loaded }
     } else {
@@ -93,8 +94,9 @@ fn check(file: cli.File, options: CheckOptions) -> Outcome {
     }
   }
 
+  claim before audit.report(_, _, _, in_use) { in_use == options.in_use }
   claim if succeeds {
-    any audit.report(_, _, _) returned outcome { outcome == result }
+    any audit.report(_, _, _, _) returned outcome { outcome == result }
   }
 
   claim if load_table failed _ or load_phones failed _ { fails }
@@ -102,7 +104,7 @@ fn check(file: cli.File, options: CheckOptions) -> Outcome {
   table = load_table(file)
   previous = options.previous.map(named => load_table(named))
   inventory = options.phones.map(named => load_phones(named))
-  audit.report(table, previous, inventory)
+  audit.report(table, previous, inventory, options.in_use)
 }
 
 fn locate(file: cli.File, customer: Str, address_text: Str) -> Outcome {
@@ -228,13 +230,14 @@ fn finish(outcome: Outcome) -> u8 {
 fn perform(command: Command) -> u8 {
   claim run(command) called
 
-  // A table passes only if it lists an address, and has no conflict, remote desk or vague address.
-  claim if command is :check(file, _) and result == 0 {
+  // A table passes only if it lists an address, and has no conflict or remote desk. Without
+  // --in-use, it has no vague address either.
+  claim if command is :check(file, options) and result == 0 {
     any load_table(named) returned table {
       identical(named, file)
         and table.lists_an_address()
         and table.has_no_clash()
-        and table.has_no_vague_address()
+        and (options.in_use or table.has_no_vague_address())
     }
   }
 

@@ -552,3 +552,127 @@ test "an export may start from an empty table, but may not lead to one" with sce
       == stopped(["empty: the table has no rows"])
   })
 }
+
+// A campus with two buildings, each of which is followed by spare addresses.
+fn campus_of(customer: Str) -> List<Text> {
+  [
+    "{customer},10.1.0.0/21,office,Main,,,",
+    "{customer},10.1.0.0/24,office,Main,North,,",
+    "{customer},10.1.4.0/24,office,Main,South,,",
+  ]
+}
+
+// Each is right beside a spare range.
+const housed_phones: List<Text> = ["acme,Reception,10.1.0.255", "acme,Lab,10.1.4.0"]
+
+const check_in_use = "check table.csv --phones phones.csv --in-use"
+
+fn with_phones(rows: [Text], listed: [Text], scene: fn()) {
+  with_table(rows.map(row => row[..]), () => {
+    write_file("phones.csv", "customer,phone,address\n" + listed.join("\n"))
+    scene()
+  })
+}
+
+test "a table whose only faults are unused ranges passes with --in-use" with scenarios {
+  with_phones(campus_of("acme"), housed_phones, () => {
+    expect run_command(check_in_use) == printed(0, ["0 faults, 2 unused ranges"])
+    expect run_command("{check_in_use} --in-use") == run_command(check_in_use)
+    expect run_command("check table.csv --phones phones.csv") == printed(1, [
+      "too vague: acme 10.1.1.0-10.1.3.255 resolves only to campus Main",
+      "too vague: acme 10.1.5.0-10.1.7.255 resolves only to campus Main",
+      "2 faults",
+    ])
+  })
+}
+
+test "a phone at a range's last address has all of it printed" with scenarios {
+  with_phones(campus_of("acme"), ["acme,Reception,10.1.0.10", "ACME,Ann Lee,10.1.3.255"], () => {
+    expect run_command(check_in_use) == printed(1, [
+      "too vague: acme 10.1.1.0-10.1.3.255 resolves only to campus Main",
+      `phone: acme "Ann Lee" at 10.1.3.255 resolves only to campus Main`,
+      "2 faults, 1 unused range",
+    ])
+  })
+}
+
+test "each customer is judged by its own phones, and in full if it has none" with scenarios {
+  rows = campus_of("acme") + campus_of("birch") + campus_of("cedar")
+  with_phones(rows, housed_phones + ["birch,Gate,10.1.5.0"], () => {
+    expect run_command(check_in_use) == printed(1, [
+      "too vague: birch 10.1.5.0-10.1.7.255 resolves only to campus Main",
+      "too vague: cedar 10.1.1.0-10.1.3.255 resolves only to campus Main",
+      "too vague: cedar 10.1.5.0-10.1.7.255 resolves only to campus Main",
+      `phone: birch "Gate" at 10.1.5.0 resolves only to campus Main`,
+      "4 faults, 3 unused ranges",
+    ])
+  })
+}
+
+test "a list with no phones passes over nothing, and the summary says so" with scenarios {
+  with_phones(campus_of("acme"), [], () => {
+    expect run_command(check_in_use) == printed(1, [
+      "too vague: acme 10.1.1.0-10.1.3.255 resolves only to campus Main",
+      "too vague: acme 10.1.5.0-10.1.7.255 resolves only to campus Main",
+      "2 faults, 0 unused ranges",
+    ])
+  })
+}
+
+test "--in-use still shows an unlisted phone, and a change in an unused range" with scenarios {
+  with_phones(campus_of("acme"), housed_phones + ["acme,Store,10.7.0.1"], () => {
+    earlier = campus_of("acme") + ["acme,10.1.2.0/24,office,Main,West,,"]
+    write_file("old.csv", table_text(earlier.map(row => row[..])))
+    expect run_command("{check_in_use} --previous old.csv") == printed(1, [
+      `phone: acme "Store" at 10.7.0.1 has no location (not listed)`,
+      "changed: acme 10.1.2.0/24",
+      "  was: campus Main, building West",
+      "  now: campus Main",
+      "1 fault, 1 changed range, 0 changed phones, 2 unused ranges",
+    ])
+  })
+}
+
+test "a phone at an IPv4-mapped address uses the IPv4 range" with scenarios {
+  rows: List<Text> = [
+    "acme,10.2.0.0/24,office,East,,,",
+    "acme,2001:db8::/48,office,East,,,",
+    "acme,2001:db8::/49,office,East,Lab,,",
+  ]
+
+  with_phones(rows, ["acme,Bench,2001:db8::5", "acme,Hall,::ffff:10.2.0.9"], () => {
+    expect run_command(check_in_use) == printed(1, [
+      "too vague: acme 10.2.0.0/24 resolves only to campus East",
+      `phone: acme "Hall" at 10.2.0.9 resolves only to campus East`,
+      "2 faults, 1 unused range",
+    ])
+  })
+}
+
+// The conflict leaves its range too vague as well.
+const unused_clashes: List<Text> = [
+  "acme,10.2.0.0/24,office,Main,East,,",
+  "acme,10.2.0.0/24,office,Main,West,,",
+  "acme,10.9.0.0/16,remote,Main,North,1,104",
+]
+
+test "a conflict or a remote desk is flagged even where no phone is" with scenarios {
+  with_phones(campus_of("acme") + unused_clashes, housed_phones, () => {
+    expect run_command(check_in_use) == printed(1, [
+      "conflict: acme 10.2.0.0/24 is claimed by 2 buildings in campus Main",
+      "  line 5: 10.2.0.0/24 office at campus Main, building East",
+      "  line 6: 10.2.0.0/24 office at campus Main, building West",
+      "remote desk: acme 10.9.0.0/16 is remote access, but is given a fixed place",
+      "  line 7: 10.9.0.0/16 remote at campus Main, building North, floor 1, room 104",
+      "2 faults, 3 unused ranges",
+    ])
+  })
+}
+
+test "--in-use is refused without --phones, before any file is read" with scenarios {
+  with_phones(campus_of("acme"), housed_phones, () => {
+    outcome = run_command("check {each("table.csv", "missing.csv")} --in-use")
+    expect outcome.exit_code == 2 and outcome.stdout == ""
+    expect outcome.stderr.contains("--in-use needs --phones")
+  })
+}

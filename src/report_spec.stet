@@ -40,13 +40,19 @@ pub spec fn flags_every_clash(outcome: Outcome, table: RangeTable) -> Bool {
   }
 }
 
-pub spec fn flags_every_vague_address(outcome: Outcome, table: RangeTable) -> Bool {
+pub spec fn flags_every_vague_address(
+  outcome: Outcome,
+  table: RangeTable,
+  listed: [Phone],
+  in_use: Bool,
+) -> Bool {
   every customer: Text {
     every address: Addr {
       every answer: Answer {
         if table.gives(customer, address, answer) and lacks_building(answer) {
           any fault: Fault {
-            fault.calls_vague(customer, address, answer) and reports(outcome, fault)
+            fault.calls_vague(customer, address, answer)
+              and (reports(outcome, fault) or (in_use and fault.is_unused_range(listed)))
           }
         }
       }
