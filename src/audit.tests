@@ -53,16 +53,24 @@ test "answers and vagueness match the model on wide tables" (rows: List<WideRow>
   compare_answers(wide_rows(rows), model.landmarks(wide_rows(rows)))
 }
 
-fn compare_phones(earlier: [Row], rows: [Row], owned: [(Customer, Text)]) {
-  var listed = List<Phone>(), answers = List<Text>()
-  var lost = List<Text>(), moved = List<Text>()
+fn phones_of(owned: [(Customer, Text)]) -> List<Phone> {
+  var listed = List<Phone>()
   for number, (customer, host) in owned {
     at = address(model.written(host))
     listed.push(Phone { customer: customer.name, name: "{number}", address: at })
+  }
 
+  listed
+}
+
+fn compare_phones(earlier: [Row], rows: [Row], owned: [(Customer, Text)]) {
+  listed = phones_of(owned)
+  var answers = List<Text>()
+  var lost = List<Text>(), moved = List<Text>()
+  for number, (customer, host) in owned {
     (before, after) = (model.answer(earlier, customer, host), model.answer(rows, customer, host))
     answers.push(after)
-    who = "{customer} \"{number}\" at {at}"
+    who = "{customer} \"{number}\" at {listed[number].address}"
     if after.starts_with("no location") {
       lost.push("phone: {who} has {after}")
     } else if after == "campus Main" or after.ends_with("(conflict)") {
@@ -122,6 +130,63 @@ test "phones match the model on wide tables" (earlier: List<WideRow>, rows: List
   }
 
   compare_phones(wide_rows(earlier), wide_rows(rows), owned)
+}
+
+// With --in-use, the report loses the lines that the model calls unused, and no others.
+fn compare_in_use(earlier: [Row], rows: [Row], owned: [(Customer, Text)]) {
+  (table, previous, listed) = (table_of(rows), table_of(earlier), phones_of(owned))
+  var full = report(table, previous, listed).lines
+  full_summary = full.pop() else panic("a report ends with its summary")
+
+  var unused = List<Text>()
+  for customer in Customer.all {
+    for span in span_lines(full, "too vague: {customer} ") {
+      if model.is_unused(owned, customer, span.first, span.last) {
+        unused.push(full[span.position])
+      }
+    }
+  }
+
+  kept = full.filter(line => not unused.has(line))
+  fault_count = kept.count(line => not line.starts_with("  ") and not line.starts_with("changed"))
+  summary = fault_count.with_noun("fault", "faults")
+    + full_summary[full_summary.find_or_end(',')..]
+    + ", {unused.size.with_noun("unused range", "unused ranges")}"
+
+  expect report(table, previous, listed, in_use: true)
+    == Outcome { lines: kept + [summary], has_faults: fault_count > 0 }
+}
+
+test "the ranges that are passed over are those that the model calls unused" (
+  earlier: List<CloseRow>,
+  rows: List<CloseRow>,
+  owned: List<(Customer, Host)>,
+  family: Family,
+) {
+  compare_in_use(
+    close_rows(earlier, family),
+    close_rows(rows, family),
+    owned.map(((customer, host)) => (customer, model.neighbor(family, host))),
+  )
+}
+
+test "unused ranges match the model on wide tables" (
+  rows: List<WideRow>,
+  picks: List<(Customer, u8)>,
+) {
+  hosts = model.landmarks(wide_rows(rows))
+  owned = picks.map(((customer, pick)) => (customer, copy hosts[pick % hosts.size]))
+  compare_in_use([], wide_rows(rows), owned)
+}
+
+// Drawn phones seldom leave a span with just one, at its very edge.
+test "a lone phone is judged as the model does at each edge of a range" (
+  inner: WideRow,
+  family: Family,
+) {
+  campus = Row { customer: inner.customer, block: family.digit, use: :office(:main) }
+  rows = wide_rows([inner]) + [campus]
+  for host in model.landmarks(rows) { compare_in_use([], rows, [(inner.customer, host)]) }
 }
 
 fn compare_changes(earlier: [Row], rows: [Row], hosts: [Text]) {

@@ -83,6 +83,12 @@ pub fn is_vague(words: Str) -> Bool {
   words is "campus Main" | "campus Main (conflict)" | "no location (conflict)"
 }
 
+// Whether --in-use passes over a `too vague` line for these addresses.
+pub fn is_unused(owned: [(Customer, Text)], customer: Customer, first: Str, last: Str) -> Bool {
+  own = owned.filter(((owner, _)) => owner == customer)
+  not own.is_empty() and not own.any(((_, host)) => first <= host <= last)
+}
+
 // ## Exports
 
 // Returns each block and its answer. A block is halved until no row is inside it, and two halves
