@@ -24,13 +24,18 @@ pub data Step { action: Action, row: Row }
 // The failure for a table none of whose answers can be trusted. It has each reason's first line.
 pub data Untrusted { headlines: List<Text> }
 
-pub fn report(table: RangeTable, previous: RangeTable?, inventory: List<Phone>?) -> Outcome {
+pub fn report(
+  table: RangeTable,
+  previous: RangeTable?,
+  inventory: List<Phone>?,
+  in_use: Bool,
+) -> Outcome {
   claim fails
     == (not table.lists_an_address()
       or any customer: Text { faults.lacks_office(table, inventory else [], customer) })
   claim if succeeds { not result.has_faults }
 
-  // The phones have no say in the lines.
+  // The phones and `in_use` have no say in the lines.
   claim if succeeds and previous is none {
     any full_lines(given) returned lines { identical(given, table) and lines == result.lines }
   }
@@ -41,7 +46,7 @@ pub fn report(table: RangeTable, previous: RangeTable?, inventory: List<Phone>?)
     }
   }
 
-  found = faults.find(table, inventory, in_use: false).faults
+  found = faults.find(table, inventory, in_use).faults
   stopping = found.filter(fault => fault is :empty | :no_office(_, _))
   if not stopping.is_empty() {
     fail Untrusted { headlines: stopping.map(fault => fault.headline()) }

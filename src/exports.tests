@@ -112,6 +112,7 @@ test "an export is stopped by the model's faults, or counts all that check finds
   rows: List<CloseRow>,
   earlier: List<CloseRow>,
   owned: List<(Customer, Host)>,
+  in_use: Bool,
 ) {
   (drawn, previous) = (close_rows(rows, :v4), table_of(close_rows(earlier, :v4)))
   listed = owned.map(((customer, host)) => Phone {
@@ -126,12 +127,17 @@ test "an export is stopped by the model's faults, or counts all that check finds
   if drawn.is_empty() { reasons.push("empty: the table has no rows") }
 
   table = table_of(drawn)
-  outcome = report(table, previous, listed) catch e {
+  outcome = report(table, previous, listed, in_use) catch e {
     expect e.headlines == reasons
     return
   }
 
-  checked = audit.report(table, none, listed)
+  checked = audit.report(table, none, listed, in_use)
   expect reasons.is_empty()
-  expect outcome.notice == if checked.has_faults { checked.lines.last() } else { none }
+  expect outcome.lines == changed_lines(previous, table)
+
+  // The notice has no word of unused ranges.
+  summary = checked.lines[checked.lines.size - 1]
+  count = if in_use { summary.cut_last(',').0 } else { summary[..] }
+  expect outcome.notice == if checked.has_faults { some(count) } else { none }
 }

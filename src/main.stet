@@ -27,7 +27,8 @@ data CheckOptions {
 data ExportOptions {
   previous: cli.File?,  // print only the rows to remove and add, if this table's are loaded
   phones: cli.File?,    // also check these phones, which never changes a row
-}
+  in_use: Bool,         // don't count vague ranges that none of those phones is in
+} where phones is not none or not in_use, "--in-use needs --phones"
 
 Command is cli.Cli
 CheckOptions is cli.Cli { previous as "--previous TABLE", phones as "--phones FILE" }
@@ -135,11 +136,11 @@ fn locate(file: cli.File, customer: Str, address_text: Str) -> Outcome {
 
 fn export(file: cli.File, options: ExportOptions) -> Outcome {
   // The export is of the files that were named, each in its own role.
-  claim before exports.report(table, _, _) {
+  claim before exports.report(table, _, _, _) {
     any load_table(named) returned loaded { identical(named, file) and identical(loaded, table) }
   }
 
-  claim before exports.report(_, previous, _) {
+  claim before exports.report(_, previous, _, _) {
     if options.previous is some(wanted) {
       any load_table(named) returned loaded {
         identical(named, wanted) and identical(some(loaded), previous)
@@ -149,7 +150,7 @@ fn export(file: cli.File, options: ExportOptions) -> Outcome {
     }
   }
 
-  claim before exports.report(_, _, inventory) {
+  claim before exports.report(_, _, inventory, _) {
     if options.phones is some(wanted) {
       any load_phones(named) returned loaded { identical(named, wanted) and inventory == loaded }
     } else {
@@ -157,8 +158,9 @@ fn export(file: cli.File, options: ExportOptions) -> Outcome {
     }
   }
 
+  claim before exports.report(_, _, _, in_use) { in_use == options.in_use }
   claim if succeeds {
-    any exports.report(_, _, _) returned outcome { outcome == result }
+    any exports.report(_, _, _, _) returned outcome { outcome == result }
   }
 
   claim fails == (load_table failed _ or load_phones failed _ or exports.report failed _)
@@ -166,7 +168,7 @@ fn export(file: cli.File, options: ExportOptions) -> Outcome {
   table = load_table(file)
   previous = options.previous.map(named => load_table(named))
   inventory = options.phones.map(named => load_phones(named))
-  exports.report(table, previous, inventory)
+  exports.report(table, previous, inventory, options.in_use)
 }
 
 fn run(command: Command) -> Outcome {

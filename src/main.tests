@@ -671,8 +671,44 @@ test "a conflict or a remote desk is flagged even where no phone is" with scenar
 
 test "--in-use is refused without --phones, before any file is read" with scenarios {
   with_phones(campus_of("acme"), housed_phones, () => {
-    outcome = run_command("check {each("table.csv", "missing.csv")} --in-use")
+    outcome = run_command("{each("check", "export")} {each("table.csv", "missing.csv")} --in-use")
     expect outcome.exit_code == 2 and outcome.stdout == ""
     expect outcome.stderr.contains("--in-use needs --phones")
+  })
+}
+
+const export_in_use = "export table.csv --phones phones.csv --in-use"
+
+test "--in-use changes an export's count of faults, and none of its rows" with scenarios {
+  lines: List<Str> = [
+    export_header,
+    "acme,10.1.0.0/24,office,Main,North,,",
+    "acme,10.1.1.0/24,vague,Main,,,",
+    "acme,10.1.2.0/23,vague,Main,,,",
+    "acme,10.1.4.0/24,office,Main,South,,",
+    "acme,10.1.5.0/24,vague,Main,,,",
+    "acme,10.1.6.0/23,vague,Main,,,",
+  ]
+
+  with_phones(campus_of("acme"), housed_phones + ["acme,Store,10.7.0.1"], () => {
+    expect run_command("export table.csv --phones phones.csv") == exported(lines, "3 faults\n")
+    expect run_command(export_in_use) == exported(lines, "1 fault\n")
+  })
+
+  with_phones(campus_of("acme"), housed_phones, () => {
+    expect run_command(export_in_use) == exported(lines)
+  })
+}
+
+test "with --in-use, an export still counts clashes, and is stopped as it is without"
+    with scenarios {
+  with_phones(campus_of("acme") + unused_clashes, housed_phones, () => {
+    expect run_command(export_in_use).stderr == "2 faults\n"
+
+    write_file("table.csv", table_text(["acem,10.9.0.0/16,remote,,,,"]))
+    expect run_command(export_in_use) == stopped(["no office: acem has only remote rows"])
+
+    write_file("table.csv", table_text([]))
+    expect run_command(export_in_use) == stopped(["empty: the table has no rows"])
   })
 }
