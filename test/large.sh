@@ -81,3 +81,22 @@ expect_crowded remote remote 10.1.0.0/16 "3 faults"
 expect_crowded remote office 10.1.0.0/16 "3 faults"
 expect_crowded office remote 10.1.0.0/16 "2 faults"
 expect_crowded office office 10.1.0.0/16 "2 faults"
+
+# A campus has 100,000 desks, each with a phone and then a spare address, and one more phone is at
+# the first of those. Comparing every span with every phone would take billions of steps.
+awk -v header="$header" 'BEGIN {
+  print header "\nacme,10.0.0.0/8,office,Main,,," > "campus.csv"
+  print "customer,phone,address\nacme,Stray,10.0.0.1" > "phones.csv"
+  for (d = 0; d < 100000; d++) {
+    address = sprintf("10.%d.%d.%d", d / 32768, d / 128 % 256, d % 128 * 2)
+    printf "acme,%s,office,Main,North,1,%d\n", address, d > "campus.csv"
+    printf "acme,%d,%s\n", d, address > "phones.csv"
+  }
+}'
+
+code=0
+timeout 40 "$PROGRAM" check campus.csv --phones phones.csv --in-use > out || code=$?
+test "$code" = 1
+test "$(tail -n 1 out)" = "2 faults, 99,999 unused ranges"
+timeout 40 "$PROGRAM" export campus.csv --phones phones.csv --in-use > out 2> err
+test "$(cat err)" = "2 faults"
