@@ -22,14 +22,22 @@ pub fn report(
   claim report_spec.flags_every_vague_address(result, table, inventory else [], in_use)
   claim if inventory is some(listed) { report_spec.flags_every_lost_phone(result, table, listed) }
 
+  // A span isn't cut down to the part that's in use.
+  claim any faults.find_all(_, _) returned full {
+    every fault in full {
+      report_spec.reports(result, fault) or (in_use and fault.is_unused_range(inventory else []))
+    }
+  }
+
   // An unsafe table doesn't pass.
   claim result.has_faults or table.lists_an_address()
   claim result.has_faults or table.has_no_clash()
   claim result.has_faults or in_use or table.has_no_vague_address()
   claim result.has_faults or report_spec.has_no_stray_remote_row(table, inventory else [])
+  claim result.has_faults or report_spec.finds_every_phone(table, inventory else [])
 
-  // A sound table isn't held up.
-  claim if result.has_faults { report_spec.has_real_fault(table, inventory else []) }
+  // A sound table isn't held up. With `in_use`, nor is one whose only faults are unused ranges.
+  claim if result.has_faults { report_spec.has_real_fault(table, inventory else [], in_use) }
 
   claim if previous is some(earlier) {
     report_spec.shows_every_change(result.lines, earlier, table)

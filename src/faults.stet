@@ -105,6 +105,16 @@ pub spec fn flags_vague_addresses(found: [Fault], table: RangeTable, customer: S
   }
 }
 
+pub spec fn flags_lost_phones(found: [Fault], table: RangeTable, listed: [Phone]) -> Bool {
+  every phone in listed {
+    every answer: Answer {
+      if table.gives(phone.customer, phone.address, answer) and leaves_caller_lost(answer) {
+        found.has(:lost_phone(phone, answer))
+      }
+    }
+  }
+}
+
 // Whether the table, with these phones, really has this fault.
 pub spec fn Fault.is_true_of(self, table: RangeTable, listed: [Phone]) -> Bool {
   match self {
@@ -139,21 +149,45 @@ pub spec fn Fault.is_unused_range(self, listed: [Phone]) -> Bool {
 // The faults to report, and how many unused ranges were passed over.
 pub data Findings { faults: List<Fault>, unused_count: Int }
 
-// Finds the table's faults, and then those of any listed phones. `in_use` passes over the vague
-// spans that no phone uses. A conflict or a remote desk is flagged wherever it is.
+// `in_use` passes over the vague spans that no phone uses. A conflict or a remote desk is flagged
+// wherever it is.
 pub fn find(table: RangeTable, inventory: List<Phone>?, in_use: Bool) -> Findings {
-  var found = in_table(table, inventory else [])
-  if inventory is some(listed) { found.append(in_phones(table, listed)) }
-
-  full_count = found.size
-  if in_use {
-    used = Usage.of(inventory else [])
-    found.retain(
-      fault => not (fault is :too_vague(customer, span, _) and used.is_unused(customer, span))
-    )
+  // Each fault is kept whole, unless it's an unused range, and those are counted.
+  claim any find_all(_, _) returned full {
+    result.unused_count == full.size - result.faults.size
+      and result.faults
+        == if in_use {
+          full.filter(fault => not fault.is_unused_range(inventory else []))
+        } else {
+          full
+        }
   }
 
-  Findings { unused_count: full_count - found.size, faults: found }
+  // A clash or a lost phone is never passed over.
+  claim every customer: Text { flags_clashes(result.faults, table, customer) }
+  claim if inventory is some(listed) { flags_lost_phones(result.faults, table, listed) }
+
+  full = find_all(table, inventory)
+  if not in_use { return Findings { faults: full, unused_count: 0 } }
+
+  kept = without_unused(full, inventory else [])
+  Findings { unused_count: full.size - kept.size, faults: kept }
+}
+
+// Returns the table's faults, and then those of any listed phones.
+pub fn find_all(table: RangeTable, inventory: List<Phone>?) -> List<Fault> {
+  var found = in_table(table, inventory else [])
+  if inventory is some(listed) { found.append(in_phones(table, listed)) }
+  found
+}
+
+fn without_unused(found: [Fault], listed: [Phone]) -> List<Fault> {
+  claim result == found.filter(fault => not fault.is_unused_range(listed))
+
+  used = Usage.of(listed)
+  found.filter(
+    fault => not (fault is :too_vague(customer, span, _) and used.is_unused(customer, span))
+  )
 }
 
 pub fn summarize(found: [Fault]) -> Text { found.size.with_noun("fault", "faults") }
@@ -194,14 +228,7 @@ pub fn in_table(table: RangeTable, listed: [Phone]) -> List<Fault> {
 
 // Returns a fault for each phone whose answer a dispatcher couldn't act on.
 pub fn in_phones(table: RangeTable, listed: [Phone]) -> List<Fault> {
-  claim every phone in listed {
-    every answer: Answer {
-      if table.gives(phone.customer, phone.address, answer) and leaves_caller_lost(answer) {
-        result.has(:lost_phone(phone, answer))
-      }
-    }
-  }
-
+  claim flags_lost_phones(result, table, listed)
   claim every fault in result {
     fault is :lost_phone(_, _) and fault.is_true_of(table, listed)
   }

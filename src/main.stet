@@ -10,6 +10,7 @@ import ./exports { Untrusted }
 import ./phones { Phone }
 import ./range_table { RangeTable }
 import ./ranges
+import ./report_spec
 import ./sheets { Unreadable }
 
 // Checks the tables that turn an office phone's network address into an emergency location.
@@ -240,6 +241,15 @@ fn perform(command: Command) -> u8 {
         and table.lists_an_address()
         and table.has_no_clash()
         and (options.in_use or table.has_no_vague_address())
+    }
+  }
+
+  // With or without --in-use, it passes only if a dispatcher could act on every listed phone.
+  claim if command is :check(file, options) and options.phones is some(wanted) and result == 0 {
+    any load_table(named) returned table {
+      identical(named, file) and any load_phones(source) returned listed {
+        identical(source, wanted) and report_spec.finds_every_phone(table, listed)
+      }
     }
   }
 

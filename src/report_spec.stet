@@ -80,8 +80,19 @@ pub spec fn has_no_stray_remote_row(table: RangeTable, listed: [Phone]) -> Bool 
   }
 }
 
-pub spec fn has_real_fault(table: RangeTable, listed: [Phone]) -> Bool {
-  any fault: Fault { fault.is_true_of(table, listed) }
+pub spec fn has_real_fault(table: RangeTable, listed: [Phone], in_use: Bool) -> Bool {
+  any fault: Fault {
+    fault.is_true_of(table, listed) and not (in_use and fault.is_unused_range(listed))
+  }
+}
+
+// Whoever calls from one of these phones can be found.
+pub spec fn finds_every_phone(table: RangeTable, listed: [Phone]) -> Bool {
+  every phone in listed {
+    every answer: Answer {
+      if table.gives(phone.customer, phone.address, answer) { not leaves_caller_lost(answer) }
+    }
+  }
 }
 
 pub spec fn shows_every_change(lines: [Text], previous: RangeTable, table: RangeTable) -> Bool {
