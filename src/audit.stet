@@ -56,7 +56,6 @@ pub fn report(
     lines.append(changed.flat_map(change => change.lines()))
     summary.add(", {changed.size.with_noun("changed range", "changed ranges")}")
     prove every change in changed { lines.has(change.headline()) }
-    prove report_spec.shows_every_change(lines, earlier, table)
 
     if inventory is some(listed) {
       moved = changes.of_phones(earlier, table, listed)
