@@ -30,6 +30,22 @@ The last prints `campus Main (conflict)`, and the first says why:
 
 It exits with 0 if there are no faults, 1 if there are, 2 if the input can't be used and 3 if output was lost, or 141 if its reader closed the pipe. `locate` exits with 1 for an answer that would be a `phone` fault.
 
+## Passing over unused ranges
+A campus often has one wide range, whose spare addresses are `too vague` every night. `--in-use` passes over each `too vague` line whose range holds none of that customer's listed phones. Such a range has no line and isn't a fault, so the table can exit with 0. The summary ends with how many there were:
+
+    $ tmp/main check samples/table.csv --phones samples/phones.csv --in-use
+    …
+    too vague: acme 10.1.3.0/24 resolves only to campus Main
+    phone: acme "Ann Lee" at 10.1.3.20 resolves only to campus Main
+    4 faults, 1 unused range
+
+- A range is judged as it would be printed. One phone anywhere in it keeps the whole line, but another customer's phone doesn't.
+- A customer with no listed phone is checked in full.
+- Nothing else is passed over. A `conflict` or a `remote desk` is a fault even where no phone is, and `--previous` shows changes in unused ranges too.
+- It needs `--phones`, and is refused with exit 2 without it.
+
+**`--in-use` is only as good as the list of phones.** A phone that's missing from the list, or has moved since it was made, may be in a range that was passed over. The table then passes, though a call from that phone resolves to no building. Just one listed phone is enough to have a customer's other ranges passed over, so keep each customer's list complete and current.
+
 ## From checking to exporting
 A dispatch system takes the narrowest range. So the sample table itself would give a remote-access address room 104, and send responders to one of two disputed buildings. Check it to see what needs repair:
 
@@ -38,7 +54,7 @@ A dispatch system takes the narrowest range. So the sample table itself would gi
     …
     4 faults
 
-The repairs needn't hold up the load. `export TABLE [--phones FILE] [--previous TABLE]` prints the answers of `locate`, in the fewest blocks, and none of a customer's overlap:
+The repairs needn't hold up the load. `export TABLE [--phones FILE [--in-use]] [--previous TABLE]` prints the answers of `locate`, in the fewest blocks, and none of a customer's overlap:
 
     $ tmp/main export samples/table.csv > answers.csv
     4 faults
@@ -71,7 +87,7 @@ If an earlier table's export is already loaded, name that table to get only the 
     add,acme,10.1.3.0/24,vague,Main,,,
     4 faults
 
-`export` exits with 0 once it's all printed, and standard error has the number of faults that `check` would find, if there are any. But `empty` and `no office` stop it: it prints nothing, puts each such fault's first line on standard error, and exits with 2. `--phones` lifts `no office` as it does for `check`, and never changes a row. The previous table's faults don't count, and it may be empty. Unusable input and lost output exit as they do for `check`, so load the output only after a 0.
+`export` exits with 0 once it's all printed, and standard error has the number of faults that `check` would find, if there are any. But `empty` and `no office` stop it: it prints nothing, puts each such fault's first line on standard error, and exits with 2. `--phones` lifts `no office` as it does for `check`, and never changes a row. Nor does `--in-use`, which makes the number that of `check --in-use`, with no word of unused ranges. The previous table's faults don't count, and it may be empty. Unusable input and lost output exit as they do for `check`, so load the output only after a 0.
 
 ## The files
 They're CSV in UTF-8, with a header. Columns may come in any order, and others are ignored.
@@ -108,7 +124,9 @@ The proofs start from a file's cells and the ranges that Python made of them. Th
 - A table with no rows never passes, and its report begins with the `empty` line.
 - Every customer that has only remote rows and no listed phone has a `no office` line. So in a table that passes, each remote row's customer also has an office row or a listed phone.
 - Every conflict and remote desk has a line. That includes two office rows that put one address in separate places, and any row that gives a room to a remote-access address. The claims define these apart from the code that finds them.
-- Every address that resolves to no building is in a `too vague` line, and every listed phone that a dispatcher couldn't act on has a `phone` line.
+- Without `--in-use`, every address that resolves to no building is in a `too vague` line.
+- With it, such a line is dropped from the faults exactly when its customer has a listed phone, and none is in its range. The other faults are kept whole, and a table whose only faults are dropped passes.
+- With or without it, every listed phone that a dispatcher couldn't act on has a `phone` line, and fails the check.
 - Every address whose answer differs from the previous table's is in a `changed` line, and every such listed phone has a `changed phone` line.
 - The faults and changes that it finds are all real.
 - Unless output is lost, all of the report is printed, and it exits with 1 if there's a fault and with 0 if there's none.
@@ -125,8 +143,8 @@ These are about the rows before they're written as CSV, which is only tested.
 ## What's only tested
 - Getting cells from a file: the CSV, its headings, stray quotes and tidying, and refusing a file for any of those. So is which spellings count as one customer, and that a table with placeholders gets the same report and answers as one with blanks.
 - Python's parsing, and turning what it returns into a range or one address. That it returns one well-formed block or refusal for each cell is checked on every call.
-- Reading the command line.
-- The wording and order of lines, that none is repeated or made up, the summary, and what's indented under a line: a fault's rows, and a change's `was` and `now`. A slow model checks the answers, spans, phones and rows in the printed report. It's tried on tables over eight neighboring addresses, and on tables with both families, ranges from /0 to one address, and each family's first and last address.
+- Reading the command line, and refusing `--in-use` without `--phones`.
+- The wording and order of lines, that none is repeated or made up, that a `too vague` line's range is as long as it can be, the summary and its counts, and what's indented under a line: a fault's rows, and a change's `was` and `now`. A slow model checks the answers, spans, unused ranges, phones and rows in the printed report. It's tried on tables over eight neighboring addresses, and on tables with both families, ranges from /0 to one address, and each family's first and last address.
 - How an export's row is written: its status, columns, spelling and quotes. So is that there are as few rows as can be, that the removes and adds are in the usual order and aren't repeated, and what goes to standard error. The slow model checks exports, on the same kinds of table.
 - That a run finishes without a crash.
-- Size. A million rows took about 17 seconds and 0.8 GB, and up to twice that with a previous table. Time also grows with the number of different rows for one range times the number of ranges inside it, and 4,000 of each took about 6 seconds. An export takes about a tenth more time than `check`, and a fifth more memory, however wide its ranges are. But it holds all of its rows in memory, and one IPv6 address inside a wide range can make over 100 of them: 50,000 such addresses gave 5.6 million rows, in 5 seconds and 1 GB.
+- Size. A million rows took about 17 seconds and 0.8 GB, and up to twice that with a previous table. `--in-use` added nothing to that, with a million phones and as many unused ranges. Time also grows with the number of different rows for one range times the number of ranges inside it, and 4,000 of each took about 6 seconds. An export takes about a tenth more time than `check`, and a fifth more memory, however wide its ranges are. But it holds all of its rows in memory, and one IPv6 address inside a wide range can make over 100 of them: 50,000 such addresses gave 5.6 million rows, in 5 seconds and 1 GB.
