@@ -105,7 +105,10 @@ A quoted cell may span lines. But two stray quotes, such as ditto marks, are val
 An address is "remote access" if any remote range covers it. Otherwise, if rows that cover it conflict, it gets the smallest place that contains those rows' places, which may be none. Otherwise it gets the narrowest range's place.
 
 ## What's proved
-The proofs start from a file's cells and the ranges that Python made of them. They hold for any table, in both address families, on runs that finish.
+The proofs start from a file's cells and the ranges that Python made of them. They hold for any table, in both address families, on runs that finish. Three gaps are shared by the rules below:
+- **The words are only tested.** It's proved which answer, fault, change or export row is printed, but not that its text shows the right customer, range, phone and place.
+- **It's only tested that good input is never refused.** It's proved that bad input exits with 2, but not that nothing else does.
+- **Look up an address such as ::ffff:10.0.0.1 as IPv4,** as `locate` does. In a report or an export, a wide IPv6 range such as ::/0 also holds these IPv4-mapped addresses, and its answer isn't theirs.
 
 **Reading**
 - A table is refused exactly when a row has no customer or one with a control character, no network, an unknown kind, or an office place that's incomplete. If any file is refused, the tool prints no answer and exits with 2.
@@ -118,26 +121,25 @@ The proofs start from a file's cells and the ranges that Python made of them. Th
 - An address in a remote-access range never gets an office location.
 - If two rows put an address in separate places, any place that it's given contains them both, and is marked as a conflict.
 - Reordering or repeating rows never changes an address's answer.
-- `locate` prints that answer for the customer and address that it's given, and a listed phone gets the same one. Unless output is lost, `locate` exits with 1 if a dispatcher couldn't act on the answer, and with 0 if they could.
+- `locate` prints the answer for the customer and address that it's given, and a listed phone gets the same one. Unless output is lost, `locate` exits with 1 if a dispatcher couldn't act on the answer, and with 0 if they could.
 
 **The report of `check`**
 - A table with no rows never passes, and its report begins with the `empty` line.
 - Every customer that has only remote rows and no listed phone has a `no office` line. So in a table that passes, each remote row's customer also has an office row or a listed phone.
 - Every conflict and remote desk has a line. That includes two office rows that put one address in separate places, and any row that gives a room to a remote-access address. The claims define these apart from the code that finds them.
 - Without `--in-use`, every address that resolves to no building is in a `too vague` line.
-- With it, such a line is dropped from the faults exactly when its customer has a listed phone, and none is in its range. The other faults are kept whole, and a table whose only faults are dropped passes.
+- With it, a `too vague` range stops being a fault exactly when its customer has a listed phone, and none is in the range. Every other fault keeps its line, and a table with no other fault passes.
 - With or without it, every listed phone that a dispatcher couldn't act on has a `phone` line, and fails the check.
 - Every address whose answer differs from the previous table's is in a `changed` line, and every such listed phone has a `changed phone` line.
-- The faults and changes that it finds are all real.
+- Every fault and change that it finds is real. It's only tested that the report has no extra line, such as one for a range that was passed over.
 - Unless output is lost, all of the report is printed, and it exits with 1 if there's a fault and with 0 if there's none.
 
 **The export**
-
-These are about the rows before they're written as CSV, which is only tested.
-- Every address that a customer lists is in exactly one of its rows, which has the answer that `locate` gives, with control characters replaced. An unlisted address is in none. This leaves out IPv4-mapped addresses, which `locate` reads as IPv4. No row's block is made of those alone.
+- Every address that a customer lists is in exactly one of its rows, which has the answer that `locate` gives, with control characters replaced. An unlisted address is in none.
+- No row's block is made of IPv4-mapped addresses alone.
 - A row that holds a remote-access address has no place.
 - A full export's rows go by customer, then family, then address.
-- The removes are the rows that only the previous table gives, and the adds are those that only the new one gives. Applying them in order gives exactly the new table's rows, and at no point is a customer's address in two rows.
+- The removes are the rows that only the previous table gives, and the adds are those that only the new one gives. Applying them in order gives exactly the new table's rows, and at no point is a customer's address in two rows. It's only tested that their blocks are cut as a full export's are, so that each remove matches a row that you loaded.
 - If its files can be read, an export is stopped exactly when the table is empty, or has a customer with only remote rows and no listed phone. It then prints nothing to standard output, and exits with 2. Otherwise, unless output is lost, it prints a line for every row, or for every remove and add, and exits with 0.
 
 ## What's only tested
