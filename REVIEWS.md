@@ -46,3 +46,37 @@ README.md or NOTES.md allows each of these, or doesn't say. Each was tried, and 
 10. **A crowded range is slow.** 15,000 desks that are each listed under one /8 and at their own address took 31 s. README.md warns that this grows with the product of the two.
 
 NOTES.md's open question also stands: under `--in-use`, a conflict where no phone is still fails the check.
+
+## 2027-01-07, a second review, at f34bbb0
+It looked where the first didn't. It found no new kind of bug, but the first review's bug 1 reaches more names than it says.
+
+### What was tried
+- What's under a fault, on 2,000 random crowded tables against a separate model: line numbers after blank lines and cells that span lines, repeats, the limit of five rows, that every row at fault is listed, and the order under `no office`. All agreed.
+- Every Unicode character in a building's name, and every allowed one in a customer's. None crashed it, and exporting the exported names again changed nothing. 762 IPv6 addresses, with every pattern of zero groups, were spelled as Python spells them.
+- A nightly job's surroundings: no environment, stray Python settings, a deleted working folder, odd file and folder names, closed input and standard error, no main.foreign, and 40 runs at once.
+- A reader that stalls for 40 s on either output, non-blocking pipes, input that stalls, a limit on file size, a pause, and three signals, both before and during printing. No output was lost with exit 0.
+- Text that resembles a network: leading zeros, Arabic digits, a port, brackets, "first-last" and a bare number. Each was refused.
+- Several nights in a row, with a stopped export, a new typo or a repair among them.
+- Size: a million IPv6 hosts (22 s), a million phones at one address, one row a million times, 500,000 remote rows, and 5.7 million removes and adds. All but the first took 8 s or less.
+
+### Bug
+**A Turkish name with a plain "i" is another customer in capitals too, so a remote-access address gets an office.** This is bug 1 above, for names that have no "ı".
+
+    Ali,10.0.0.0/8,office,,HQ,,
+    ALİ,10.9.0.0/16,remote,,,,
+    ALİ,192.168.0.0/16,office,,Depot,,
+
+- Right: `locate TABLE Ali 10.9.0.1` prints `remote access`. "ALİ" is "Ali" in Turkish capitals, and NOTES.md says that customers' names ignore case.
+- Seen: it prints `building HQ` and exits with 0. `check` prints `0 faults`, and `export` has two customers that look nearly alike: `ali`, and `ali` followed by a combining dot (U+0307).
+- One spelling in the table is enough to miss a caller. With only `İpek,10.0.0.0/8,office,,HQ,,`, `locate TABLE ipek 10.0.0.1` prints `no location (not listed)`.
+
+### For the owner to decide
+README.md or NOTES.md allows each of these, or doesn't say. Each was tried, and could hurt a user.
+
+1. **`export --previous` accepts a table that was never exported, so a night's changes can be lost.** Monday's loaded table has offices for acme at 10.1.0.0/24 and 10.9.0.0/24. Tuesday's makes the second remote and adds `brich,10.8.0.0/24,remote,,,,`, so its export stops with `no office`. Wednesday's drops that row. A job that names yesterday's table then gets only `remove,brich,…`, with exit 0 and no warning, and the remote range keeps its office in the dispatch system. README.md does say to name the table that's loaded. Should it warn of this case?
+2. **One typo in a wide row wipes every location inside it, and the export exits with 0.** Take `a,10.0.0.0/8,office,M,,,` and a room at 10.1.1.0/24, and repeat the first row with the campus `m`. The export removes the room, and adds only `a,10.0.0.0/8,conflict,,,,`. Its one warning is `3 faults`, and README.md says that repairs needn't hold up the load. Should it say when usable answers are lost?
+3. **Repairing a crowded range makes `check --previous` slow.** The previous table lists 50,000 desks under one /8, and the new one gives each its own address. Either is checked alone in 0.3 s, and `export --previous` takes 0.6 s, but `check --previous` took 87 s (3 s for 10,000 desks). NOTES.md lets a crowded range be slow, but nothing says that the other table's ranges count.
+4. **One phone with no address stops every customer's export.** `acme,Spare,` in the list of phones gives exit 2, though phones never change a row. A real list may well have an unplugged phone.
+5. **Some characters that can look blank aren't ignored.** They include U+FFFC (left by pasting from a document), U+2800 and U+FFF9. One alone passes as a building. After `acme`, it makes another customer, so a remote row under it misses acme's offices. That's 0 faults if it's on an office row too.
+6. **An export drops joiners that are part of a spelling.** The Persian building کتاب‌خانه loses its U+200C, which changes how it's drawn. Names could be compared without them, and still be printed with them.
+7. **A conflict's first line can name the lesser problem.** One /24 that's listed for floor 1, for floor 2 and for the campus alone "is given a vaguer place", with no word of the two floors. All three rows are listed under it.
