@@ -712,3 +712,29 @@ test "with --in-use, an export still counts clashes, and is stopped as it is wit
     expect run_command(export_in_use) == stopped(["empty: the table has no rows"])
   })
 }
+
+test "a Turkish name is one customer in both tables, the phones and the command line"
+    with scenarios {
+  (name, capitals, spelled) = each(("Işık", "IŞIK", "işik"), ("Ali", "ALİ", "ali"))
+  rows: List<Text> = [
+    "{name},10.0.0.0/15,office,,HQ,,",
+    "{capitals},10.1.0.0/16,remote,,,,",
+    "{capitals},192.168.0.0/16,office,,İskele,,",
+  ]
+
+  with_phones(rows, ["{capitals},Kapı,10.7.0.1", "{name},Kapı,10.7.0.1"], () => {
+    expect run_command("locate table.csv {name} 10.1.0.1") == printed(0, ["remote access"])
+    expect run_command("export table.csv") == exported([
+      export_header,
+      "{spelled},10.0.0.0/16,office,,HQ,,",
+      "{spelled},10.1.0.0/16,remote,,,,",
+      "{spelled},192.168.0.0/16,office,,İskele,,",
+    ])
+
+    write_file("old.csv", table_text([rows.join("\n").replace(name, capitals)]))
+    expect run_command("check table.csv --phones phones.csv --previous old.csv") == printed(1, [
+      "phone: {spelled} \"Kapı\" at 10.7.0.1 has no location (not listed)",
+      "1 fault, 0 changed ranges, 0 changed phones",
+    ])
+  })
+}
