@@ -36,6 +36,58 @@ test "case is ignored beyond ASCII too, but accents aren't" {
   expect customer_key("Muller") != customer_key("Müller")
 }
 
+fn expect_one_customer(name: Str) {
+  key = customer_key(name)
+  for typed in [unicode.nfc(name), unicode.nfd(name), key] {
+    turkish_lower = unicode.lower(typed.replace("I", "ı").replace("İ", "i"))
+    turkish_upper = unicode.upper(typed.replace("i", "İ"))
+    for spelling in [
+      typed,
+      unicode.lower(typed),
+      unicode.upper(typed),
+      turkish_lower,
+      turkish_upper,
+    ] {
+      expect customer_key(spelling) == key
+    }
+  }
+}
+
+// Letters whose cases don't pair off, and what may stand beside them.
+table Piece   | written: Str {
+  small_i     | "i"
+  capital_i   | "I"
+  dotless_i   | "ı"
+  dotted_i    | "İ"
+  ligature    | "ﬁ"
+  sharp_s     | "ß"
+  sigma       | "σ"
+  final_sigma | "ς"
+  alpha       | "Α"
+  dot_above   | "\u{307}"
+  dot_below   | "\u{323}"
+  acute       | "\u{301}"
+  invisible   | "\u{200b}"
+  space       | " "
+  period      | "."
+  hyphen      | "-"
+}
+
+test "a name is one customer in lower case, in capitals and as printed" (pieces: List<Piece>) {
+  expect_one_customer(pieces.map(piece => piece.written).join(""))
+}
+
+test "so is a name with any letter that has a case, or any accent on an i" {
+  for code in 0..=0x10ffff {
+    char = Char.of(u32(code)) else continue
+    if unicode.is_upper(char)
+        or unicode.is_lower(char)
+        or unicode.category(char) is :titlecase_letter | :nonspacing_mark | :spacing_mark {
+      expect_one_customer("i{char}")
+    }
+  }
+}
+
 test "a customer whose name has a control character is refused" {
   expect problems_in(["acme,10.0.0.0/8,office,Main,North,,", "acme\x7f,10.9.0.0/16,remote,,,,"])
     == ["3: the customer has a control character"]
