@@ -19,6 +19,7 @@
 13. A table with an `empty` or `no office` fault is never exported. No other fault stops an export, and nor does any of the previous table's.
 14. A listed phone that a dispatcher couldn't act on is always reported, and fails the check, with or without `--in-use`.
 15. Without `--in-use`, no range is passed over, and no report or export mentions unused ranges. With it, an export has the same rows.
+16. A customer's name in lower case, in capitals (Turkish ones too) and as printed is one customer, with one printed spelling.
 
 ## Other rules
 - Tables are CSV, with one range on each row. README.md gives the rule for cells that span lines, and its limit.
@@ -28,6 +29,7 @@
 - Thousands of rows may give one range different places, and that's one conflict. Each range inside it is still compared with them all, which may be slow.
 - Extra spacing, invisible characters and the way that an accent was typed are ignored in every cell.
 - Customers' names ignore case, and are printed in lower case. Places' names don't, so "North" and "north" are flagged as two buildings.
+- In a customer's name, an i loses its dot above even if that's typed twice, or the i has an accent underneath. A dot on top of another accent counts, as does one on any other letter.
 - A table's row is skipped if all seven of its cells are blank, and a placeholder in its place counts as blank for that too.
 - A level that a row leaves blank is no part of its place. So a room with no floor isn't inside any floor, and a building with no campus isn't inside any campus.
 - An IPv4-mapped address or range, such as ::ffff:10.0.0.1, is read as IPv4. A wider IPv6 range, such as ::/0, covers no IPv4 address.

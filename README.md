@@ -89,6 +89,17 @@ If an earlier table's export is already loaded, name that table to get only the 
 
 `export` exits with 0 once it's all printed, and standard error has the number of faults that `check` would find, if there are any. But `empty` and `no office` stop it: it prints nothing, puts each such fault's first line on standard error, and exits with 2. `--phones` lifts `no office` as it does for `check`, and never changes a row. Nor does `--in-use`, which makes the number that of `check --in-use`, with no word of unused ranges. The previous table's faults don't count, and it may be empty. Unusable input and lost output exit as they do for `check`, so load the output only after a 0.
 
+## How customers are spelled
+A customer's name ignores case wherever it's given, and has one spelling in exports and reports. A system that loads an export has to look for that spelling. Places' and phones' names keep their own letters.
+
+| Typed | Printed | Rule |
+|-|-|-|
+| Müller, MÜLLER | `müller` | It's in lower case, with single spaces. Accents count, so "Muller" is another customer. |
+| Işık, IŞIK | `işik` | I, i, İ, ı and an i with a combining dot above are all `i`. |
+| Großmann, GROSSMANN | `grossmann` | Other letters follow Unicode's case folding, which makes ß `ss`, and leaves Cherokee in capitals. |
+
+There are two limits. "Weiß" and "Weiss" are one customer, even if they're two firms. And capitals that drop an accent make another customer, as "ΔΗΜΟΣ" does for "Δήμος".
+
 ## The files
 They're CSV in UTF-8, with a header. Columns may come in any order, and others are ignored.
 

@@ -36,6 +36,14 @@ test "case is ignored beyond ASCII too, but accents aren't" {
   expect customer_key("Muller") != customer_key("Müller")
 }
 
+test "every kind of i is printed as i, and keeps its other accents" {
+  letter = each("I", "i", "İ", "ı", "i\u{307}", "İ\u{307}")
+  expect customer_key(letter) == "i"
+  expect customer_key("{letter}\u{301}") == "í"
+  expect customer_key("{letter}\u{323}") == "ị"
+  expect customer_key("{letter}Ż") == "iż"
+}
+
 fn expect_one_customer(name: Str) {
   key = customer_key(name)
   for typed in [unicode.nfc(name), unicode.nfd(name), key] {
