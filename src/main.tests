@@ -553,6 +553,26 @@ test "an export may start from an empty table, but may not lead to one" with sce
   })
 }
 
+const never_exported = "warning: the previous table may never have been exported\n"
+
+test "an export warns if the previous table's own export was stopped" with scenarios {
+  wednesday: List<Str> = ["acme,10.1.0.0/24,office,,HQ,,", "acme,10.9.0.0/24,remote,,,,"]
+  with_table(wednesday, () => {
+    write_file("tuesday.csv", table_text(wednesday + ["brich,10.8.0.0/24,remote,,,,"]))
+    expect run_command("export tuesday.csv") == stopped(["no office: brich has only remote rows"])
+
+    lines: List<Str> = ["action,{export_header}", "remove,brich,10.8.0.0/24,remote,,,,"]
+    expect run_command("export table.csv --previous tuesday.csv") == exported(lines, never_exported)
+    expect run_command("check table.csv --previous tuesday.csv").stderr == ""
+    expect run_command("export tuesday.csv --previous tuesday.csv")
+      == run_command("export tuesday.csv")
+
+    write_file("phones.csv", "customer,phone,address\nbrich,Ann,10.8.0.1")
+    expect run_command("export table.csv --previous tuesday.csv --phones phones.csv")
+      == exported(lines, "1 fault\n")
+  })
+}
+
 // A campus with two buildings, each of which is followed by spare addresses.
 fn campus_of(customer: Str) -> List<Text> {
   [
