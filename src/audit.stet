@@ -7,8 +7,13 @@ import ./report_spec
 
 // What a command found, as lines to print. `has_faults` says whether those show a fault, which a
 // change isn't. An export's lines are safe to load, so it counts the table's faults in `notice`,
-// which goes to standard error.
-pub data Outcome { lines: List<Text>, has_faults: Bool, notice: Text? = none }
+// which goes to standard error after any `warning`.
+pub data Outcome {
+  lines: List<Text>,
+  has_faults: Bool,
+  warning: Text? = none,
+  notice: Text? = none,
+}
 
 pub fn report(
   table: RangeTable,

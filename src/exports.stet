@@ -24,16 +24,25 @@ pub data Step { action: Action, row: Row }
 // The failure for a table none of whose answers can be trusted. It has each reason's first line.
 pub data Untrusted { headlines: List<Text> }
 
+spec fn is_untrusted(table: RangeTable, listed: [Phone]) -> Bool {
+  not table.lists_an_address()
+    or any customer: Text { faults.lacks_office(table, listed, customer) }
+}
+
 pub fn report(
   table: RangeTable,
   previous: RangeTable?,
   inventory: List<Phone>?,
   in_use: Bool,
 ) -> Outcome {
-  claim fails
-    == (not table.lists_an_address()
-      or any customer: Text { faults.lacks_office(table, inventory else [], customer) })
+  claim fails == is_untrusted(table, inventory else [])
   claim if succeeds { not result.has_faults }
+
+  // Whatever would stop a table's export brings a warning when that table is the previous one.
+  claim if succeeds {
+    (result.warning is not none)
+      == (previous is some(earlier) and is_untrusted(earlier, inventory else []))
+  }
 
   // The phones and `in_use` have no say in the lines.
   claim if succeeds and previous is none {

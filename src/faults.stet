@@ -163,7 +163,11 @@ pub fn find(table: RangeTable, inventory: List<Phone>?, in_use: Bool) -> Finding
         }
   }
 
-  // A clash or a lost phone is never passed over.
+  // A missing office, a clash or a lost phone is never passed over.
+  claim every customer: Text {
+    flags_missing_office(result.faults, table, inventory else [], customer)
+  }
+
   claim every customer: Text { flags_clashes(result.faults, table, customer) }
   claim if inventory is some(listed) { flags_lost_phones(result.faults, table, listed) }
 
