@@ -48,5 +48,5 @@
 - Control characters aren't ignored. A table's row can't be read if its customer has one, and in other names they're printed as U+FFFD.
 - An export joins and compares places as they're printed. So two names that differ only in which control character they have are one name there, though `check` tells them apart.
 - An export never has the block ::ffff:0:0/96, which can be left over when a wider IPv6 range is cut up. It would be read as all of IPv4, so it could give a remote or unlisted address an office. A wider block, such as ::/0, is printed whole, and covers no IPv4 address.
-- An export's count of faults, and the faults that stop it, go to standard error without the "phone-audit: " that errors have. The count comes after the rows, and not at all if output was lost.
+- An export's warning, its count of faults, and the faults that stop it, go to standard error without the "phone-audit: " that errors have. The count comes after the rows, and not at all if output was lost.
 - An unreadable file is reported in place of the faults that would stop an export.

@@ -89,6 +89,12 @@ If an earlier table's export is already loaded, name that table to get only the 
 
 `export` exits with 0 once it's all printed, and standard error has the number of faults that `check` would find, if there are any. But `empty` and `no office` stop it: it prints nothing, puts each such fault's first line on standard error, and exits with 2. `--phones` lifts `no office` as it does for `check`, and never changes a row. Nor does `--in-use`, which makes the number that of `check --in-use`, with no word of unused ranges. The previous table's faults don't count, and it may be empty. Unusable input and lost output exit as they do for `check`, so load the output only after a 0.
 
+**`--previous` has to be the table that was last loaded,** or the changes in between are lost. The program can't know which that was. But if the previous table is empty, or has a `no office` fault by this run's phones, its own export would be stopped. So standard error then has this line, after the rows and before any count of faults:
+
+    warning: the previous table may never have been exported
+
+The rows and the exit code are the same, and there's no warning if this export is stopped or its output is lost. The limit is that other tables that were never loaded go unnoticed. When in doubt, replace everything with a full export.
+
 ## How customers are spelled
 A customer's name ignores case wherever it's given, and has one spelling in exports and reports. A system that loads an export has to look for that spelling. Places' and phones' names keep their own letters.
 
@@ -152,6 +158,7 @@ The proofs start from a file's cells and the ranges that Python made of them. Th
 - A full export's rows go by customer, then family, then address.
 - The removes are the rows that only the previous table gives, and the adds are those that only the new one gives. Applying them in order gives exactly the new table's rows, and at no point is a customer's address in two rows. It's only tested that their blocks are cut as a full export's are, so that each remove matches a row that you loaded.
 - If its files can be read, an export is stopped exactly when the table is empty, or has a customer with only remote rows and no listed phone. It then prints nothing to standard output, and exits with 2. Otherwise, unless output is lost, it prints a line for every row, or for every remove and add, and exits with 0.
+- An export that isn't stopped has a warning exactly when its previous table is empty, or has such a customer. Printing the warning is only tested.
 
 ## What's only tested
 - Getting cells from a file: the CSV, its headings, stray quotes and tidying, and refusing a file for any of those. So is which spellings count as one customer, and that a table with placeholders gets the same report and answers as one with blanks.

@@ -13,6 +13,7 @@ import ./ranges { Range }
 import ./spans { Run }
 
 const header = "customer,network,status,campus,building,floor,room"
+const never_exported = "warning: the previous table may never have been exported"
 
 // Every address in the network has this answer, as it's printed.
 pub data Row { customer: Text, network: Range, answer: Answer }
@@ -63,7 +64,17 @@ pub fn report(
 
   notice = if found.is_empty() { none } else { some(faults.summarize(found)) }
   lines = if previous is some(earlier) { changed_lines(earlier, table) } else { full_lines(table) }
-  Outcome { lines, has_faults: false, notice }
+  Outcome { lines, has_faults: false, warning: warning_about(previous, inventory else []), notice }
+}
+
+// Nothing records what was loaded, but a table whose export would be stopped probably wasn't.
+fn warning_about(previous: RangeTable?, listed: [Phone]) -> Text? {
+  earlier = try previous
+  if earlier.is_empty() or faults.has_missing_office(earlier, listed) {
+    never_exported
+  } else {
+    none
+  }
 }
 
 // Returns the rows by customer, and then by address. None of a customer's overlap.

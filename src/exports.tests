@@ -121,8 +121,9 @@ test "an export is stopped by the model's faults, or counts all that check finds
     address: samples.address("10.0.0.{host}"),
   })
 
+  owners = owned.map(((owner, _)) => owner)
   var reasons = Customer.all
-    .filter(customer => model.has_no_office(drawn, owned.map(((owner, _)) => owner), customer))
+    .filter(customer => model.has_no_office(drawn, owners, customer))
     .map(customer => "no office: {customer} has only remote rows")
   if drawn.is_empty() { reasons.push("empty: the table has no rows") }
 
@@ -135,6 +136,10 @@ test "an export is stopped by the model's faults, or counts all that check finds
   checked = audit.report(table, none, listed, in_use)
   expect reasons.is_empty()
   expect outcome.lines == changed_lines(previous, table)
+
+  was_stopped = earlier.is_empty()
+    or Customer.all.any(customer => model.has_no_office(close_rows(earlier, :v4), owners, customer))
+  expect (outcome.warning is not none) == was_stopped
 
   // The notice has no word of unused ranges.
   summary = checked.lines[checked.lines.size - 1]

@@ -247,6 +247,16 @@ pub fn in_phones(table: RangeTable, listed: [Phone]) -> List<Fault> {
   found
 }
 
+// Whether the table has a `no office` fault. Finding its other faults would take much longer.
+pub fn has_missing_office(table: RangeTable, listed: [Phone]) -> Bool {
+  claim result == any customer: Text { lacks_office(table, listed, customer) }
+
+  phone_owners = Set.of(listed.map(phone => phone.customer))
+  table.customers.any(
+    (customer, _) => not phone_owners.has(customer) and missing_office(table, customer) is not none
+  )
+}
+
 // Remote rows with no office beside them may be another customer's, under a misspelled name.
 fn missing_office(table: RangeTable, customer: Str) -> Fault? {
   listing = table.listing(customer)

@@ -226,6 +226,7 @@ fn finish(outcome: Outcome) -> u8 {
     return exit_lost_output
   }
 
+  if outcome.warning is some(warning) { io.print_error(warning) }
   if outcome.notice is some(notice) { io.print_error(notice) }
   if outcome.has_faults { exit_faults } else { 0 }
 }

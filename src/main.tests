@@ -507,7 +507,7 @@ test "with a previous table, export prints each customer's removes and then its 
     "dale,10.0.0.0/24,office,,Shop,,",
   ]
 
-  // Cedar has no office, which doesn't stop the export and isn't counted.
+  // Cedar has no office, which brings a warning, but doesn't stop the export and isn't counted.
   earlier: List<Str> = [
     "acme,10.0.0.0/23,office,Main,North,,",
     "acme,10.0.4.0/24,office,Main,South,2,",
@@ -519,16 +519,19 @@ test "with a previous table, export prints each customer's removes and then its 
 
   with_table(rows, () => {
     write_file("old.csv", table_text(earlier))
-    expect run_command("export table.csv --previous old.csv") == exported([
-      "action,{export_header}",
-      "remove,acme,10.0.0.0/23,office,Main,North,,",
-      "remove,acme,10.0.4.0/24,office,Main,South,2,",
-      "add,acme,10.0.0.0/24,office,Main,North,,",
-      "add,acme,10.0.1.0/24,remote,,,,",
-      "add,acme,10.0.4.0/24,office,Main,South,3,",
-      "remove,cedar,10.0.0.0/24,remote,,,,",
-      "add,dale,10.0.0.0/24,office,,Shop,,",
-    ])
+    expect run_command("export table.csv --previous old.csv") == exported(
+      [
+        "action,{export_header}",
+        "remove,acme,10.0.0.0/23,office,Main,North,,",
+        "remove,acme,10.0.4.0/24,office,Main,South,2,",
+        "add,acme,10.0.0.0/24,office,Main,North,,",
+        "add,acme,10.0.1.0/24,remote,,,,",
+        "add,acme,10.0.4.0/24,office,Main,South,3,",
+        "remove,cedar,10.0.0.0/24,remote,,,,",
+        "add,dale,10.0.0.0/24,office,,Shop,,",
+      ],
+      stderr: never_exported,
+    )
 
     expect run_command("export table.csv --previous table.csv")
       == exported(["action,{export_header}"])
@@ -545,7 +548,7 @@ test "an export may start from an empty table, but may not lead to one" with sce
         "add,acme,10.0.0.0/16,office,Main,North,,",
         "add,homework,10.0.1.0/24,remote,,,,",
       ],
-      stderr: "1 fault\n",
+      stderr: never_exported + "1 fault\n",
     )
 
     expect run_command("export empty.csv --previous table.csv")

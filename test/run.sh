@@ -43,6 +43,10 @@ if [ -w /dev/full ]; then
   expect_exit 3 sh -c '"$PROGRAM" export table.csv > /dev/full'
   expect_text err 'the output is incomplete'
   test "$(wc -l < err)" -eq 1
+
+  head -n 1 table.csv > empty.csv
+  expect_exit 3 sh -c '"$PROGRAM" export table.csv --previous empty.csv > /dev/full'
+  test "$(wc -l < err)" -eq 1
 fi
 
 expect_exit 0 "$PROGRAM" --help
