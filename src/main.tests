@@ -761,3 +761,33 @@ test "a Turkish name is one customer in both tables, the phones and the command 
     ])
   })
 }
+
+test "a customer with no phone at an office address is checked in full" with scenarios {
+  rows: List<Text> = [
+    "acme,10.0.0.0/8,office,M,,,",
+    "acme,10.9.0.0/16,remote,,,,",
+    "birch,192.168.0.0/16,office,,Depot,,",
+  ]
+
+  with_phones(rows, [each("acme,Home,10.9.0.1", "acme,Guest,192.168.0.1")], () => {
+    outcome = run_command(check_in_use)
+    expect outcome.exit_code == 1
+    expect outcome.stdout.count("too vague: acme ") == 2
+    expect outcome.stdout
+      == run_command("check table.csv --phones phones.csv").stdout.trim() + ", 0 unused ranges\n"
+    expect run_command(export_in_use) == run_command("export table.csv --phones phones.csv")
+  })
+}
+
+test "a vague or disputed office address is enough for --in-use, in either family" with scenarios {
+  rows: List<Text> = [
+    "acme,10.0.0.0/8,office,M,,,",
+    "acme,2001:db8::/48,office,M,,,",
+    "acme,2001:db8::1,office,M,North,,",
+    "acme,2001:db8::1,office,M,South,,",
+  ]
+
+  with_phones(rows, [each("acme,Hall,2001:db8::", "acme,Desk,2001:db8::1")], () => {
+    expect run_command(check_in_use).stdout.ends_with("\n3 faults, 3 unused ranges\n")
+  })
+}
