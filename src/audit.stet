@@ -30,7 +30,8 @@ pub fn report(
   // A span isn't cut down to the part that's in use.
   claim any faults.find_all(_, _) returned full {
     every fault in full {
-      report_spec.reports(result, fault) or (in_use and fault.is_unused_range(inventory else []))
+      report_spec.reports(result, fault)
+        or (in_use and fault.is_unused_range(table, inventory else []))
     }
   }
 
@@ -40,6 +41,7 @@ pub fn report(
   claim result.has_faults or in_use or table.has_no_vague_address()
   claim result.has_faults or report_spec.has_no_stray_remote_row(table, inventory else [])
   claim result.has_faults or report_spec.finds_every_phone(table, inventory else [])
+  claim result.has_faults or report_spec.has_no_wholly_vague_customer(table, inventory else [])
 
   // A sound table isn't held up. With `in_use`, nor is one whose only faults are unused ranges.
   claim if result.has_faults { report_spec.has_real_fault(table, inventory else [], in_use) }

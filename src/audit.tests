@@ -141,7 +141,7 @@ fn compare_in_use(earlier: [Row], rows: [Row], owned: [(Customer, Text)]) {
   var unused = List<Text>()
   for customer in Customer.all {
     for span in span_lines(full, "too vague: {customer} ") {
-      if model.is_unused(owned, customer, span.first, span.last) {
+      if model.is_unused(rows, owned, customer, span.first, span.last) {
         unused.push(full[span.position])
       }
     }

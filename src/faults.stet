@@ -139,10 +139,16 @@ spec fn are_table_faults(found: [Fault], table: RangeTable) -> Bool {
   }
 }
 
-// Whether it's a vague span, whose customer has listed phones, none of which is in it.
-pub spec fn Fault.is_unused_range(self, listed: [Phone]) -> Bool {
+pub spec fn has_office_phone(table: RangeTable, listed: [Phone], customer: Str) -> Bool {
+  any phone in listed {
+    phone.customer == customer and table.is_office_address(customer, phone.address)
+  }
+}
+
+// Whether it's a vague span, whose customer has a phone at an office address, but none in it.
+pub spec fn Fault.is_unused_range(self, table: RangeTable, listed: [Phone]) -> Bool {
   self is :too_vague(customer, span, _)
-    and any phone in listed { phone.customer == customer }
+    and has_office_phone(table, listed, customer)
     and every phone in listed { phone.customer != customer or not span.holds(phone.address) }
 }
 
@@ -157,7 +163,7 @@ pub fn find(table: RangeTable, inventory: List<Phone>?, in_use: Bool) -> Finding
     result.unused_count == full.size - result.faults.size
       and result.faults
         == if in_use {
-          full.filter(fault => not fault.is_unused_range(inventory else []))
+          full.filter(fault => not fault.is_unused_range(table, inventory else []))
         } else {
           full
         }
@@ -174,7 +180,7 @@ pub fn find(table: RangeTable, inventory: List<Phone>?, in_use: Bool) -> Finding
   full = find_all(table, inventory)
   if not in_use { return Findings { faults: full, unused_count: 0 } }
 
-  kept = without_unused(full, inventory else [])
+  kept = without_unused(full, table, inventory else [])
   Findings { unused_count: full.size - kept.size, faults: kept }
 }
 
@@ -185,8 +191,8 @@ pub fn find_all(table: RangeTable, inventory: List<Phone>?) -> List<Fault> {
   found
 }
 
-fn without_unused(found: [Fault], listed: [Phone]) -> List<Fault> {
-  claim result == found.filter(fault => not fault.is_unused_range(listed))
+fn without_unused(found: [Fault], table: RangeTable, listed: [Phone]) -> List<Fault> {
+  claim result == found.filter(fault => not fault.is_unused_range(table, listed))
 
   used = Usage.of(listed)
   found.filter(

@@ -83,10 +83,15 @@ pub fn is_vague(words: Str) -> Bool {
   words is "campus Main" | "campus Main (conflict)" | "no location (conflict)"
 }
 
+fn is_office_address(rows: [Row], customer: Customer, host: Str) -> Bool {
+  covering = rows.filter(row => row.customer == customer and row.holds(host))
+  not covering.is_empty() and covering.all(row => row.use is :office(_))
+}
+
 // Whether --in-use passes over a `too vague` line for these addresses.
-pub fn is_unused(owned: [(Customer, Text)], customer: Customer, first: Str, last: Str) -> Bool {
+pub fn is_unused(rows: [Row], owned: [(Customer, Text)], customer: Customer, first: Str, last: Str) -> Bool {
   own = owned.filter(((owner, _)) => owner == customer)
-  not own.is_empty() and not own.any(((_, host)) => first <= host <= last)
+  own.any(((_, host)) => is_office_address(rows, customer, host)) and not own.any(((_, host)) => first <= host <= last)
 }
 
 // ## Exports

@@ -254,6 +254,12 @@ pub spec fn RangeTable.lists_an_address(self) -> Bool {
   }
 }
 
+pub spec fn RangeTable.is_office_address(self, customer: Str, address: Addr) -> Bool {
+  opaque
+  any row in @entries_of(customer) { row.kind == :office and row.covers(address) }
+    and every row in @entries_of(customer) { not (row.kind == :remote and row.covers(address)) }
+}
+
 pub spec fn RangeTable.has_no_clash(self) -> Bool {
   every customer: Text {
     every range: Range {

@@ -52,7 +52,7 @@ pub spec fn flags_every_vague_address(
         if table.gives(customer, address, answer) and lacks_building(answer) {
           any fault: Fault {
             fault.calls_vague(customer, address, answer)
-              and (reports(outcome, fault) or (in_use and fault.is_unused_range(listed)))
+              and (reports(outcome, fault) or (in_use and fault.is_unused_range(table, listed)))
           }
         }
       }
@@ -82,7 +82,7 @@ pub spec fn has_no_stray_remote_row(table: RangeTable, listed: [Phone]) -> Bool 
 
 pub spec fn has_real_fault(table: RangeTable, listed: [Phone], in_use: Bool) -> Bool {
   any fault: Fault {
-    fault.is_true_of(table, listed) and not (in_use and fault.is_unused_range(listed))
+    fault.is_true_of(table, listed) and not (in_use and fault.is_unused_range(table, listed))
   }
 }
 
@@ -91,6 +91,27 @@ pub spec fn finds_every_phone(table: RangeTable, listed: [Phone]) -> Bool {
   every phone in listed {
     every answer: Answer {
       if table.gives(phone.customer, phone.address, answer) { not leaves_caller_lost(answer) }
+    }
+  }
+}
+
+// A customer that has a vague address also has a phone whose caller would be found in a building.
+pub spec fn has_no_wholly_vague_customer(table: RangeTable, listed: [Phone]) -> Bool {
+  every customer: Text {
+    every address: Addr {
+      every answer: Answer {
+        if table.gives(customer, address, answer) and lacks_building(answer) {
+          any phone in listed { phone.customer == customer and is_in_a_building(table, phone) }
+        }
+      }
+    }
+  }
+}
+
+spec fn is_in_a_building(table: RangeTable, phone: Phone) -> Bool {
+  every answer: Answer {
+    if table.gives(phone.customer, phone.address, answer) {
+      answer is :located(_) and not lacks_building(answer)
     }
   }
 }
