@@ -1,7 +1,7 @@
 # Notes
 
 ## Open questions about the spec
-- Should `--in-use` pass over a conflict or a remote desk in a range that no phone uses? Its ticket passes over "unused ranges, such as" the `too vague` ones, but rule 3 says that these are always flagged, and so does SPEC.md of conflicts. The rule is kept: only `too vague` lines are passed over, and a table with a conflict or a remote desk still fails.
+None.
 
 ## Rules that must always hold
 1. A remote-access address never gets an office location.
@@ -20,6 +20,7 @@
 14. A listed phone that a dispatcher couldn't act on is always reported, and fails the check, with or without `--in-use`.
 15. Without `--in-use`, no range is passed over, and no report or export mentions unused ranges. With it, an export has the same rows.
 16. A customer's name in lower case, in capitals (Turkish ones too) and as printed is one customer, with one printed spelling.
+17. `--in-use` passes over nothing of a customer that has no listed phone at an office address.
 
 ## Other rules
 - Tables are CSV, with one range on each row. README.md gives the rule for cells that span lines, and its limit.
@@ -37,9 +38,8 @@
 - An unreadable row in the previous table or the list of phones stops the run too. Every such row of that file is listed, unless the CSV itself is broken.
 - An option that names a file is refused if it's given twice. `--in-use` may be repeated, since that loses nothing.
 - A repeated row isn't a fault, and a repeated phone counts once. A phone that's listed at two addresses is checked at each.
-- Addresses that resolve only to a campus are a fault whether or not a listed phone is there, unless `--in-use` is given. That passes over a `too vague` line if its customer has a listed phone, and none is in the line's range.
+- Addresses that resolve only to a campus are a fault whether or not a listed phone is there, unless `--in-use` is given. That passes over a `too vague` line if its customer has a listed phone at an office address, and none in the line's range.
 - `--in-use` also passes over an unused `too vague` line that comes of a conflict. The `conflict` line stays.
-- Any listed phone means that its customer isn't checked in full by `--in-use`, even one that's remote, in no range or in the other address family.
 - `--in-use` without `--phones` is refused before any file is read. A list with no phones is accepted, and passes over nothing.
 - An answer that keeps its place, but gains or loses a conflict, counts as changed.
 - A conflict or a remote desk lists all of its own range's rows, but at most five for each wider range. Every row at fault is listed under some fault.

@@ -40,11 +40,11 @@ A campus often has one wide range, whose spare addresses are `too vague` every n
     4 faults, 1 unused range
 
 - A range is judged as it would be printed. One phone anywhere in it keeps the whole line, but another customer's phone doesn't.
-- A customer with no listed phone is checked in full.
+- A customer is checked in full unless one of its listed phones is at an office address: one that an office row of its own covers, and no remote row of its own does. A vague or disputed one counts, in either family.
 - Nothing else is passed over. A `conflict` or a `remote desk` is a fault even where no phone is, and `--previous` shows changes in unused ranges too.
 - It needs `--phones`, and is refused with exit 2 without it.
 
-**`--in-use` is only as good as the list of phones.** A phone that's missing from the list, or has moved since it was made, may be in a range that was passed over. The table then passes, though a call from that phone resolves to no building. Just one listed phone is enough to have a customer's other ranges passed over, so keep each customer's list complete and current.
+**`--in-use` is only as good as the list of phones.** A phone that's missing from the list, or has moved since it was made, may be in a range that was passed over. The table then passes, though a call from that phone resolves to no building. Just one phone at an office address is enough to have a customer's other ranges passed over, so keep each customer's list complete and current.
 
 ## From checking to exporting
 A dispatch system takes the narrowest range. So the sample table itself would give a remote-access address room 104, and send responders to one of two disputed buildings. Check it to see what needs repair:
@@ -145,7 +145,8 @@ The proofs start from a file's cells and the ranges that Python made of them. Th
 - Every customer that has only remote rows and no listed phone has a `no office` line. So in a table that passes, each remote row's customer also has an office row or a listed phone.
 - Every conflict and remote desk has a line. That includes two office rows that put one address in separate places, and any row that gives a room to a remote-access address. The claims define these apart from the code that finds them.
 - Without `--in-use`, every address that resolves to no building is in a `too vague` line.
-- With it, a `too vague` range stops being a fault exactly when its customer has a listed phone, and none is in the range. Every other fault keeps its line, and a table with no other fault passes.
+- With it, a `too vague` range stops being a fault exactly when its customer has a listed phone at an office address, and none in the range. Every other fault keeps its line, and a table with no other fault passes.
+- In a table that passes, any customer with a vague address has a listed phone that resolves to a building.
 - With or without it, every listed phone that a dispatcher couldn't act on has a `phone` line, and fails the check.
 - Every address whose answer differs from the previous table's is in a `changed` line, and every such listed phone has a `changed phone` line.
 - Every fault and change that it finds is real. It's only tested that the report has no extra line, such as one for a range that was passed over.

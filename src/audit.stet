@@ -28,7 +28,7 @@ pub fn report(
   claim if inventory is some(listed) { report_spec.flags_every_lost_phone(result, table, listed) }
 
   // A span isn't cut down to the part that's in use.
-  claim any faults.find_all(_, _) returned full {
+  claim any faults.find_all(_, _, _) returned full {
     every fault in full {
       report_spec.reports(result, fault)
         or (in_use and fault.is_unused_range(table, inventory else []))
@@ -78,6 +78,7 @@ pub fn report(
   }
 
   lines.push(summary)
+  proof range_table.only_offices_get_places(table)
   prove every fault in found { lines.has(fault.headline()) }
   Outcome { lines, has_faults: not found.is_empty() }
 }

@@ -159,7 +159,7 @@ pub data Findings { faults: List<Fault>, unused_count: Int }
 // wherever it is.
 pub fn find(table: RangeTable, inventory: List<Phone>?, in_use: Bool) -> Findings {
   // Each fault is kept whole, unless it's an unused range, and those are counted.
-  claim any find_all(_, _) returned full {
+  claim any find_all(_, _, _) returned full {
     result.unused_count == full.size - result.faults.size
       and result.faults
         == if in_use {
@@ -177,24 +177,56 @@ pub fn find(table: RangeTable, inventory: List<Phone>?, in_use: Bool) -> Finding
   claim every customer: Text { flags_clashes(result.faults, table, customer) }
   claim if inventory is some(listed) { flags_lost_phones(result.faults, table, listed) }
 
-  full = find_all(table, inventory)
+  listed: [Phone] = inventory else []
+  answers = phones.locate_all(table, listed)
+  full = find_all(table, listed, answers)
   if not in_use { return Findings { faults: full, unused_count: 0 } }
 
-  kept = without_unused(full, table, inventory else [])
+  kept = without_unused(full, table, listed, answers)
   Findings { unused_count: full.size - kept.size, faults: kept }
 }
 
 // Returns the table's faults, and then those of any listed phones.
-pub fn find_all(table: RangeTable, inventory: List<Phone>?) -> List<Fault> {
-  var found = in_table(table, inventory else [])
-  if inventory is some(listed) { found.append(in_phones(table, listed)) }
+pub fn find_all(table: RangeTable, listed: [Phone], answers: [Answer]) -> List<Fault> {
+  proved require phones.are_answers(table, listed, answers)
+
+  var found = in_table(table, listed)
+  found.append(in_phones(table, listed, answers))
   found
 }
 
-fn without_unused(found: [Fault], table: RangeTable, listed: [Phone]) -> List<Fault> {
+fn without_unused(
+  found: [Fault],
+  table: RangeTable,
+  listed: [Phone],
+  answers: [Answer],
+) -> List<Fault> {
+  proved require phones.are_answers(table, listed, answers)
+  proved require every fault in found { fault.is_true_of(table, listed) }
   claim result == found.filter(fault => not fault.is_unused_range(table, listed))
 
-  used = Usage.of(listed)
+  // A remote or unlisted phone says nothing about its customer's offices, and is in no vague span.
+  used = Usage.of(phones.at_offices(table, listed, answers))
+  proof range_table.only_offices_get_places(table)
+  prove every fault in found {
+    every address: Addr {
+      if fault is :too_vague(customer, span, _) and span.holds(address) {
+        table.is_office_address(customer, address)
+      }
+    }
+  }
+
+  prove every customer: Text {
+    has_office_phone(table, listed, customer)
+      == any address: Addr { used.has_phone_at(customer, address) }
+  }
+
+  prove every fault in found {
+    if fault is :too_vague(customer, span, _) {
+      used.is_unused(customer, span) == fault.is_unused_range(table, listed)
+    }
+  }
+
   found.filter(
     fault => not (fault is :too_vague(customer, span, _) and used.is_unused(customer, span))
   )
@@ -237,13 +269,13 @@ pub fn in_table(table: RangeTable, listed: [Phone]) -> List<Fault> {
 }
 
 // Returns a fault for each phone whose answer a dispatcher couldn't act on.
-pub fn in_phones(table: RangeTable, listed: [Phone]) -> List<Fault> {
+pub fn in_phones(table: RangeTable, listed: [Phone], answers: [Answer]) -> List<Fault> {
+  proved require phones.are_answers(table, listed, answers)
   claim flags_lost_phones(result, table, listed)
   claim every fault in result {
     fault is :lost_phone(_, _) and fault.is_true_of(table, listed)
   }
 
-  answers = phones.locate_all(table, listed)
   proof range_table.answers_are_unique(table)
   var found = List<Fault>()
   for index, answer in answers {

@@ -89,9 +89,16 @@ fn is_office_address(rows: [Row], customer: Customer, host: Str) -> Bool {
 }
 
 // Whether --in-use passes over a `too vague` line for these addresses.
-pub fn is_unused(rows: [Row], owned: [(Customer, Text)], customer: Customer, first: Str, last: Str) -> Bool {
+pub fn is_unused(
+  rows: [Row],
+  owned: [(Customer, Text)],
+  customer: Customer,
+  first: Str,
+  last: Str,
+) -> Bool {
   own = owned.filter(((owner, _)) => owner == customer)
-  own.any(((_, host)) => is_office_address(rows, customer, host)) and not own.any(((_, host)) => first <= host <= last)
+  own.any(((_, host)) => is_office_address(rows, customer, host))
+    and not own.any(((_, host)) => first <= host <= last)
 }
 
 // ## Exports

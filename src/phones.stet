@@ -93,11 +93,15 @@ fn is_before(a: Phone, b: Phone) -> Bool {
   a.name < b.name
 }
 
+pub spec fn are_answers(table: RangeTable, listed: [Phone], answers: [Answer]) -> Bool {
+  answers.size == listed.size
+    and every at, phone in listed { table.gives(phone.customer, phone.address, answers[at]) }
+}
+
 // Returns each phone's answer, in order. A range that has a row for each of its desks is slow to
 // resolve, and has as many phones, so the phones in one range share the work.
 pub fn locate_all(table: RangeTable, listed: [Phone]) -> List<Answer> {
-  claim result.size == listed.size
-  claim every at, phone in listed { table.gives(phone.customer, phone.address, result[at]) }
+  claim are_answers(table, listed, result)
 
   var answers = List<Answer>(), known = Map<(Text, Range?), Answer>()
   for at, phone in listed {
@@ -139,6 +143,22 @@ proof fn one_phone_answers_for_all(table: RangeTable, phone: Phone, range: Range
   } by {
     range_table.same_cover_same_answer(table, phone.customer, phone.address, address, answer)
   }
+}
+
+pub fn at_offices(table: RangeTable, listed: [Phone], answers: [Answer]) -> List<Phone> {
+  proved require are_answers(table, listed, answers)
+  claim every phone: Phone {
+    result.has(phone)
+      == (listed.has(phone) and table.is_office_address(phone.customer, phone.address))
+  }
+
+  proof range_table.only_offices_get_places(table)
+  var found = List<Phone>()
+  for index, answer in answers {
+    if answer is :located(_) | :disputed(_) { found.push(listed[index]) }
+  }
+
+  found
 }
 
 pub Phone is Shown {

@@ -355,6 +355,18 @@ pub proof fn answers_are_unique(table: RangeTable) {
   }
 }
 
+pub proof fn only_offices_get_places(table: RangeTable) {
+  claim every customer: Text {
+    every address: Addr {
+      every answer: Answer {
+        if table.gives(customer, address, answer) {
+          table.is_office_address(customer, address) == (answer is :located(_) | :disputed(_))
+        }
+      }
+    }
+  }
+}
+
 // What a survey relies on: an answer depends only on which of these ranges hold the address.
 pub proof fn ranges_decide_answers(table: RangeTable, customer: Str, listed: [Range]) {
   require every entry in table.entries_of(customer) { listed.has(entry.range) }

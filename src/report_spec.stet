@@ -101,7 +101,9 @@ pub spec fn has_no_wholly_vague_customer(table: RangeTable, listed: [Phone]) -> 
     every address: Addr {
       every answer: Answer {
         if table.gives(customer, address, answer) and lacks_building(answer) {
-          any phone in listed { phone.customer == customer and is_in_a_building(table, phone) }
+          any phone in listed {
+            phone.customer == customer and is_in_a_building(table, phone)
+          }
         }
       }
     }

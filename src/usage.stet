@@ -18,7 +18,7 @@ pub spec fn Usage.has_phone_at(self, customer: Str, address: Addr) -> Bool {
   @by_customer.get(customer) is some(addresses) and addresses.has(address)
 }
 
-pub fn Usage.of(listed: [Phone]) -> Usage {
+pub fn Usage.of(take listed: List<Phone>) -> Usage {
   claim every customer: Text {
     every address: Addr {
       result.has_phone_at(customer, address)
@@ -26,7 +26,7 @@ pub fn Usage.of(listed: [Phone]) -> Usage {
     }
   }
 
-  var by_address = copy listed
+  var by_address = listed
   by_address.sort_with((a, b) => a.address.is_before(b.address))
   prove every j in 0..by_address.size {
     every i in 0..j {
@@ -34,7 +34,7 @@ pub fn Usage.of(listed: [Phone]) -> Usage {
     }
   }
 
-  prove every phone: Phone { by_address.has(phone) == listed.has(phone) }
+  prove every phone: Phone { by_address.has(phone) == (old listed).has(phone) }
 
   var by_customer = Map<Text, List<Addr>>()
   for at, phone in by_address {
