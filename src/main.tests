@@ -791,3 +791,41 @@ test "a vague or disputed office address is enough for --in-use, in either famil
     expect run_command(check_in_use).stdout.ends_with("\n3 faults, 3 unused ranges\n")
   })
 }
+
+test "a range of IPv4-mapped addresses alone has no line, and is in no count" with scenarios {
+  rows: List<Text> = ["a,::fffe:0:0/95,office,M,,,", "a,::fffe:0:0/96,office,M,B,,"]
+  with_phones(rows, ["a,Desk,::fffe:0:1"], () => {
+    expect run_command("locate table.csv a ::ffff:0:0") == printed(1, ["no location (not listed)"])
+    expect run_command("check table.csv") == printed(0, ["0 faults"])
+    expect run_command("export table.csv") == exported([export_header, rows[1]])
+
+    write_file("old.csv", table_text([rows[1]]))
+    expect run_command("{check_in_use} --previous old.csv")
+      == printed(0, ["0 faults, 0 changed ranges, 0 changed phones, 0 unused ranges"])
+  })
+}
+
+test "a range loses the IPv4-mapped addresses at either end, but not inside it" with scenarios {
+  rows: List<Str> = [
+    "a,::/0,office,M,,,",
+    "a,::fffe:0:0/96,remote,,,,",
+    "b,::fffe:0:0/95,office,M,,,",
+    "c,::/0,office,M,,,",
+  ]
+
+  shown: List<Str> = [
+    "a ::-::fffd:ffff:ffff",
+    "a ::1:0:0:0-ffff:ffff:ffff:ffff:ffff:ffff:ffff:ffff",
+    "b ::fffe:0:0/96",
+    "c ::/0",
+  ]
+
+  with_table(rows, () => {
+    write_file("old.csv", table_text([rows[1]]))
+    outcome = run_command("check table.csv --previous old.csv")
+    expect outcome.stdout.lines().filter(line => not line.starts_with("  ")).join("\n")
+      == shown.map(span => "too vague: {span} resolves only to campus M\n").join("")
+        + shown.map(span => "changed: {span}\n").join("")
+        + "4 faults, 4 changed ranges"
+  })
+}
