@@ -1,7 +1,9 @@
 // Compares the report with the slow model. Each comparison is made on tables over eight neighboring
 // addresses, and on tables that have both families, wide ranges and the ends of each family.
 import random
-import ./model { CloseRow, Customer, Family, Host, Row, WideRow, close_rows, wide_rows }
+import ./model {
+  CloseRow, Customer, Family, Host, NearbyRow, Row, WideRow, close_rows, nearby_rows, wide_rows,
+}
 import ./samples { address, table_text }
 
 fn table_of(rows: [Row]) -> RangeTable {
@@ -18,6 +20,7 @@ fn span_lines(lines: [Text], label: Str) -> List<SpanLine> {
   for position, line in lines {
     rest = line.strip_prefix(label) else continue
     (first, last) = model.ends_of(rest.cut(' ').0)
+    expect not model.is_mapped(first) and not model.is_mapped(last)
     found.push(SpanLine { position, first, last })
   }
 
@@ -26,7 +29,9 @@ fn span_lines(lines: [Text], label: Str) -> List<SpanLine> {
 
 // A span that's too long or too short is wrong at one of its own edges, so those are tried too.
 fn with_edges(hosts: [Text], spans: [SpanLine]) -> List<Text> {
-  Set.of(hosts + spans.flat_map(span => model.edges(span.first, span.last))).keys()
+  Set.of(hosts + spans.flat_map(span => model.edges(span.first, span.last)))
+    .keys()
+    .filter(host => not model.is_mapped(host))
 }
 
 fn compare_answers(rows: [Row], hosts: [Text]) {
@@ -221,6 +226,17 @@ test "changes match the model on wide tables" (
 ) {
   hosts = model.landmarks(wide_rows(removed + kept + added))
   compare_changes(wide_rows(removed + kept), wide_rows(kept + added), hosts)
+}
+
+test "lines agree with locate around the IPv4-mapped addresses" (
+  kept: List<NearbyRow>,
+  removed: List<NearbyRow>,
+  added: List<NearbyRow>,
+) {
+  (earlier, rows) = (nearby_rows(removed + kept), nearby_rows(kept + added))
+  hosts = model.landmarks(earlier + rows)
+  compare_answers(rows, hosts)
+  compare_changes(earlier, rows, hosts)
 }
 
 // Returns the line numbers of the rows that are listed under the faults with this label.

@@ -3,6 +3,7 @@ import addr { Addr }
 import ./entries { Answer }
 import ./phones { Phone }
 import ./range_table { RangeTable }
+import ./ranges
 import ./spans { Run, Span }
 
 pub data Move { before: Answer, after: Answer }
@@ -29,26 +30,14 @@ fn move_of(before: Answer, after: Answer) -> Move? {
 // Returns the changes by customer, and then by address. It compares answers and not rows, since
 // editing one row can move the addresses of another, and splitting a row may move nobody.
 pub fn between(previous: RangeTable, table: RangeTable) -> List<Change> {
-  claim every customer: Text {
-    every address: Addr {
-      every move: Move {
-        has_change(result, customer, address, move)
-          == move.happens(previous, table, customer, address)
-      }
-    }
-  }
+  claim every customer: Text { has_every_move(result, previous, table, customer) }
+  claim every change in result { change.is_true_of(previous, table) }
 
   customers = Set.of(previous.customers.keys() + table.customers.keys()).keys().sorted()
   var found = List<Change>()
   for at, name in customers {
-    invariant every customer: Text {
-      every address: Addr {
-        every move: Move {
-          has_change(found, customer, address, move)
-            == (customers[..at].has(customer) and move.happens(previous, table, customer, address))
-        }
-      }
-    }
+    invariant every done in customers[..at] { has_every_move(found, previous, table, done) }
+    invariant every change in found { change.is_true_of(previous, table) }
 
     found.append(of_customer(previous, table, name))
   }
@@ -65,19 +54,31 @@ pub spec fn Change.tells(self, customer: Str, address: Addr, move: Move) -> Bool
   @customer == customer and @span.holds(address) and @move == move
 }
 
-pub spec fn has_change(found: [Change], customer: Str, address: Addr, move: Move) -> Bool {
-  any change in found { change.tells(customer, address, move) }
+pub spec fn Change.is_true_of(self, previous: RangeTable, table: RangeTable) -> Bool {
+  @span.has_real_ends() and every address: Addr {
+    if @span.holds(address) { @move.happens(previous, table, @customer, address) }
+  }
 }
 
-fn of_customer(previous: RangeTable, table: RangeTable, name: Str) -> List<Change> {
-  claim every customer: Text {
-    every address: Addr {
-      every move: Move {
-        has_change(result, customer, address, move)
-          == (customer == name and move.happens(previous, table, customer, address))
+// A mapped address is looked up as IPv4, so its move is shown as that address's.
+pub spec fn has_every_move(
+  found: [Change],
+  previous: RangeTable,
+  table: RangeTable,
+  customer: Str,
+) -> Bool {
+  every address: Addr {
+    every move: Move {
+      if not ranges.is_mapped(address) and move.happens(previous, table, customer, address) {
+        any change in found { change.tells(customer, address, move) }
       }
     }
   }
+}
+
+fn of_customer(previous: RangeTable, table: RangeTable, name: Str) -> List<Change> {
+  claim has_every_move(result, previous, table, name)
+  claim every change in result { change.is_true_of(previous, table) }
 
   runs = moved_runs(previous, table, name)
   found = runs.map(run => Change { customer: name, span: run.span, move: run.value })
@@ -86,9 +87,14 @@ fn of_customer(previous: RangeTable, table: RangeTable, name: Str) -> List<Chang
 }
 
 fn moved_runs(previous: RangeTable, table: RangeTable, customer: Str) -> List<Run<Move>> {
+  claim every run in result { run.span.has_real_ends() }
   claim every address: Addr {
     every move: Move {
-      spans.has_run(result, address, move) == move.happens(previous, table, customer, address)
+      if move.happens(previous, table, customer, address) {
+        spans.has_run(result, address, move) or ranges.is_mapped(address)
+      } else {
+        not spans.has_run(result, address, move)
+      }
     }
   }
 

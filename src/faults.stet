@@ -98,7 +98,7 @@ pub spec fn Fault.calls_vague(self, customer: Str, address: Addr, answer: Answer
 pub spec fn flags_vague_addresses(found: [Fault], table: RangeTable, customer: Str) -> Bool {
   every address: Addr {
     every answer: Answer {
-      if table.gives(customer, address, answer) and lacks_building(answer) {
+      if table.is_vague_at(customer, address, answer) {
         any fault in found { fault.calls_vague(customer, address, answer) }
       }
     }
@@ -122,7 +122,7 @@ pub spec fn Fault.is_true_of(self, table: RangeTable, listed: [Phone]) -> Bool {
     :no_office(customer, _) => lacks_office(table, listed, customer)
     :clash(customer, range, clash, _) => has_clash_at(table.entries_of(customer), range, clash)
     :too_vague(customer, span, answer) => lacks_building(answer)
-      and span.holds(span.first)
+      and span.has_real_ends()
       and every address: Addr {
         if span.holds(address) { table.gives(customer, address, answer) }
       }
@@ -363,11 +363,14 @@ fn vague_spans(table: RangeTable, customer: Str) -> List<Fault> {
 }
 
 fn vague_runs(table: RangeTable, customer: Str) -> List<Run<Answer>> {
-  claim every run in result { run.span.holds(run.span.first) }
+  claim every run in result { run.span.has_real_ends() }
   claim every address: Addr {
     every answer: Answer {
-      spans.has_run(result, address, answer)
-        == (table.gives(customer, address, answer) and lacks_building(answer))
+      if spans.has_run(result, address, answer) {
+        table.gives(customer, address, answer) and lacks_building(answer)
+      } else {
+        not table.is_vague_at(customer, address, answer)
+      }
     }
   }
 

@@ -186,9 +186,13 @@ fn host_of(text: Str) -> Text {
 pub fn ends_of(span: Str) -> (Text, Text) {
   if span.cut('-') is (first, some(last)) { return (host_of(first), host_of(last)) }
 
-  (start, some(digits)) = span.cut('/') else panic("a span has a dash or a slash")
+  (host_of(span.cut('/').0), filled(block_of(span), "1"))
+}
+
+fn block_of(network: Str) -> Text {
+  (start, some(digits)) = network.cut('/') else panic("a network has a slash")
   length = digits.to_int() else panic("that's a prefix length")
-  (host_of(start), filled(host_of(start)[..length + 1], "1"))
+  host_of(start)[..length + 1]
 }
 
 pub fn Row.csv(self) -> Text {
@@ -263,3 +267,26 @@ pub fn landmarks(rows: [Row]) -> List<Text> {
   ends = Family.all.flat_map(family => edges(filled(family.digit, "0"), filled(family.digit, "1")))
   Set.of(ends + rows.flat_map(row => row.edges())).keys()
 }
+
+// ## Tables whose ranges hold the IPv4-mapped addresses, or end right beside them
+
+pub table Nearby   | network: Str {
+  whole_family     | "::/0"
+  past_both_sides  | "::/79"
+  ending_with_them | "::/80"
+  twice_their_size | "::fffe:0:0/95"
+  block_below      | "::fffe:0:0/96"
+  address_below    | "::fffe:ffff:ffff/128"
+  address_above    | "::1:0:0:0/128"
+  block_above      | "::1:0:0:0/80"
+  ipv4             | "0.0.0.0/0"
+}
+
+pub data NearbyRow { at: Nearby, use: Use }
+
+pub fn nearby_rows(drawn: [NearbyRow]) -> List<Row> {
+  drawn.map(row => Row { customer: :acme, block: block_of(row.at.network), use: row.use })
+}
+
+// `locate` reads such an address as IPv4, so no IPv6 range gives it an answer.
+pub fn is_mapped(host: Str) -> Bool { host.starts_with("6" + "0".repeat(80) + "1".repeat(16)) }

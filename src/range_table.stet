@@ -270,12 +270,17 @@ pub spec fn RangeTable.has_no_clash(self) -> Bool {
   }
 }
 
+// A mapped address is looked up as IPv4, so the IPv6 ranges around it can't make it vague.
+pub spec fn RangeTable.is_vague_at(self, customer: Str, address: Addr, answer: Answer) -> Bool {
+  not ranges.is_mapped(address)
+    and @gives(customer, address, answer)
+    and answer_spec.lacks_building(answer)
+}
+
 pub spec fn RangeTable.has_no_vague_address(self) -> Bool {
   every customer: Text {
     every address: Addr {
-      every answer: Answer {
-        if @gives(customer, address, answer) { not answer_spec.lacks_building(answer) }
-      }
+      every answer: Answer { not @is_vague_at(customer, address, answer) }
     }
   }
 }

@@ -49,7 +49,7 @@ pub spec fn flags_every_vague_address(
   every customer: Text {
     every address: Addr {
       every answer: Answer {
-        if table.gives(customer, address, answer) and lacks_building(answer) {
+        if table.is_vague_at(customer, address, answer) {
           any fault: Fault {
             fault.calls_vague(customer, address, answer)
               and (reports(outcome, fault) or (in_use and fault.is_unused_range(table, listed)))
@@ -100,7 +100,7 @@ pub spec fn has_no_wholly_vague_customer(table: RangeTable, listed: [Phone]) -> 
   every customer: Text {
     every address: Addr {
       every answer: Answer {
-        if table.gives(customer, address, answer) and lacks_building(answer) {
+        if table.is_vague_at(customer, address, answer) {
           any phone in listed {
             phone.customer == customer and is_in_a_building(table, phone)
           }
@@ -122,7 +122,7 @@ pub spec fn shows_every_change(lines: [Text], previous: RangeTable, table: Range
   every customer: Text {
     every address: Addr {
       every move: Move {
-        if move.happens(previous, table, customer, address) {
+        if not ranges.is_mapped(address) and move.happens(previous, table, customer, address) {
           any change: Change {
             change.tells(customer, address, move) and lines.has(change.headline())
           }

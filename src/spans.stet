@@ -13,6 +13,11 @@ pub spec fn Span.holds(self, address: Addr) -> Bool {
   position(@first) <= position(address) <= position(@last)
 }
 
+// Whether `locate` can be asked about both of its ends. It reads a mapped address as IPv4.
+pub spec fn Span.has_real_ends(self) -> Bool {
+  @holds(@first) and not ranges.is_mapped(@first) and not ranges.is_mapped(@last)
+}
+
 pub spec fn Span.precedes(self, other: Span) -> Bool { position(@last) < position(other.first) }
 
 pub spec fn are_in_order<T: Equal + Owned>(runs: [Run<T>]) -> Bool {
