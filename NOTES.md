@@ -21,6 +21,7 @@ None.
 15. Without `--in-use`, no range is passed over, and no report or export mentions unused ranges. With it, an export has the same rows.
 16. A customer's name in lower case, in capitals (Turkish ones too) and as printed is one customer, with one printed spelling.
 17. `--in-use` passes over nothing of a customer that has no listed phone at an office address.
+18. `locate` agrees with every `too vague` and `changed` line, at its range's first and last address.
 
 ## Other rules
 - Tables are CSV, with one range on each row. README.md gives the rule for cells that span lines, and its limit.

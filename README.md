@@ -28,6 +28,8 @@ The last prints `campus Main (conflict)`, and the first says why:
 
 `no office` is the only guard against a misspelled customer, since spellings aren't guessed at and names aren't joined. A misspelling that's also on an office row or a listed phone isn't caught. A customer that really has no office loses this fault once one of its phones is listed, at any address.
 
+An IPv4-mapped address, such as ::ffff:10.0.0.1, is read as IPv4, so no IPv6 range gives it an answer. A `too vague` or `changed` range that has only such addresses has no line and is in no count, and one that begins or ends with them is printed without them. One that runs past them on both sides, such as ::/0, is printed whole.
+
 It exits with 0 if there are no faults, 1 if there are, 2 if the input can't be used and 3 if output was lost, or 141 if its reader closed the pipe. `locate` exits with 1 for an answer that would be a `phone` fault.
 
 ## Passing over unused ranges
@@ -125,7 +127,7 @@ An address is "remote access" if any remote range covers it. Otherwise, if rows 
 The proofs start from a file's cells and the ranges that Python made of them. They hold for any table, in both address families, on runs that finish. Three gaps are shared by the rules below:
 - **The words are only tested.** It's proved which answer, fault, change or export row is printed, but not that its text shows the right customer, range, phone and place.
 - **It's only tested that good input is never refused.** It's proved that bad input exits with 2, but not that nothing else does.
-- **Look up an address such as ::ffff:10.0.0.1 as IPv4,** as `locate` does. In a report or an export, a wide IPv6 range such as ::/0 also holds these IPv4-mapped addresses, and its answer isn't theirs.
+- **Look up an address such as ::ffff:10.0.0.1 as IPv4,** as `locate` does. In a report or an export, a wide IPv6 range such as ::/0 also holds these IPv4-mapped addresses, and its answer isn't theirs. What's said below of every address goes for their IPv4 form.
 
 **Reading**
 - A table is refused exactly when a row has no customer or one with a control character, no network, an unknown kind, or an office place that's incomplete. If any file is refused, the tool prints no answer and exits with 2.
@@ -149,6 +151,7 @@ The proofs start from a file's cells and the ranges that Python made of them. Th
 - In a table that passes, any customer with a vague address has a listed phone that resolves to a building.
 - With or without it, every listed phone that a dispatcher couldn't act on has a `phone` line, and fails the check.
 - Every address whose answer differs from the previous table's is in a `changed` line, and every such listed phone has a `changed phone` line.
+- No `too vague` or `changed` range begins or ends with an IPv4-mapped address, and `locate` agrees with it at both ends.
 - Every fault and change that it finds is real. It's only tested that the report has no extra line, such as one for a range that was passed over.
 - Unless output is lost, all of the report is printed, and it exits with 1 if there's a fault and with 0 if there's none.
 
@@ -165,7 +168,7 @@ The proofs start from a file's cells and the ranges that Python made of them. Th
 - Getting cells from a file: the CSV, its headings, stray quotes and tidying, and refusing a file for any of those. So is which spellings count as one customer, and that a table with placeholders gets the same report and answers as one with blanks.
 - Python's parsing, and turning what it returns into a range or one address. That it returns one well-formed block or refusal for each cell is checked on every call.
 - Reading the command line, and refusing `--in-use` without `--phones`.
-- The wording and order of lines, that none is repeated or made up, that a `too vague` line's range is as long as it can be, the summary and its counts, and what's indented under a line: a fault's rows, and a change's `was` and `now`. A slow model checks the answers, spans, unused ranges, phones and rows in the printed report. It's tried on tables over eight neighboring addresses, and on tables with both families, ranges from /0 to one address, and each family's first and last address.
-- How an export's row is written: its status, columns, spelling and quotes. So is that there are as few rows as can be, that the removes and adds are in the usual order and aren't repeated, and what goes to standard error. The slow model checks exports, on the same kinds of table.
+- The wording and order of lines, that none is repeated or made up, that a `too vague` line's range is as long as it can be, the summary and its counts, and what's indented under a line: a fault's rows, and a change's `was` and `now`. A slow model checks the answers, spans, unused ranges, phones and rows in the printed report. It's tried on tables over eight neighboring addresses, and on tables with both families, ranges from /0 to one address, and each family's first and last address. Answers and spans are also tried around the IPv4-mapped addresses.
+- How an export's row is written: its status, columns, spelling and quotes. So is that there are as few rows as can be, that the removes and adds are in the usual order and aren't repeated, and what goes to standard error. The slow model checks exports, on the first two kinds of table.
 - That a run finishes without a crash.
 - Size. A million rows took about 17 seconds and 0.8 GB, and up to twice that with a previous table. `--in-use` added nothing to that, with a million phones and as many unused ranges. Time also grows with the number of different rows for one range times the number of ranges inside it, and 4,000 of each took about 6 seconds. An export takes about a tenth more time than `check`, and a fifth more memory, however wide its ranges are. But it holds all of its rows in memory, and one IPv6 address inside a wide range can make over 100 of them: 50,000 such addresses gave 5.6 million rows, in 5 seconds and 1 GB.

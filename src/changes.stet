@@ -109,7 +109,7 @@ fn moved_runs(previous: RangeTable, table: RangeTable, customer: Str) -> List<Ru
   proof range_table.answers_are_unique(table)
   proof range_table.ranges_decide_answers(previous, customer, listed)
   proof range_table.ranges_decide_answers(table, customer, listed)
-  runs
+  spans.trim_mapped(runs)
 }
 
 pub fn of_phones(previous: RangeTable, table: RangeTable, listed: [Phone]) -> List<PhoneChange> {

@@ -382,7 +382,7 @@ fn vague_runs(table: RangeTable, customer: Str) -> List<Run<Answer>> {
 
   proof range_table.answers_are_unique(table)
   proof range_table.ranges_decide_answers(table, customer, listed)
-  runs
+  spans.trim_mapped(runs)
 }
 
 fn describe_answer(answer: Answer) -> Text {

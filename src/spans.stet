@@ -5,6 +5,10 @@ import addr { Addr, Net }
 import ./address_spec { are_same_family, position }
 import ./ranges { Range }
 
+// The addresses on either side of the IPv4-mapped ones, which are ::ffff:0:0/96.
+const before_mapped = Addr.v6(0, 0xfffe_ffff_ffff)
+const after_mapped = Addr.v6(0, 0x1_0000_0000_0000)
+
 // Consecutive addresses of one family, including both ends.
 pub data Span { first: Addr, last: Addr }
 pub data Run<T> { span: Span, value: T }
@@ -209,6 +213,52 @@ fn cut_at_edges(listed: [Range]) -> List<Span> {
   }
 
   pieces
+}
+
+// Takes the IPv4-mapped addresses off each run's ends, and drops a run that has no others.
+pub fn trim_mapped<T: Equal + Owned>(take runs: List<Run<T>>) -> List<Run<T>> {
+  proved require every run in runs { run.span.holds(run.span.first) }
+  claim every run in result { run.span.has_real_ends() }
+  claim lose_only_mapped(result, old runs)
+
+  var trimmed = List<Run<T>>()
+  for at, run in take runs {
+    invariant every done in trimmed { done.span.has_real_ends() }
+    invariant lose_only_mapped(trimmed, (old runs)[..at])
+
+    span = run.span.trim_mapped() else continue
+    trimmed.push(Run { span, value: run.value })
+  }
+
+  trimmed
+}
+
+pub spec fn lose_only_mapped<T: Equal + Owned>(trimmed: [Run<T>], runs: [Run<T>]) -> Bool {
+  every address: Addr {
+    every value: T {
+      if has_run(runs, address, value) {
+        has_run(trimmed, address, value) or ranges.is_mapped(address)
+      } else {
+        not has_run(trimmed, address, value)
+      }
+    }
+  }
+}
+
+fn Span.trim_mapped(self) -> Span? {
+  proved require @holds(@first)
+  claim if result is some(span) { span.has_real_ends() }
+  claim every address: Addr {
+    if result is some(span) and span.holds(address) {
+      @holds(address)
+    } else {
+      ranges.is_mapped(address) or not @holds(address)
+    }
+  }
+
+  first = if ranges.is_mapped(@first) { after_mapped } else { @first }
+  last = if ranges.is_mapped(@last) { before_mapped } else { @last }
+  if last.is_before(first) { none } else { Span { first, last } }
 }
 
 pub spec fn are_ascending(blocks: [Range]) -> Bool {
