@@ -829,3 +829,29 @@ test "a range loses the IPv4-mapped addresses at either end, but not inside it" 
         + "4 faults, 4 changed ranges"
   })
 }
+
+test "a Greek customer is printed with a final sigma, however it was typed" with scenarios {
+  rows: List<Text> = [
+    "Δήμος Σάμου,10.0.0.0/23,office,,HQ,,",
+    "ΔΉΜΟΣ ΣΆΜΟΥ,10.0.1.0/24,remote,,,,",
+    "δήμοσ σάμου,10.0.2.0/24,office,,Πύργοσ,,",
+    "Großmann,10.0.0.0/23,office,,HQ,,",
+    "GROSSMANN,10.0.1.0/24,remote,,,,",
+  ]
+
+  with_phones(rows, ["δήμοσ σάμου,Νίκοσ,10.7.0.1"], () => {
+    expect run_command("export table.csv") == exported([
+      export_header,
+      "grossmann,10.0.0.0/24,office,,HQ,,",
+      "grossmann,10.0.1.0/24,remote,,,,",
+      "δήμος σάμου,10.0.0.0/24,office,,HQ,,",
+      "δήμος σάμου,10.0.1.0/24,remote,,,,",
+      "δήμος σάμου,10.0.2.0/24,office,,Πύργοσ,,",
+    ])
+
+    expect run_command("check table.csv --phones phones.csv") == printed(1, [
+      `phone: δήμος σάμου "Νίκοσ" at 10.7.0.1 has no location (not listed)`,
+      "1 fault",
+    ])
+  })
+}
