@@ -96,6 +96,14 @@ test "so is a name with any letter that has a case, or any accent on an i" {
   }
 }
 
+test "a name is printed as its capitals are in Unicode's lower case" (pieces: List<Piece>) {
+  name = sheets.tidy(pieces.map(piece => piece.written).join(""))
+  expect without_dots(customer_key(name)) == without_dots(unicode.lower(unicode.upper(name)))
+}
+
+// Lower case keeps the dot of İ, which a customer's name doesn't.
+fn without_dots(name: Str) -> Text { unicode.nfd(name).replace("\u{307}", "") }
+
 test "a customer whose name has a control character is refused" {
   expect problems_in(["acme,10.0.0.0/8,office,Main,North,,", "acme\x7f,10.9.0.0/16,remote,,,,"])
     == ["3: the customer has a control character"]
