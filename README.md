@@ -104,9 +104,12 @@ A customer's name ignores case wherever it's given, and has one spelling in expo
 |-|-|-|
 | Müller, MÜLLER | `müller` | It's in lower case, with single spaces. Accents count, so "Muller" is another customer. |
 | Işık, IŞIK | `işik` | I, i, İ, ı and an i with a combining dot above are all `i`. |
+| Δήμος, ΔΉΜΟΣ, δήμοσ | `δήμος` | A sigma that ends a word is `ς`, as in Unicode's lower case, and any other is `σ`. |
 | Großmann, GROSSMANN | `grossmann` | Other letters follow Unicode's case folding, which makes ß `ss`, and leaves Cherokee in capitals. |
 
 There are two limits. "Weiß" and "Weiss" are one customer, even if they're two firms. And capitals that drop an accent make another customer, as "ΔΗΜΟΣ" does for "Δήμος".
+
+A remove is spelled this way too. So if the loaded rows spell a customer another way, such as `işık` or `δήμοσ`, replace them with a full export.
 
 ## The files
 They're CSV in UTF-8, with a header. Columns may come in any order, and others are ignored.

@@ -27,7 +27,10 @@ type LinesByCustomer = Map<Text, Map<Entry, List<Int>>>
 type BadRow { message: Text }
 
 // Case is ignored, or a remote range under "ACME" wouldn't apply to the offices under "Acme".
-pub fn customer_key(name: Str) -> Text { with_plain_i(unicode.name_key(sheets.tidy(name))) }
+// The key is also how the customer is printed.
+pub fn customer_key(name: Str) -> Text {
+  with_final_sigmas(with_plain_i(unicode.name_key(sheets.tidy(name))))
+}
 
 // Turkish pairs i with İ and ı with I, and other languages pair i with I. So all four are one
 // letter. Folding has already made İ an i with a dot above.
@@ -46,6 +49,15 @@ fn with_plain_i(take folded: Text) -> Text {
 
 // Whether it's an accent that Unicode puts between a letter and its dot, such as one underneath.
 fn goes_before_dot(char: Char) -> Bool { unicode.nfd("{dot_above}{char}") == "{char}{dot_above}" }
+
+// Folding makes every sigma σ, and only lowering a capital one tells whether it ends a word. The
+// rest is folded again, since lowering would respell Cherokee, which folds to capitals.
+fn with_final_sigmas(take folded: Text) -> Text {
+  if not folded.contains("σ") { return folded }
+
+  lowered = unicode.lower(folded.replace("σ", "Σ"))
+  lowered.split_text("ς").map(rest => unicode.fold_simple(rest)).join("ς")
+}
 
 // Fails unless every row can be read, since a skipped row could leave a wrong answer behind.
 pub fn RangeTable.read(text: Str) -> RangeTable {

@@ -44,6 +44,11 @@ test "every kind of i is printed as i, and keeps its other accents" {
   expect customer_key("{letter}Ż") == "iż"
 }
 
+test "only a sigma that ends a word is final, and the rest of the name is left alone" {
+  expect customer_key("Σ. ΣΑΣ-ΣΑΣ ςαςα") == "σ. σας-σας σασα"
+  expect customer_key("ᏣᎳᎩ ΣΑΣ") == customer_key("ᏣᎳᎩ") + " σας"
+}
+
 fn expect_one_customer(name: Str) {
   key = customer_key(name)
   for typed in [unicode.nfc(name), unicode.nfd(name), key] {
