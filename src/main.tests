@@ -855,3 +855,38 @@ test "a Greek customer is printed with a final sigma, however it was typed" with
     ])
   })
 }
+
+test "a remote phone still lifts no office, however its customer is spelled" with scenarios {
+  rows: List<Text> = [
+    "acme,10.0.0.0/8,office,M,,,",
+    "acme,10.9.0.0/16,remote,,,,",
+    "birch,10.0.0.0/16,office,M,,,",
+    "cedar,10.0.0.0/16,office,M,,,",
+    "cedar,10.9.0.0/16,remote,,,,",
+    "cedar,2001:db8::/48,office,M,Lab,,",
+    "Işık,10.9.0.0/16,remote,,,,",
+  ]
+
+  listed: List<Text> = [
+    "acme,Home,10.9.0.1",
+    "birch,Gate,10.7.0.1",
+    "cedar,Home,10.9.0.1",
+    "cedar,Bench,2001:db8::5",
+    "IŞIK,Home,10.9.0.1",
+  ]
+
+  with_phones(rows, listed, () => {
+    expect run_command(check_in_use) == printed(1, [
+      "too vague: acme 10.0.0.0-10.8.255.255 resolves only to campus M",
+      "too vague: acme 10.10.0.0-10.255.255.255 resolves only to campus M",
+      "too vague: birch 10.0.0.0/16 resolves only to campus M",
+      `phone: birch "Gate" at 10.7.0.1 has no location (not listed)`,
+      "4 faults, 1 unused range",
+    ])
+
+    write_file("empty.csv", table_text([]))
+    expect run_command("{export_in_use} --previous empty.csv").stderr
+      == never_exported + "4 faults\n"
+    expect run_command("{export_in_use} --previous table.csv").stderr == "4 faults\n"
+  })
+}

@@ -100,3 +100,21 @@ test "$code" = 1
 test "$(tail -n 1 out)" = "2 faults, 99,999 unused ranges"
 timeout 40 "$PROGRAM" export campus.csv --phones phones.csv --in-use > out 2> err
 test "$(cat err)" = "2 faults"
+
+# 50,000 customers each have a phone, and are in capitals in the previous table. That one ends with
+# a customer that has no office.
+awk -v header="$header" 'BEGIN {
+  print header > "new.csv"
+  print header > "old.csv"
+  print "customer,phone,address" > "phones.csv"
+  for (c = 0; c < 50000; c++) {
+    printf "Işık Δήμος %d,10.9.0.0/16,remote,,,,\n", c > "new.csv"
+    printf "IŞIK ΔΉΜΟΣ %d,10.9.0.0/16,remote,,,,\n", c > "old.csv"
+    printf "işik δήμοσ %d,Home,10.9.0.1\n", c > "phones.csv"
+  }
+  print "brich,10.8.0.0/24,remote,,,," > "old.csv"
+}'
+
+timeout 40 "$PROGRAM" export new.csv --previous old.csv --phones phones.csv > out 2> err
+test "$(tail -n +2 out)" = "remove,brich,10.8.0.0/24,remote,,,,"
+test "$(cat err)" = "warning: the previous table may never have been exported"
