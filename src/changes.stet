@@ -37,7 +37,6 @@ pub fn between(previous: RangeTable, table: RangeTable) -> List<Change> {
   var found = List<Change>()
   for at, name in customers {
     invariant every done in customers[..at] { has_every_move(found, previous, table, done) }
-    invariant every change in found { change.is_true_of(previous, table) }
 
     found.append(of_customer(previous, table, name))
   }

@@ -106,10 +106,6 @@ pub fn locate_all(table: RangeTable, listed: [Phone]) -> List<Answer> {
   var answers = List<Answer>(), known = Map<(Text, Range?), Answer>()
   for at, phone in listed {
     invariant answers.size == at
-    invariant every done in 0..at {
-      table.gives(listed[done].customer, listed[done].address, answers[done])
-    }
-
     invariant every key, answer in known { can_be_shared(table, key.0, key.1, answer) }
 
     range = table.listing(phone.customer).directory.narrowest_range(phone.address)

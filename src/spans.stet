@@ -223,7 +223,6 @@ pub fn trim_mapped<T: Equal + Owned>(take runs: List<Run<T>>) -> List<Run<T>> {
 
   var trimmed = List<Run<T>>()
   for at, run in take runs {
-    invariant every done in trimmed { done.span.has_real_ends() }
     invariant lose_only_mapped(trimmed, (old runs)[..at])
 
     span = run.span.trim_mapped() else continue

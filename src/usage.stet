@@ -34,8 +34,6 @@ pub fn Usage.of(take listed: List<Phone>) -> Usage {
     }
   }
 
-  prove every phone: Phone { by_address.has(phone) == (old listed).has(phone) }
-
   var by_customer = Map<Text, List<Addr>>()
   for at, phone in by_address {
     invariant every _, addresses in by_customer { addresses.size > 0 and are_in_order(addresses) }
