@@ -30,7 +30,7 @@ None.
 - Changes are shown by customer and range, and by phone too if phones are listed.
 - Thousands of rows may give one range different places, and that's one conflict. Each range inside it is still compared with them all, which may be slow.
 - Extra spacing, invisible characters and the way that an accent was typed are ignored in every cell.
-- Customers' names ignore case, and are printed in lower case. Places' names don't, so "North" and "north" are flagged as two buildings.
+- Customers' names ignore case, and are printed as README.md spells them. Places' names don't, so "North" and "north" are flagged as two buildings.
 - In a customer's name, an i loses its dot above even if that's typed twice, or the i has an accent underneath. A dot on top of another accent counts, as does one on any other letter.
 - A table's row is skipped if all seven of its cells are blank, and a placeholder in its place counts as blank for that too.
 - A level that a row leaves blank is no part of its place. So a room with no floor isn't inside any floor, and a building with no campus isn't inside any campus.

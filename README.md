@@ -154,7 +154,7 @@ The proofs start from a file's cells and the ranges that Python made of them. Th
 - In a table that passes, any customer with a vague address has a listed phone that resolves to a building.
 - With or without it, every listed phone that a dispatcher couldn't act on has a `phone` line, and fails the check.
 - Every address whose answer differs from the previous table's is in a `changed` line, and every such listed phone has a `changed phone` line.
-- No `too vague` or `changed` range begins or ends with an IPv4-mapped address, and `locate` agrees with it at both ends.
+- No `too vague` or `changed` range that it finds begins or ends with an IPv4-mapped address, and `locate` agrees with it at both ends.
 - Every fault and change that it finds is real. It's only tested that the report has no extra line, such as one for a range that was passed over.
 - Unless output is lost, all of the report is printed, and it exits with 1 if there's a fault and with 0 if there's none.
 
@@ -168,7 +168,7 @@ The proofs start from a file's cells and the ranges that Python made of them. Th
 - An export that isn't stopped has a warning exactly when its previous table is empty, or has such a customer. Printing the warning is only tested.
 
 ## What's only tested
-- Getting cells from a file: the CSV, its headings, stray quotes and tidying, and refusing a file for any of those. So is which spellings count as one customer, and that a table with placeholders gets the same report and answers as one with blanks.
+- Getting cells from a file: the CSV, its headings, stray quotes and tidying, and refusing a file for any of those. So are which spellings count as one customer, how a customer is printed, and that a table with placeholders gets the same report and answers as one with blanks.
 - Python's parsing, and turning what it returns into a range or one address. That it returns one well-formed block or refusal for each cell is checked on every call.
 - Reading the command line, and refusing `--in-use` without `--phones`.
 - The wording and order of lines, that none is repeated or made up, that a `too vague` line's range is as long as it can be, the summary and its counts, and what's indented under a line: a fault's rows, and a change's `was` and `now`. A slow model checks the answers, spans, unused ranges, phones and rows in the printed report. It's tried on tables over eight neighboring addresses, and on tables with both families, ranges from /0 to one address, and each family's first and last address. Answers and spans are also tried around the IPv4-mapped addresses.
