@@ -890,3 +890,173 @@ test "a remote phone still lifts no office, however its customer is spelled" wit
     expect run_command("{export_in_use} --previous table.csv").stderr == "4 faults\n"
   })
 }
+
+test "a narrower range conflicts if its place is vaguer, is spelled otherwise or skips a level"
+    with scenarios {
+  rows: List<Str> = [
+    "acme,10.1.0.0/16,office,Main,North,2,",
+    "acme,10.1.1.0/24,office,Main,North,,",
+    "acme,10.1.2.0/24,office,Main,north,2,",
+    "acme,10.1.4.0/24,office,Harbor,North,2,",
+    "acme,10.1.6.0/24,office,Main,North,,12",
+    "ACME,10.1.0.0/16,office,Main,North,2,",
+  ]
+
+  wide = "  line 2 (and 1 more like it): 10.1.0.0/16 office at campus Main, building North, floor 2"
+  with_table(rows, () => {
+    expect run_command("check table.csv") == printed(1, [
+      "conflict: acme 10.1.1.0/24 is given a vaguer place than another row that covers it",
+      wide,
+      "  line 3: 10.1.1.0/24 office at campus Main, building North",
+      "conflict: acme 10.1.2.0/24 is claimed by 2 buildings in campus Main",
+      wide,
+      "  line 4: 10.1.2.0/24 office at campus Main, building north, floor 2",
+      "conflict: acme 10.1.4.0/24 is claimed by 2 campuses",
+      wide,
+      "  line 5: 10.1.4.0/24 office at campus Harbor, building North, floor 2",
+      "conflict: acme 10.1.6.0/24 is claimed by 2 places in campus Main, building North",
+      wide,
+      "  line 6: 10.1.6.0/24 office at campus Main, building North, room 12",
+      "too vague: acme 10.1.2.0/24 resolves only to campus Main (conflict)",
+      "too vague: acme 10.1.4.0/24 has no location (conflict)",
+      "6 faults",
+    ])
+  })
+}
+
+test "a remote range is a fault inside a room's range or around an office's, but not in a floor's"
+    with scenarios {
+  rows: List<Str> = [
+    "acme,10.1.0.0/16,office,,HQ,2,",
+    "acme,10.1.9.0/24,remote,,,,",
+    "acme,10.2.0.0/24,office,,HQ,3,301",
+    "acme,10.2.0.128/25,remote,,,,",
+    "acme,10.9.4.7,office,,HQ,,",
+    "acme,10.9.0.0/16,remote,,,,",
+  ]
+
+  with_table(rows, () => {
+    expect run_command("check table.csv") == printed(1, [
+      "remote desk: acme 10.2.0.128/25 is remote access, but is given a fixed place",
+      "  line 4: 10.2.0.0/24 office at building HQ, floor 3, room 301",
+      "  line 5: 10.2.0.128/25 remote",
+      "remote desk: acme 10.9.4.7/32 is remote access, but is given a fixed place",
+      "  line 7: 10.9.0.0/16 remote",
+      "  line 6: 10.9.4.7/32 office at building HQ",
+      "2 faults",
+    ])
+  })
+}
+
+test "a conflict lists all of its own range's rows, and five of a wider range's" with scenarios {
+  rows = List.filled_by(7, n => "acme,10.1.0.0/16,office,,HQ,{n + 1},")
+    + ["acme,10.1.8.0/24,office,,HQ,8,"]
+  wide = List.filled_by(7, n => "  line {n + 2}: 10.1.0.0/16 office at building HQ, floor {n + 1}")
+  with_table(rows.map(row => row[..]), () => {
+    expect run_command("check table.csv") == printed(1, [
+      "conflict: acme 10.1.0.0/16 is claimed by 7 floors in building HQ",
+      wide.join("\n"),
+      "conflict: acme 10.1.8.0/24 is claimed by 8 floors in building HQ",
+      wide[..5].join("\n"),
+      "  and 2 more for 10.1.0.0/16",
+      "  line 9: 10.1.8.0/24 office at building HQ, floor 8",
+      "2 faults",
+    ])
+  })
+}
+
+test "two rooms' range resolves to their floor, though a wider row names only the campus"
+    with scenarios {
+  rows: List<Str> = [
+    "acme,10.0.0.0/8,office,Main,,,",
+    "acme,10.1.2.0/24,office,Main,North,2,201",
+    "acme,10.1.2.0/24,office,Main,North,2,202",
+  ]
+
+  with_table(rows, () => {
+    expect run_command("locate table.csv ACME ::ffff:10.1.2.3")
+      == printed(1, ["campus Main, building North, floor 2 (conflict)"])
+  })
+}
+
+test "--in-use passes over a conflict's too vague line, and keeps its own line" with scenarios {
+  rows: List<Text> = [
+    "acme,10.1.0.0/24,office,Main,North,,",
+    "acme,10.2.0.0/24,office,Main,East,,",
+    "acme,10.2.0.0/24,office,Main,West,,",
+    "acme,10.9.0.0/16,remote,Main,North,,",
+  ]
+
+  with_phones(rows, ["acme,Reception,10.1.0.10"], () => {
+    expect run_command(check_in_use) == printed(1, [
+      "conflict: acme 10.2.0.0/24 is claimed by 2 buildings in campus Main",
+      "  line 3: 10.2.0.0/24 office at campus Main, building East",
+      "  line 4: 10.2.0.0/24 office at campus Main, building West",
+      "remote desk: acme 10.9.0.0/16 is remote access, but is given a fixed place",
+      "  line 5: 10.9.0.0/16 remote at campus Main, building North",
+      "2 faults, 1 unused range",
+    ])
+  })
+}
+
+test "a table is read as a spreadsheet saves it, with notes and its columns in any order"
+    with scenarios {
+  lines: List<Text> = [
+    "\u{feff}Room,Floor,Building,Campus,Note,Kind, Network ,Customer",
+    `,2,North  Wing,Main,"moved in May,`,
+    `new switch",Office,10.1.0.0/255.255.255.0,Acme`,
+    ",,,,only a note,,,",
+    ",,,,,REMOTE,10.1.0.128/25,acme",
+  ]
+
+  with_table([], () => {
+    write_file("table.csv", lines.join("\r\n") + "\r\n")
+    expect run_command("export table.csv") == exported([
+      export_header,
+      "acme,10.1.0.0/25,office,Main,North Wing,2,",
+      "acme,10.1.0.128/25,remote,,,,",
+    ])
+  })
+}
+
+test "one customer's unreadable row leaves another with no answer too" with scenarios {
+  with_table(["acme,10.0.0.0/8,office,,HQ,,", "birch,10.9.0.1/16,remote,,,,"], () => {
+    expect run_command("locate table.csv acme 10.1.0.1")
+      == refused(["table.csv:3: \"10.9.0.1/16\" isn't a network: 10.9.0.1/16 has host bits set"])
+  })
+}
+
+test "a table whose ditto marks may hide a row isn't exported" with scenarios {
+  rows: List<Str> = [
+    "acme,10.0.0.0/8,office,,HQ,,",
+    `acme,10.1.0.0/16,office,,HQ,2,"`,
+    `acme,10.9.0.0/16,remote,,,,"`,
+  ]
+
+  with_table(rows, () => {
+    expect run_command("export table.csv")
+      == refused(["table.csv:3: a quoted cell spans lines, and may hide a row"])
+  })
+}
+
+test "check and export each explain their options in their own words" with scenarios {
+  with_table([], () => {
+    expect run_command("check --help") == printed(0, [
+      "usage: phone-audit check [options] TABLE",
+      "print the table's faults",
+      "  --previous TABLE  also show whose location would change from this table",
+      "  --phones FILE     also check these phones, and name those that would change",
+      "  --in-use          pass over vague ranges that none of those phones is in",
+      "  -h, --help",
+    ])
+
+    expect run_command("export --help") == printed(0, [
+      "usage: phone-audit export [options] TABLE",
+      "print every answer as CSV to load",
+      "  --previous TABLE  print only the rows to remove and add, if this table's are loaded",
+      "  --phones FILE     also check these phones, which never changes a row",
+      "  --in-use          don't count vague ranges that none of those phones is in",
+      "  -h, --help",
+    ])
+  })
+}
