@@ -1,5 +1,6 @@
 // Puts together the report that `check` prints.
 import ./changes
+import ./fault_spec { is_unused_range }
 import ./faults { Fault, Findings }
 import ./phones { Phone }
 import ./range_table { RangeTable }
@@ -31,7 +32,7 @@ pub fn report(
   claim any faults.find_all(_, _, _) returned full {
     every fault in full {
       report_spec.reports(result, fault)
-        or (in_use and fault.is_unused_range(table, inventory else []))
+        or (in_use and is_unused_range(fault, table, inventory else []))
     }
   }
 

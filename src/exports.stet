@@ -5,6 +5,7 @@ import ./address_spec { position }
 import ./audit { Outcome }
 import ./entries { Answer }
 import ./export_spec { are_in_order, covers, is_export_of, is_right, omits_nothing, prints }
+import ./fault_spec
 import ./faults
 import ./phones { Phone }
 import ./places { Level, Place }
@@ -27,7 +28,7 @@ pub data Untrusted { headlines: List<Text> }
 
 spec fn is_untrusted(table: RangeTable, listed: [Phone]) -> Bool {
   not table.lists_an_address()
-    or any customer: Text { faults.lacks_office(table, listed, customer) }
+    or any customer: Text { fault_spec.lacks_office(table, listed, customer) }
 }
 
 pub fn report(

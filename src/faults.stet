@@ -1,8 +1,13 @@
 // Finds a table's faults, and words them.
 import addr { Addr }
-import ./answer_spec { lacks_building, leaves_caller_lost }
+import ./answer_spec { lacks_building }
 import ./clash_spec { has_clash_at }
 import ./entries { Answer, Clash, Entry }
+import ./fault_spec {
+  are_table_faults, calls_vague, flags_clash, flags_clashes, flags_lost_phones,
+  flags_missing_office, flags_vague_addresses, has_flag, has_office_phone, is_true_of,
+  is_unused_range, lacks_office,
+}
 import ./phones { Phone }
 import ./places
 import ./range_table { Listing, RangeTable }
@@ -51,107 +56,6 @@ pub fn Fault.lines(self) -> List<Text> {
   [@headline()] + @details().map(detail => "  {detail}")
 }
 
-pub spec fn lacks_office(table: RangeTable, listed: [Phone], customer: Str) -> Bool {
-  table.entries_of(customer).size > 0
-    and every entry in table.entries_of(customer) { entry.kind == :remote }
-    and every phone in listed { phone.customer != customer }
-}
-
-pub spec fn Fault.says_no_office(self, customer: Str) -> Bool {
-  self is :no_office(name, _) and name == customer
-}
-
-pub spec fn flags_missing_office(
-  found: [Fault],
-  table: RangeTable,
-  listed: [Phone],
-  customer: Str,
-) -> Bool {
-  not lacks_office(table, listed, customer) or any fault in found { fault.says_no_office(customer) }
-}
-
-pub spec fn Fault.flags(self, customer: Str, range: Range, clash: Clash) -> Bool {
-  self is :clash(name, at, kind, _) and name == customer and at == range and kind == clash
-}
-
-pub spec fn has_flag(found: [Fault], customer: Str, range: Range, clash: Clash) -> Bool {
-  any fault in found { fault.flags(customer, range, clash) }
-}
-
-pub spec fn flags_clashes(found: [Fault], table: RangeTable, customer: Str) -> Bool {
-  every range: Range {
-    every clash: Clash {
-      if has_clash_at(table.entries_of(customer), range, clash) {
-        has_flag(found, customer, range, clash)
-      }
-    }
-  }
-}
-
-pub spec fn Fault.calls_vague(self, customer: Str, address: Addr, answer: Answer) -> Bool {
-  self is :too_vague(name, span, shown)
-    and name == customer
-    and span.holds(address)
-    and shown == answer
-}
-
-pub spec fn flags_vague_addresses(found: [Fault], table: RangeTable, customer: Str) -> Bool {
-  every address: Addr {
-    every answer: Answer {
-      if table.is_vague_at(customer, address, answer) {
-        any fault in found { fault.calls_vague(customer, address, answer) }
-      }
-    }
-  }
-}
-
-pub spec fn flags_lost_phones(found: [Fault], table: RangeTable, listed: [Phone]) -> Bool {
-  every phone in listed {
-    every answer: Answer {
-      if table.gives(phone.customer, phone.address, answer) and leaves_caller_lost(answer) {
-        found.has(:lost_phone(phone, answer))
-      }
-    }
-  }
-}
-
-// Whether the table, with these phones, really has this fault.
-pub spec fn Fault.is_true_of(self, table: RangeTable, listed: [Phone]) -> Bool {
-  match self {
-    :empty => not table.lists_an_address()
-    :no_office(customer, _) => lacks_office(table, listed, customer)
-    :clash(customer, range, clash, _) => has_clash_at(table.entries_of(customer), range, clash)
-    :too_vague(customer, span, answer) => lacks_building(answer)
-      and span.has_real_ends()
-      and every address: Addr {
-        if span.holds(address) { table.gives(customer, address, answer) }
-      }
-    :lost_phone(phone, answer) => listed.has(phone)
-      and table.gives(phone.customer, phone.address, answer)
-      and leaves_caller_lost(answer)
-  }
-}
-
-// Whether the table has these faults, whichever phones are listed.
-spec fn are_table_faults(found: [Fault], table: RangeTable) -> Bool {
-  every fault in found {
-    fault is :clash(_, _, _, _) | :too_vague(_, _, _) and fault.is_true_of(table, [])
-  }
-}
-
-pub spec fn has_office_phone(table: RangeTable, listed: [Phone], customer: Str) -> Bool {
-  any phone in listed {
-    phone.customer == customer and table.is_office_address(customer, phone.address)
-  }
-}
-
-// Whether it's a vague span, whose customer has a phone at an office address, but none in it.
-pub spec fn Fault.is_unused_range(self, table: RangeTable, listed: [Phone]) -> Bool {
-  self is :too_vague(customer, span, _)
-    and has_office_phone(table, listed, customer)
-    and every phone in listed { phone.customer != customer or not span.holds(phone.address) }
-}
-
 // The faults to report, and how many unused ranges were passed over.
 pub data Findings { faults: List<Fault>, unused_count: Int }
 
@@ -163,7 +67,7 @@ pub fn find(table: RangeTable, inventory: List<Phone>?, in_use: Bool) -> Finding
     result.unused_count == full.size - result.faults.size
       and result.faults
         == if in_use {
-          full.filter(fault => not fault.is_unused_range(table, inventory else []))
+          full.filter(fault => not is_unused_range(fault, table, inventory else []))
         } else {
           full
         }
@@ -202,8 +106,8 @@ fn without_unused(
   answers: [Answer],
 ) -> List<Fault> {
   proved require phones.are_answers(table, listed, answers)
-  proved require every fault in found { fault.is_true_of(table, listed) }
-  claim result == found.filter(fault => not fault.is_unused_range(table, listed))
+  proved require every fault in found { is_true_of(fault, table, listed) }
+  claim result == found.filter(fault => not is_unused_range(fault, table, listed))
 
   // A remote or unlisted phone says nothing about its customer's offices, and is in no vague span.
   used = Usage.of(phones.at_offices(table, listed, answers))
@@ -223,7 +127,7 @@ fn without_unused(
 
   prove every fault in found {
     if fault is :too_vague(customer, span, _) {
-      used.is_unused(customer, span) == fault.is_unused_range(table, listed)
+      used.is_unused(customer, span) == is_unused_range(fault, table, listed)
     }
   }
 
@@ -241,7 +145,7 @@ pub fn in_table(table: RangeTable, listed: [Phone]) -> List<Fault> {
   claim every customer: Text { flags_missing_office(result, table, listed, customer) }
   claim every customer: Text { flags_clashes(result, table, customer) }
   claim every customer: Text { flags_vague_addresses(result, table, customer) }
-  claim every fault in result { fault.is_true_of(table, listed) }
+  claim every fault in result { is_true_of(fault, table, listed) }
 
   if table.is_empty() { return [:empty] }
 
@@ -273,7 +177,7 @@ pub fn in_phones(table: RangeTable, listed: [Phone], answers: [Answer]) -> List<
   proved require phones.are_answers(table, listed, answers)
   claim flags_lost_phones(result, table, listed)
   claim every fault in result {
-    fault is :lost_phone(_, _) and fault.is_true_of(table, listed)
+    fault is :lost_phone(_, _) and is_true_of(fault, table, listed)
   }
 
   proof range_table.answers_are_unique(table)
@@ -330,7 +234,7 @@ fn clashes(table: RangeTable, customer: Str) -> List<Fault> {
 
 fn clash_at(table: RangeTable, customer: Str, range: Range, clash: Clash) -> Fault? {
   claim (result is not none) == has_clash_at(table.entries_of(customer), range, clash)
-  claim if result is some(fault) { fault.flags(customer, range, clash) }
+  claim if result is some(fault) { flags_clash(fault, customer, range, clash) }
 
   listing = table.listing(customer)
   involved = listing.directory.clashing_at(range, clash)
@@ -354,7 +258,7 @@ fn vague_spans(table: RangeTable, customer: Str) -> List<Fault> {
   prove every address: Addr {
     every answer: Answer {
       if spans.has_run(runs, address, answer) {
-        any fault in found { fault.calls_vague(customer, address, answer) }
+        any fault in found { calls_vague(fault, customer, address, answer) }
       }
     }
   }

@@ -4,6 +4,9 @@ import ./answer_spec { lacks_building, leaves_caller_lost }
 import ./changes { Change, Move, PhoneChange }
 import ./clash_spec { has_clash_at }
 import ./entries { Answer, Clash }
+import ./fault_spec {
+  calls_vague, flags_clash, is_true_of, is_unused_range, lacks_office, says_no_office,
+}
 import ./faults { Fault }
 import ./phones { Phone }
 import ./range_table { RangeTable }
@@ -20,8 +23,8 @@ pub spec fn flags_every_missing_office(
   listed: [Phone],
 ) -> Bool {
   every customer: Text {
-    if faults.lacks_office(table, listed, customer) {
-      any fault: Fault { fault.says_no_office(customer) and reports(outcome, fault) }
+    if lacks_office(table, listed, customer) {
+      any fault: Fault { says_no_office(fault, customer) and reports(outcome, fault) }
     }
   }
 }
@@ -32,7 +35,7 @@ pub spec fn flags_every_clash(outcome: Outcome, table: RangeTable) -> Bool {
       every clash: Clash {
         if has_clash_at(table.entries_of(customer), range, clash) {
           any fault: Fault {
-            fault.flags(customer, range, clash) and reports(outcome, fault)
+            flags_clash(fault, customer, range, clash) and reports(outcome, fault)
           }
         }
       }
@@ -51,8 +54,8 @@ pub spec fn flags_every_vague_address(
       every answer: Answer {
         if table.is_vague_at(customer, address, answer) {
           any fault: Fault {
-            fault.calls_vague(customer, address, answer)
-              and (reports(outcome, fault) or (in_use and fault.is_unused_range(table, listed)))
+            calls_vague(fault, customer, address, answer)
+              and (reports(outcome, fault) or (in_use and is_unused_range(fault, table, listed)))
           }
         }
       }
@@ -82,7 +85,7 @@ pub spec fn has_no_stray_remote_row(table: RangeTable, listed: [Phone]) -> Bool 
 
 pub spec fn has_real_fault(table: RangeTable, listed: [Phone], in_use: Bool) -> Bool {
   any fault: Fault {
-    fault.is_true_of(table, listed) and not (in_use and fault.is_unused_range(table, listed))
+    is_true_of(fault, table, listed) and not (in_use and is_unused_range(fault, table, listed))
   }
 }
 
