@@ -1,7 +1,8 @@
 // Puts together the report that `check` prints.
 import ./changes
 import ./fault_spec { is_unused_range }
-import ./faults { Fault, Findings }
+import ./faults { Fault }
+import ./inspection { Findings }
 import ./phones { Phone }
 import ./range_table { RangeTable }
 import ./report_spec
@@ -29,7 +30,7 @@ pub fn report(
   claim if inventory is some(listed) { report_spec.flags_every_lost_phone(result, table, listed) }
 
   // A span isn't cut down to the part that's in use.
-  claim any faults.find_all(_, _, _) returned full {
+  claim any inspection.table_and_phone_faults(_, _, _) returned full {
     every fault in full {
       report_spec.reports(result, fault)
         or (in_use and is_unused_range(fault, table, inventory else []))
@@ -55,7 +56,7 @@ pub fn report(
     report_spec.shows_every_changed_phone(result.lines, earlier, table, listed)
   }
 
-  Findings { faults: found, unused_count } = faults.find(table, inventory, in_use)
+  Findings { faults: found, unused_count } = inspection.faults_to_report(table, inventory, in_use)
   var lines = found.flat_map(fault => fault.lines())
   var summary = faults.summarize(found)
 

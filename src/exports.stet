@@ -7,6 +7,7 @@ import ./entries { Answer }
 import ./export_spec { are_in_order, covers, is_export_of, is_right, omits_nothing, prints }
 import ./fault_spec
 import ./faults
+import ./inspection
 import ./phones { Phone }
 import ./places { Level, Place }
 import ./range_table { RangeTable }
@@ -57,7 +58,7 @@ pub fn report(
     }
   }
 
-  found = faults.find(table, inventory, in_use).faults
+  found = inspection.faults_to_report(table, inventory, in_use).faults
   stopping = found.filter(fault => fault is :empty | :no_office(_, _))
   if not stopping.is_empty() {
     fail Untrusted { headlines: stopping.map(fault => fault.headline()) }
@@ -71,7 +72,7 @@ pub fn report(
 // Nothing records what was loaded, but a table whose export would be stopped probably wasn't.
 fn warning_about(previous: RangeTable?, listed: [Phone]) -> Text? {
   earlier = try previous
-  if earlier.is_empty() or faults.has_missing_office(earlier, listed) {
+  if earlier.is_empty() or inspection.has_missing_office(earlier, listed) {
     never_exported
   } else {
     none

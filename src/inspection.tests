@@ -1,7 +1,7 @@
 import ./samples { address, table_text }
 
 fn faults_in(rows: [Str], listed: [Phone] = []) -> List<Fault> {
-  in_table(RangeTable.read(table_text(rows)), listed)
+  table_faults(RangeTable.read(table_text(rows)), listed)
 }
 
 fn report(rows: [Str]) -> List<Text> { faults_in(rows).flat_map(fault => fault.lines()) }

@@ -1,0 +1,243 @@
+// Finds the faults of a table and its phones.
+import addr { Addr }
+import ./answer_spec { lacks_building }
+import ./clash_spec { has_clash_at }
+import ./entries { Answer, Clash }
+import ./fault_spec {
+  are_table_faults, calls_vague, flags_clash, flags_clashes, flags_lost_phones,
+  flags_missing_office, flags_vague_addresses, has_flag, has_office_phone, is_true_of,
+  is_unused_range, lacks_office,
+}
+import ./faults { Fault }
+import ./phones { Phone }
+import ./range_table { RangeTable }
+import ./ranges { Range }
+import ./spans { Run }
+import ./usage { Usage }
+
+// The faults to report, and how many unused ranges were passed over.
+pub data Findings { faults: List<Fault>, unused_count: Int }
+
+// `in_use` passes over the vague spans that no phone uses. A conflict or a remote desk is flagged
+// wherever it is.
+pub fn faults_to_report(table: RangeTable, inventory: List<Phone>?, in_use: Bool) -> Findings {
+  // Each fault is kept whole, unless it's an unused range, and those are counted.
+  claim any table_and_phone_faults(_, _, _) returned full {
+    result.unused_count == full.size - result.faults.size
+      and result.faults
+        == if in_use {
+          full.filter(fault => not is_unused_range(fault, table, inventory else []))
+        } else {
+          full
+        }
+  }
+
+  // A missing office, a clash or a lost phone is never passed over.
+  claim every customer: Text {
+    flags_missing_office(result.faults, table, inventory else [], customer)
+  }
+
+  claim every customer: Text { flags_clashes(result.faults, table, customer) }
+  claim if inventory is some(listed) { flags_lost_phones(result.faults, table, listed) }
+
+  listed: [Phone] = inventory else []
+  answers = phones.locate_all(table, listed)
+  full = table_and_phone_faults(table, listed, answers)
+  if not in_use { return Findings { faults: full, unused_count: 0 } }
+
+  kept = without_unused(full, table, listed, answers)
+  Findings { unused_count: full.size - kept.size, faults: kept }
+}
+
+// Returns the table's faults, and then those of any listed phones, with none passed over.
+pub fn table_and_phone_faults(
+  table: RangeTable,
+  listed: [Phone],
+  answers: [Answer],
+) -> List<Fault> {
+  proved require phones.are_answers(table, listed, answers)
+
+  var found = table_faults(table, listed)
+  found.append(phone_faults(table, listed, answers))
+  found
+}
+
+fn without_unused(
+  found: [Fault],
+  table: RangeTable,
+  listed: [Phone],
+  answers: [Answer],
+) -> List<Fault> {
+  proved require phones.are_answers(table, listed, answers)
+  proved require every fault in found { is_true_of(fault, table, listed) }
+  claim result == found.filter(fault => not is_unused_range(fault, table, listed))
+
+  // A remote or unlisted phone says nothing about its customer's offices, and is in no vague span.
+  used = Usage.of(phones.at_offices(table, listed, answers))
+  proof range_table.only_offices_get_places(table)
+  prove every fault in found {
+    every address: Addr {
+      if fault is :too_vague(customer, span, _) and span.holds(address) {
+        table.is_office_address(customer, address)
+      }
+    }
+  }
+
+  prove every customer: Text {
+    has_office_phone(table, listed, customer)
+      == any address: Addr { used.has_phone_at(customer, address) }
+  }
+
+  prove every fault in found {
+    if fault is :too_vague(customer, span, _) {
+      used.is_unused(customer, span) == is_unused_range(fault, table, listed)
+    }
+  }
+
+  found.filter(
+    fault => not (fault is :too_vague(customer, span, _) and used.is_unused(customer, span))
+  )
+}
+
+// Returns the faults by customer. A missing office comes first, then the clashes and then the vague
+// addresses, both in order of address.
+fn table_faults(table: RangeTable, listed: [Phone]) -> List<Fault> {
+  claim table.lists_an_address() or result == [:empty]
+  claim every customer: Text { flags_missing_office(result, table, listed, customer) }
+  claim every customer: Text { flags_clashes(result, table, customer) }
+  claim every customer: Text { flags_vague_addresses(result, table, customer) }
+  claim every fault in result { is_true_of(fault, table, listed) }
+
+  if table.is_empty() { return [:empty] }
+
+  customers = table.customers.keys().sorted()
+  phone_owners = Set.of(listed.map(phone => phone.customer))
+  var found = List<Fault>()
+  for at, customer in customers {
+    invariant every done in customers[..at] { flags_missing_office(found, table, listed, done) }
+    invariant every done in customers[..at] { flags_clashes(found, table, done) }
+    invariant every done in customers[..at] { flags_vague_addresses(found, table, done) }
+
+    // Some customers really have no office, and a listed phone vouches for the name.
+    if not phone_owners.has(customer) and missing_office(table, customer) is some(fault) {
+      found.push(fault)
+    }
+
+    found.append(clashes(table, customer) + vague_spans(table, customer))
+  }
+
+  prove every customer: Text {
+    customers.has(customer) or table.entries_of(customer).size == 0
+  }
+
+  found
+}
+
+// Returns a fault for each phone whose answer a dispatcher couldn't act on.
+fn phone_faults(table: RangeTable, listed: [Phone], answers: [Answer]) -> List<Fault> {
+  proved require phones.are_answers(table, listed, answers)
+  claim flags_lost_phones(result, table, listed)
+  claim every fault in result {
+    fault is :lost_phone(_, _) and is_true_of(fault, table, listed)
+  }
+
+  proof range_table.answers_are_unique(table)
+  var found = List<Fault>()
+  for index, answer in answers {
+    if not answer.is_usable() { found.push(:lost_phone(listed[index], answer)) }
+  }
+
+  found
+}
+
+// Whether the table has a `no office` fault. Finding its other faults would take much longer.
+pub fn has_missing_office(table: RangeTable, listed: [Phone]) -> Bool {
+  claim result == any customer: Text { lacks_office(table, listed, customer) }
+
+  phone_owners = Set.of(listed.map(phone => phone.customer))
+  table.customers.any(
+    (customer, _) => not phone_owners.has(customer) and missing_office(table, customer) is not none
+  )
+}
+
+// Remote rows with no office beside them may be another customer's, under a misspelled name.
+fn missing_office(table: RangeTable, customer: Str) -> Fault? {
+  listing = table.listing(customer)
+  if listing.directory.entries.any(entry => entry.kind == :office) { return none }
+
+  Fault.no_office(customer, faults.describe_listing(listing))
+}
+
+fn clashes(table: RangeTable, customer: Str) -> List<Fault> {
+  claim flags_clashes(result, table, customer)
+  claim are_table_faults(result, table)
+
+  listed = table.listing(customer).directory.ranges()
+  var found = List<Fault>()
+  for at, range in listed {
+    invariant every done in listed[..at] {
+      every clash: Clash {
+        if has_clash_at(table.entries_of(customer), done, clash) {
+          has_flag(found, customer, done, clash)
+        }
+      }
+    }
+
+    invariant are_table_faults(found, table)
+
+    found.append(Clash.all.filter_map(clash => clash_at(table, customer, range, clash)))
+  }
+
+  found
+}
+
+fn clash_at(table: RangeTable, customer: Str, range: Range, clash: Clash) -> Fault? {
+  claim (result is not none) == has_clash_at(table.entries_of(customer), range, clash)
+  claim if result is some(fault) { flags_clash(fault, customer, range, clash) }
+
+  listing = table.listing(customer)
+  involved = listing.directory.clashing_at(range, clash)
+  if involved.is_empty() { return none }
+
+  Fault.clash(customer, range, clash, faults.describe_clash(listing, range, clash, involved))
+}
+
+fn vague_spans(table: RangeTable, customer: Str) -> List<Fault> {
+  claim flags_vague_addresses(result, table, customer)
+  claim are_table_faults(result, table)
+
+  runs = vague_runs(table, customer)
+  found = runs.map(run => Fault.too_vague(customer, run.span, run.value))
+  prove every address: Addr {
+    every answer: Answer {
+      if spans.has_run(runs, address, answer) {
+        any fault in found { calls_vague(fault, customer, address, answer) }
+      }
+    }
+  }
+
+  found
+}
+
+fn vague_runs(table: RangeTable, customer: Str) -> List<Run<Answer>> {
+  claim every run in result { run.span.has_real_ends() }
+  claim every address: Addr {
+    every answer: Answer {
+      if spans.has_run(result, address, answer) {
+        table.gives(customer, address, answer) and lacks_building(answer)
+      } else {
+        not table.is_vague_at(customer, address, answer)
+      }
+    }
+  }
+
+  listed = table.listing(customer).directory.ranges()
+  runs = spans.survey(listed, address => {
+    answer = table.locate(customer, address)
+    if answer.is_too_vague() { some(answer) } else { none }
+  })
+
+  proof range_table.answers_are_unique(table)
+  proof range_table.ranges_decide_answers(table, customer, listed)
+  spans.trim_mapped(runs)
+}
