@@ -3,8 +3,15 @@ import addr { Addr }
 import ./address_spec { position }
 import ./entries { Answer, Entry }
 import ./exports { Row, Step }
+import ./fault_spec
+import ./phones { Phone }
 import ./range_table { RangeTable }
 import ./ranges
+
+pub spec fn is_untrusted(table: RangeTable, listed: [Phone]) -> Bool {
+  not table.lists_an_address()
+    or any customer: Text { fault_spec.lacks_office(table, listed, customer) }
+}
 
 pub spec fn covers(row: Row, customer: Str, address: Addr) -> Bool {
   row.customer == customer and row.network.contains_exact(address)

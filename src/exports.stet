@@ -4,9 +4,10 @@ import csv
 import ./address_spec { position }
 import ./audit { Outcome }
 import ./entries { Answer }
-import ./export_spec { are_in_order, covers, is_export_of, is_right, omits_nothing, prints }
-import ./fault_spec
-import ./faults
+import ./export_spec {
+  are_in_order, covers, is_export_of, is_right, is_untrusted, omits_nothing, prints,
+}
+import ./faults { Fault }
 import ./inspection
 import ./phones { Phone }
 import ./places { Level, Place }
@@ -24,12 +25,25 @@ pub data Row { customer: Text, network: Range, answer: Answer }
 pub type Action = remove | add
 pub data Step { action: Action, row: Row }
 
-// The failure for a table none of whose answers can be trusted. It has each reason's first line.
-pub data Untrusted { headlines: List<Text> }
+// The failure for a table none of whose answers can be trusted.
+pub type Untrusted = empty | no_office(customers: Set<Text>)
 
-spec fn is_untrusted(table: RangeTable, listed: [Phone]) -> Bool {
-  not table.lists_an_address()
-    or any customer: Text { fault_spec.lacks_office(table, listed, customer) }
+// Returns the first line of each fault that stops the export.
+pub fn Untrusted.headlines(self) -> List<Text> {
+  match self {
+    :empty => [Fault.empty.headline()]
+    :no_office(customers) =>
+      customers.keys().sorted().map(customer => Fault.no_office(customer, rows: []).headline())
+  }
+}
+
+fn reason_to_stop(table: RangeTable, listed: [Phone]) -> Untrusted? {
+  claim (result is not none) == is_untrusted(table, listed)
+
+  if table.is_empty() { return :empty }
+
+  customers = inspection.customers_without_office(table, listed)
+  if customers.is_empty() { none } else { :no_office(customers) }
 }
 
 pub fn report(
@@ -58,25 +72,17 @@ pub fn report(
     }
   }
 
-  found = inspection.faults_to_report(table, inventory, in_use).faults
-  stopping = found.filter(fault => fault is :empty | :no_office(_, _))
-  if not stopping.is_empty() {
-    fail Untrusted { headlines: stopping.map(fault => fault.headline()) }
-  }
+  listed: [Phone] = inventory else []
+  if reason_to_stop(table, listed) is some(reason) { fail reason }
 
+  // Nothing records what was loaded, but a table whose export would be stopped probably wasn't.
+  was_stopped = previous is some(earlier) and reason_to_stop(earlier, listed) is not none
+  warning: Text? = if was_stopped { never_exported } else { none }
+
+  found = inspection.faults_to_report(table, inventory, in_use).faults
   notice = if found.is_empty() { none } else { some(faults.summarize(found)) }
   lines = if previous is some(earlier) { changed_lines(earlier, table) } else { full_lines(table) }
-  Outcome { lines, has_faults: false, warning: warning_about(previous, inventory else []), notice }
-}
-
-// Nothing records what was loaded, but a table whose export would be stopped probably wasn't.
-fn warning_about(previous: RangeTable?, listed: [Phone]) -> Text? {
-  earlier = try previous
-  if earlier.is_empty() or inspection.has_missing_office(earlier, listed) {
-    never_exported
-  } else {
-    none
-  }
+  Outcome { lines, has_faults: false, warning, notice }
 }
 
 // Returns the rows by customer, and then by address. None of a customer's overlap.

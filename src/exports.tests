@@ -129,7 +129,7 @@ test "an export is stopped by the model's faults, or counts all that check finds
 
   table = table_of(drawn)
   outcome = report(table, previous, listed, in_use) catch e {
-    expect e.headlines == reasons
+    expect e.headlines() == reasons
     return
   }
 

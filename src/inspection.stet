@@ -111,16 +111,15 @@ fn table_faults(table: RangeTable, listed: [Phone]) -> List<Fault> {
   if table.is_empty() { return [:empty] }
 
   customers = table.customers.keys().sorted()
-  phone_owners = Set.of(listed.map(phone => phone.customer))
+  without_office = customers_without_office(table, listed)
   var found = List<Fault>()
   for at, customer in customers {
     invariant every done in customers[..at] { flags_missing_office(found, table, listed, done) }
     invariant every done in customers[..at] { flags_clashes(found, table, done) }
     invariant every done in customers[..at] { flags_vague_addresses(found, table, done) }
 
-    // Some customers really have no office, and a listed phone vouches for the name.
-    if not phone_owners.has(customer) and missing_office(table, customer) is some(fault) {
-      found.push(fault)
+    if without_office.has(customer) {
+      found.push(:no_office(customer, faults.describe_listing(table.listing(customer))))
     }
 
     found.append(clashes(table, customer) + vague_spans(table, customer))
@@ -150,22 +149,22 @@ fn phone_faults(table: RangeTable, listed: [Phone], answers: [Answer]) -> List<F
   found
 }
 
-// Whether the table has a `no office` fault. Finding its other faults would take much longer.
-pub fn has_missing_office(table: RangeTable, listed: [Phone]) -> Bool {
-  claim result == any customer: Text { lacks_office(table, listed, customer) }
+// Returns the customers that have a `no office` fault. Remote rows with no office beside them may
+// be another customer's, under a misspelled name.
+pub fn customers_without_office(table: RangeTable, listed: [Phone]) -> Set<Text> {
+  claim every customer: Text {
+    result.has(customer) == lacks_office(table, listed, customer)
+  }
 
-  phone_owners = Set.of(listed.map(phone => phone.customer))
-  table.customers.any(
-    (customer, _) => not phone_owners.has(customer) and missing_office(table, customer) is not none
-  )
-}
+  var found = Set<Text>()
+  for customer, listing in table.customers {
+    if not listing.directory.entries.any(entry => entry.kind == :office) { found.add(customer) }
+  }
 
-// Remote rows with no office beside them may be another customer's, under a misspelled name.
-fn missing_office(table: RangeTable, customer: Str) -> Fault? {
-  listing = table.listing(customer)
-  if listing.directory.entries.any(entry => entry.kind == :office) { return none }
+  // Some customers really have no office, and a listed phone vouches for the name.
+  for phone in listed { found.swap_remove(phone.customer) }
 
-  Fault.no_office(customer, faults.describe_listing(listing))
+  found
 }
 
 fn clashes(table: RangeTable, customer: Str) -> List<Fault> {

@@ -272,7 +272,7 @@ fn perform(command: Command) -> u8 {
   outcome = run(command) catch e {
     match e {
       BadInput(input) => for message in input.messages { complain(message) }
-      Untrusted(table) => for headline in table.headlines { io.print_error(headline) }
+      Untrusted(reason) => for headline in reason.headlines() { io.print_error(headline) }
     }
 
     return exit_bad_input
