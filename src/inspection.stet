@@ -5,21 +5,19 @@ import ./clash_spec { has_clash_at }
 import ./entries { Answer, Clash }
 import ./fault_spec {
   are_table_faults, calls_vague, flags_clash, flags_clashes, flags_lost_phones,
-  flags_missing_office, flags_vague_addresses, has_flag, has_office_phone, is_true_of,
-  is_unused_range, lacks_office,
+  flags_missing_office, flags_vague_addresses, has_flag, is_true_of, is_unused_range, lacks_office,
 }
 import ./faults { Fault }
 import ./phones { Phone }
 import ./range_table { RangeTable }
 import ./ranges { Range }
 import ./spans { Run }
-import ./usage { Usage }
+import ./usage
 
 // The faults to report, and how many unused ranges were passed over.
 pub data Findings { faults: List<Fault>, unused_count: Int }
 
-// `in_use` passes over the vague spans that no phone uses. A conflict or a remote desk is flagged
-// wherever it is.
+// Returns the table's and the phones' faults, less any that `in_use` passes over.
 pub fn faults_to_report(table: RangeTable, inventory: List<Phone>?, in_use: Bool) -> Findings {
   // Each fault is kept whole, unless it's an unused range, and those are counted.
   claim any table_and_phone_faults(_, _, _) returned full {
@@ -45,7 +43,7 @@ pub fn faults_to_report(table: RangeTable, inventory: List<Phone>?, in_use: Bool
   full = table_and_phone_faults(table, listed, answers)
   if not in_use { return Findings { faults: full, unused_count: 0 } }
 
-  kept = without_unused(full, table, listed, answers)
+  kept = usage.without_unused(full, table, listed, answers)
   Findings { unused_count: full.size - kept.size, faults: kept }
 }
 
@@ -60,43 +58,6 @@ pub fn table_and_phone_faults(
   var found = table_faults(table, listed)
   found.append(phone_faults(table, listed, answers))
   found
-}
-
-fn without_unused(
-  found: [Fault],
-  table: RangeTable,
-  listed: [Phone],
-  answers: [Answer],
-) -> List<Fault> {
-  proved require phones.are_answers(table, listed, answers)
-  proved require every fault in found { is_true_of(fault, table, listed) }
-  claim result == found.filter(fault => not is_unused_range(fault, table, listed))
-
-  // A remote or unlisted phone says nothing about its customer's offices, and is in no vague span.
-  used = Usage.of(phones.at_offices(table, listed, answers))
-  proof range_table.only_offices_get_places(table)
-  prove every fault in found {
-    every address: Addr {
-      if fault is :too_vague(customer, span, _) and span.holds(address) {
-        table.is_office_address(customer, address)
-      }
-    }
-  }
-
-  prove every customer: Text {
-    has_office_phone(table, listed, customer)
-      == any address: Addr { used.has_phone_at(customer, address) }
-  }
-
-  prove every fault in found {
-    if fault is :too_vague(customer, span, _) {
-      used.is_unused(customer, span) == is_unused_range(fault, table, listed)
-    }
-  }
-
-  found.filter(
-    fault => not (fault is :too_vague(customer, span, _) and used.is_unused(customer, span))
-  )
 }
 
 // Returns the faults by customer. A missing office comes first, then the clashes and then the vague

@@ -141,22 +141,6 @@ proof fn one_phone_answers_for_all(table: RangeTable, phone: Phone, range: Range
   }
 }
 
-pub fn at_offices(table: RangeTable, listed: [Phone], answers: [Answer]) -> List<Phone> {
-  proved require are_answers(table, listed, answers)
-  claim every phone: Phone {
-    result.has(phone)
-      == (listed.has(phone) and table.is_office_address(phone.customer, phone.address))
-  }
-
-  proof range_table.only_offices_get_places(table)
-  var found = List<Phone>()
-  for index, answer in answers {
-    if answer is :located(_) | :disputed(_) { found.push(listed[index]) }
-  }
-
-  found
-}
-
 pub Phone is Shown {
   fn text(self) -> Text { "{@customer} \"{@name}\" at {@address}" }
 }

@@ -1,11 +1,71 @@
-// Tells which of a customer's addresses its listed phones use.
+// The rule of --in-use. A `too vague` span is unused if its customer has a listed phone at an
+// office address, but none in that span. No other fault is ever passed over.
 import addr { Addr }
 import ./address_spec { position }
+import ./entries { Answer }
+import ./fault_spec { has_office_phone, is_true_of, is_unused_range }
+import ./faults { Fault }
 import ./phones { Phone }
+import ./range_table { RangeTable }
 import ./spans { Span }
 
-// Each customer's addresses are in order, since there may be as many spans to look up as phones.
-pub type Usage { by_customer: Map<Text, List<Addr>> }
+// `answers` has each phone's answer.
+pub fn without_unused(
+  found: [Fault],
+  table: RangeTable,
+  listed: [Phone],
+  answers: [Answer],
+) -> List<Fault> {
+  proved require phones.are_answers(table, listed, answers)
+  proved require every fault in found { is_true_of(fault, table, listed) }
+  claim result == found.filter(fault => not is_unused_range(fault, table, listed))
+
+  used = Usage.of(phones_at_offices(table, listed, answers))
+  proof range_table.only_offices_get_places(table)
+  prove every fault in found {
+    every address: Addr {
+      if fault is :too_vague(customer, span, _) and span.holds(address) {
+        table.is_office_address(customer, address)
+      }
+    }
+  }
+
+  prove every customer: Text {
+    has_office_phone(table, listed, customer)
+      == any address: Addr { used.has_phone_at(customer, address) }
+  }
+
+  prove every fault in found {
+    if fault is :too_vague(customer, span, _) {
+      used.is_unused(customer, span) == is_unused_range(fault, table, listed)
+    }
+  }
+
+  found.filter(
+    fault => not (fault is :too_vague(customer, span, _) and used.is_unused(customer, span))
+  )
+}
+
+// A remote or unlisted phone says nothing about its customer's offices, and is in no vague span.
+fn phones_at_offices(table: RangeTable, listed: [Phone], answers: [Answer]) -> List<Phone> {
+  proved require phones.are_answers(table, listed, answers)
+  claim every phone: Phone {
+    result.has(phone)
+      == (listed.has(phone) and table.is_office_address(phone.customer, phone.address))
+  }
+
+  proof range_table.only_offices_get_places(table)
+  var found = List<Phone>()
+  for index, answer in answers {
+    if answer is :located(_) | :disputed(_) { found.push(listed[index]) }
+  }
+
+  found
+}
+
+// The office addresses that each customer's phones are at. They're in order, since there may be as
+// many spans to look up as phones.
+type Usage { by_customer: Map<Text, List<Addr>> }
   claim every _, addresses in @by_customer { addresses.size > 0 and are_in_order(addresses) }
 
 spec fn are_in_order(addresses: [Addr]) -> Bool {
@@ -14,19 +74,19 @@ spec fn are_in_order(addresses: [Addr]) -> Bool {
   }
 }
 
-pub spec fn Usage.has_phone_at(self, customer: Str, address: Addr) -> Bool {
+spec fn Usage.has_phone_at(self, customer: Str, address: Addr) -> Bool {
   @by_customer.get(customer) is some(addresses) and addresses.has(address)
 }
 
-pub fn Usage.of(take listed: List<Phone>) -> Usage {
+fn Usage.of(take office_phones: List<Phone>) -> Usage {
   claim every customer: Text {
     every address: Addr {
       result.has_phone_at(customer, address)
-        == any phone in listed { phone.customer == customer and phone.address == address }
+        == any phone in office_phones { phone.customer == customer and phone.address == address }
     }
   }
 
-  var by_address = listed
+  var by_address = office_phones
   by_address.sort_with((a, b) => a.address.is_before(b.address))
   prove every j in 0..by_address.size {
     every i in 0..j {
@@ -50,8 +110,8 @@ pub fn Usage.of(take listed: List<Phone>) -> Usage {
   Usage { by_customer }
 }
 
-// Nothing is known of a customer with no listed phone, so none of its spans is unused.
-pub fn Usage.is_unused(self, customer: Str, span: Span) -> Bool {
+// Nothing is known of a customer with no phone at an office, so none of its spans is unused.
+fn Usage.is_unused(self, customer: Str, span: Span) -> Bool {
   claim result
     == (any address: Addr { @has_phone_at(customer, address) } and every address: Addr {
       not (@has_phone_at(customer, address) and span.holds(address))

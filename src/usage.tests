@@ -19,7 +19,7 @@ test "a span is used by a phone anywhere in it, and by none beside it" {
   expect usage.is_unused("acme", span("10.1.1.0", "10.1.3.255")) == is_unused
 }
 
-test "only a customer's own phones count, and it has no unused span until it has one" {
+test "only a customer's own office phones count, and it has no unused span until it has one" {
   usage = usage_of([("acme", "10.9.0.1"), ("birch", "10.1.0.1")])
   campus = span("10.1.0.0", "10.1.0.255")
   expect usage.is_unused("acme", campus)
