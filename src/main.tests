@@ -1,22 +1,14 @@
 // These tests run the real main, and the real Python, on a simulated machine.
 import server/scenarios { CommandResult, run_command, start_command, write_file }
+import ./end_to_end/helpers {
+  check_in_use, export_header, export_in_use, exported, never_exported, printed, refused, stopped,
+  with_phones, with_table, write_phones, write_table,
+}
 import ./samples { table_text }
-
-fn with_table(rows: [Str], scene: fn()) {
-  scenarios.run(main, autostart: false, files: [("table.csv", table_text(rows))], scene)
-}
-
-fn printed(exit_code: u8, lines: [Str]) -> CommandResult {
-  CommandResult { exit_code, stdout: lines.join("\n") + "\n" }
-}
-
-fn refused(messages: [Str]) -> CommandResult {
-  CommandResult { exit_code: 2, stderr: messages.map(text => "phone-audit: {text}\n").join("") }
-}
 
 test "locate prints the answer, and exits with 1 if a dispatcher couldn't act on it"
     with scenarios {
-  rows: List<Str> = [
+  rows: List<Text> = [
     "acme,10.0.0.0/8,office,Main,,,",
     "acme,10.1.0.0/16,office,Main,North,2,",
     "acme,10.1.2.0/24,office,Main,North,3,",
@@ -45,7 +37,7 @@ test "locate and a list of phones read an address in the same way" with scenario
     ] {
       expect run_command("locate table.csv ACME {written}") == printed(1, [answer])
 
-      write_file("phones.csv", "customer,phone,address\nACME,Al,{written}")
+      write_phones("phones.csv", ["ACME,Al,{written}"])
       expect run_command("check table.csv --phones phones.csv").stdout
         .contains("phone: acme \"Al\" at {shown} resolves only to {answer}\n")
     }
@@ -66,7 +58,7 @@ test "input that can't be used gives no answer" with scenarios {
 }
 
 test "ditto marks can't make a remote row vanish into the office row above it" with scenarios {
-  rows: List<Str> = [
+  rows: List<Text> = [
     "acme,10.0.0.0/8,office,Main,North,,",
     `acme,10.1.0.0/16,office,Main,North,2,"`,
     `acme,10.9.0.0/16,remote,,,,"`,
@@ -122,7 +114,7 @@ test "check exits with 1 only if there's a fault" with scenarios {
   with_table(["acme,10.9.0.0/16,remote,,,,", depot], () => {
     expect run_command("check table.csv") == printed(0, ["0 faults"])
 
-    write_file("table.csv", table_text(["acme,10.9.0.0/16,remote,Main,,,", depot]))
+    write_table("table.csv", ["acme,10.9.0.0/16,remote,Main,,,", depot])
     expect run_command("check table.csv") == printed(1, [
       "remote desk: acme 10.9.0.0/16 is remote access, but is given a fixed place",
       "  line 2: 10.9.0.0/16 remote at campus Main",
@@ -133,7 +125,7 @@ test "check exits with 1 only if there's a fault" with scenarios {
 
 test "check shows changes, which aren't faults, and nor are the previous table's" with scenarios {
   with_table(["acme,10.1.0.0/16,office,Main,North,,"], () => {
-    write_file("old.csv", table_text(["acme,10.1.0.0/16,office,Main,,,"]))
+    write_table("old.csv", ["acme,10.1.0.0/16,office,Main,,,"])
     expect run_command("check table.csv --previous old.csv") == printed(0, [
       "changed: acme 10.1.0.0/16",
       "  was: campus Main",
@@ -141,32 +133,24 @@ test "check shows changes, which aren't faults, and nor are the previous table's
       "0 faults, 1 changed range",
     ])
 
-    write_file("old.csv", table_text([",10.1.0.0/16,office,Main,,,"]))
+    write_table("old.csv", [",10.1.0.0/16,office,Main,,,"])
     expect run_command("check table.csv --previous old.csv")
       == refused(["old.csv:2: the customer is blank"])
   })
 }
 
 test "check names the phones that can't be found, and those that would change" with scenarios {
-  rows: List<Str> = [
+  rows: List<Text> = [
     "acme,10.1.0.0/16,office,Main,,,",
     "acme,10.1.0.0/17,office,Main,North,,",
     "acme,10.9.0.0/16,remote,,,,",
   ]
 
-  with_table(rows, () => {
-    write_file("old.csv", table_text([rows[1], rows[2], "acme,10.1.128.0/17,office,Main,South,,"]))
-    write_file(
-      "phones.csv",
-      """
-        customer,phone,address
-        acme,Al,10.1.0.1
-        acme,Bo,10.1.200.1
-        acme,Cy,10.9.0.1
-        birch,Di,10.1.0.1
-        """,
-    )
-
+  phones: List<Text> = [
+    "acme,Al,10.1.0.1", "acme,Bo,10.1.200.1", "acme,Cy,10.9.0.1", "birch,Di,10.1.0.1",
+  ]
+  with_phones(rows, phones, () => {
+    write_table("old.csv", [rows[1], rows[2], "acme,10.1.128.0/17,office,Main,South,,"])
     expect run_command("check table.csv --previous old.csv --phones phones.csv") == printed(1, [
       "too vague: acme 10.1.128.0/17 resolves only to campus Main",
       `phone: acme "Bo" at 10.1.200.1 resolves only to campus Main`,
@@ -195,7 +179,7 @@ test "check exits with 1 for a conflict that leaves every address a building" wi
 
 test "a list of phones that can't be read stops the check, and names each bad row" with scenarios {
   with_table(["acme,10.9.0.0/16,remote,,,,"], () => {
-    write_file("phones.csv", "customer,phone,address\nacme,,10.9.0.1\nacme,Al,10.9.0.1\nacme,Bo,x")
+    write_phones("phones.csv", ["acme,,10.9.0.1", "acme,Al,10.9.0.1", "acme,Bo,x"])
     expect run_command("check table.csv --phones phones.csv") == refused([
       "phones.csv:2: the customer or the phone is blank",
       "phones.csv:4: \"x\" isn't one IP address",
@@ -212,8 +196,8 @@ test "a wrong command line exits with 2, which can't be taken for a verdict" wit
 
 test "an option that's given twice is refused, so that no file is passed over" with scenarios {
   with_table([], () => {
-    write_file("lost.csv", "customer,phone,address\nacme,Al,10.0.0.1")
-    write_file("none.csv", "customer,phone,address")
+    write_phones("lost.csv", ["acme,Al,10.0.0.1"])
+    write_phones("none.csv", [])
     options = each("--phones lost.csv --phones none.csv", "--previous x --previous table.csv")
     outcome = run_command("check table.csv {options}")
     expect outcome.stdout == "" and outcome.exit_code == 2
@@ -222,8 +206,7 @@ test "an option that's given twice is refused, so that no file is passed over" w
 }
 
 test "a phone that's listed twice is reported and counted once" with scenarios {
-  with_table([], () => {
-    write_file("phones.csv", "customer,phone,address\nacme,Al,10.0.0.1\nACME,Al,10.0.0.1")
+  with_phones([], ["acme,Al,10.0.0.1", "ACME,Al,10.0.0.1"], () => {
     expect run_command("check table.csv --phones phones.csv") == printed(1, [
       "empty: the table has no rows",
       `phone: acme "Al" at 10.0.0.1 has no location (not listed)`,
@@ -233,7 +216,10 @@ test "a phone that's listed twice is reported and counted once" with scenarios {
 }
 
 test "a remote range under a misspelled customer is a fault, and no answer changes" with scenarios {
-  rows: List<Str> = ["Acme Inc,10.0.0.0/16,office,Main,North,,", "Acme Inc.,10.0.1.0/24,remote,,,,"]
+  rows: List<Text> = [
+    "Acme Inc,10.0.0.0/16,office,Main,North,,",
+    "Acme Inc.,10.0.1.0/24,remote,,,,",
+  ]
   with_table(rows, () => {
     expect run_command("check table.csv") == printed(1, [
       "no office: acme inc. has only remote rows",
@@ -248,7 +234,7 @@ test "a remote range under a misspelled customer is a fault, and no answer chang
 }
 
 test "having no office is a customer's first fault, unless it has a listed phone" with scenarios {
-  rows: List<Str> = [
+  rows: List<Text> = [
     "acme,10.0.0.0/16,office,Main,,,",
     "ACME,10.0.9.0/24,remote,,,,",
     "acem,10.2.0.0/24,remote,Main,North,,",
@@ -257,8 +243,7 @@ test "having no office is a customer's first fault, unless it has a listed phone
     "acem,10.1.0.0/16,remote,,,,",
   ]
 
-  with_table(rows, () => {
-    write_file("phones.csv", "customer,phone,address\nHOMEWORKS,Ann,10.4.4.4\n")
+  with_phones(rows, ["HOMEWORKS,Ann,10.4.4.4"], () => {
     expect run_command("check table.csv --phones phones.csv") == printed(1, [
       "no office: acem has only remote rows",
       "  line 7: 10.1.0.0/16 remote",
@@ -274,34 +259,33 @@ test "having no office is a customer's first fault, unless it has a listed phone
 }
 
 test "a placeholder isn't a building, but may be a phone's name" with scenarios {
-  with_table(["acme,10.0.0.0/16,office,Main,N/A,,"], () => {
+  with_phones(["acme,10.0.0.0/16,office,Main,N/A,,"], ["acme,Unknown,10.0.0.7"], () => {
     expect run_command("locate table.csv acme 10.0.0.7") == printed(1, ["campus Main"])
 
-    write_file("table.csv", table_text(["acme,10.0.0.0/16,office,Main, n/a ,-,?"]))
-    write_file("phones.csv", "customer,phone,address\nacme,Unknown,10.0.0.7\n")
+    write_table("table.csv", ["acme,10.0.0.0/16,office,Main, n/a ,-,?"])
     expect run_command("check table.csv --phones phones.csv") == printed(1, [
       "too vague: acme 10.0.0.0/16 resolves only to campus Main",
       `phone: acme "Unknown" at 10.0.0.7 resolves only to campus Main`,
       "2 faults",
     ])
 
-    write_file("table.csv", table_text(["acme,10.0.0.0/16,office,Main,TBD,2,"]))
+    write_table("table.csv", ["acme,10.0.0.0/16,office,Main,TBD,2,"])
     expect run_command("check table.csv")
       == refused(["table.csv:2: a floor or a room needs a building"])
   })
 }
 
 test "placeholders are blank in remote rows and in the previous table too" with scenarios {
-  rows: List<Str> = [
+  rows: List<Text> = [
     "acme,10.0.0.0/24,office,,Depot,,",
     "acme,10.0.1.0/24,office,None,NA,-1,Unknown Hall",
     "acme,10.9.0.0/16,remote,N/A,N/A,N/A,N/A",
   ]
 
   with_table(rows, () => {
-    write_file("old.csv", table_text([
+    write_table("old.csv", [
       "acme,10.0.0.0/24,office,NONE,Depot,tbd,Unknown", "acme,10.9.0.0/16,remote,,,,",
-    ]))
+    ])
 
     expect run_command("check table.csv --previous old.csv") == printed(0, [
       "changed: acme 10.0.1.0/24",
@@ -313,12 +297,11 @@ test "placeholders are blank in remote rows and in the previous table too" with 
 }
 
 test "a table with no rows is a fault, and its phones and changes follow" with scenarios {
-  with_table([",,,,,,"], () => {
+  with_phones([",,,,,,"], ["acme,Ann,10.0.0.1"], () => {
     expect run_command("check table.csv") == printed(1, ["empty: the table has no rows", "1 fault"])
     expect run_command("locate table.csv acme 10.0.0.1") == printed(1, ["no location (not listed)"])
 
-    write_file("old.csv", table_text(["acme,10.0.0.0/16,office,Main,North,,"]))
-    write_file("phones.csv", "customer,phone,address\nacme,Ann,10.0.0.1\n")
+    write_table("old.csv", ["acme,10.0.0.0/16,office,Main,North,,"])
     expect run_command("check table.csv --previous old.csv --phones phones.csv") == printed(1, [
       "empty: the table has no rows",
       `phone: acme "Ann" at 10.0.0.1 has no location (not listed)`,
@@ -336,17 +319,16 @@ test "a table with no rows is a fault, and its phones and changes follow" with s
 test "dropping only some ranges or customers is a change, and no fault" with scenarios {
   kept = "acme,10.1.0.0/16,office,,Depot,,"
   with_table([kept], () => {
-    earlier: List<Str> = [kept, "acme,10.2.0.0/16,office,,Shop,,", "birch,10.9.0.0/16,remote,,,,"]
-    write_file("old.csv", table_text(earlier))
+    earlier: List<Text> = [kept, "acme,10.2.0.0/16,office,,Shop,,", "birch,10.9.0.0/16,remote,,,,"]
+    write_table("old.csv", earlier)
     outcome = run_command("check table.csv --previous old.csv")
     expect outcome.exit_code == 0 and outcome.stdout.ends_with("\n0 faults, 2 changed ranges\n")
   })
 }
 
 test "the previous table may be empty, as it is for a first load" with scenarios {
-  with_table(["homeworks,10.9.0.0/16,remote,,,,"], () => {
-    write_file("old.csv", table_text([]))
-    write_file("phones.csv", "customer,phone,address\nhomeworks,Ann,10.9.0.1\n")
+  with_phones(["homeworks,10.9.0.0/16,remote,,,,"], ["homeworks,Ann,10.9.0.1"], () => {
+    write_table("old.csv", [])
     expect run_command("check table.csv --previous old.csv --phones phones.csv") == printed(0, [
       "changed: homeworks 10.9.0.0/16",
       "  was: no location (not listed)",
@@ -359,14 +341,8 @@ test "the previous table may be empty, as it is for a first load" with scenarios
   })
 }
 
-const export_header = "customer,network,status,campus,building,floor,room"
-
-fn exported(lines: [Str], stderr: Str = "") -> CommandResult {
-  CommandResult { ..printed(0, lines), stderr }
-}
-
 test "export gives safe answers for a table with faults, and counts the faults" with scenarios {
-  rows: List<Str> = [
+  rows: List<Text> = [
     "acme,10.1.0.0/22,office,Main,,,",
     "acme,10.1.0.0/23,office,Main,North,,",
     "acme,10.1.1.0/24,office,Main,South,2,",
@@ -393,7 +369,7 @@ test "export gives safe answers for a table with faults, and counts the faults" 
 }
 
 test "export keeps each status apart, and each part of a place in its column" with scenarios {
-  rows: List<Str> = [
+  rows: List<Text> = [
     "acme,10.0.0.0/24,office,Main,North,,",
     "acme,10.0.0.0/24,office,East,Lab,,",
     "acme,10.0.2.0/23,office,Main,North,,",
@@ -432,12 +408,8 @@ test "a sound table's export has nothing on standard error, and isn't a table" w
   })
 }
 
-fn stopped(headlines: [Str]) -> CommandResult {
-  CommandResult { exit_code: 2, stderr: headlines.join("\n") + "\n" }
-}
-
 test "each customer with no office stops an export, until it has a listed phone" with scenarios {
-  rows: List<Str> = [
+  rows: List<Text> = [
     "acme,10.0.0.0/16,office,Main,,,",
     "homework,10.0.1.0/24,remote,,,,",
     "acem,10.0.2.0/24,remote,,,,",
@@ -448,11 +420,11 @@ test "each customer with no office stops an export, until it has a listed phone"
     expect run_command("export table.csv")
       == stopped([acem, "no office: homework has only remote rows"])
 
-    write_file("phones.csv", "customer,phone,address\nHomework,Ann,10.0.1.9")
+    write_phones("phones.csv", ["Homework,Ann,10.0.1.9"])
     expect run_command("export table.csv --phones phones.csv") == stopped([acem])
 
     // Bo isn't in any range, which is a fault, as acme's campus is.
-    write_file("phones.csv", "customer,phone,address\nHomework,Ann,10.0.1.9\nacem,Bo,10.7.0.1")
+    write_phones("phones.csv", ["Homework,Ann,10.0.1.9", "acem,Bo,10.7.0.1"])
     expect run_command("export table.csv --phones phones.csv") == exported(
       [
         export_header,
@@ -466,8 +438,7 @@ test "each customer with no office stops an export, until it has a listed phone"
 }
 
 test "an empty table stops an export, whichever phones are listed" with scenarios {
-  with_table([",,,,,,"], () => {
-    write_file("phones.csv", "customer,phone,address\nacme,Ann,10.0.0.1")
+  with_phones([",,,,,,"], ["acme,Ann,10.0.0.1"], () => {
     expect run_command(each("export table.csv", "export table.csv --phones phones.csv"))
       == stopped(["empty: the table has no rows"])
   })
@@ -475,7 +446,7 @@ test "an empty table stops an export, whichever phones are listed" with scenario
 
 test "export refuses the files and options that check does, in the same words" with scenarios {
   with_table([], () => {
-    write_file("bad.csv", table_text(["acme,10.9.0.1/16,remote,,,,"]))
+    write_table("bad.csv", ["acme,10.9.0.1/16,remote,,,,"])
     arguments =
       each("missing.csv", "bad.csv", "table.csv --phones bad.csv", "table.csv --previous bad.csv")
     outcome = run_command("export {arguments}")
@@ -498,7 +469,7 @@ test "a reader that goes away ends an export with 141" with scenarios {
 
 test "with a previous table, export prints each customer's removes and then its adds"
     with scenarios {
-  rows: List<Str> = [
+  rows: List<Text> = [
     "acme,10.0.0.0/23,office,Main,North,,",
     "acme,10.0.1.0/24,remote,,,,",
     "acme,10.0.4.0/24,office,Main,South,3,",
@@ -508,7 +479,7 @@ test "with a previous table, export prints each customer's removes and then its 
   ]
 
   // Cedar has no office, which brings a warning, but doesn't stop the export and isn't counted.
-  earlier: List<Str> = [
+  earlier: List<Text> = [
     "acme,10.0.0.0/23,office,Main,North,,",
     "acme,10.0.4.0/24,office,Main,South,2,",
     "acme,10.0.8.0/24,office,Main,West,,",
@@ -518,7 +489,7 @@ test "with a previous table, export prints each customer's removes and then its 
   ]
 
   with_table(rows, () => {
-    write_file("old.csv", table_text(earlier))
+    write_table("old.csv", earlier)
     expect run_command("export table.csv --previous old.csv") == exported(
       [
         "action,{export_header}",
@@ -540,8 +511,8 @@ test "with a previous table, export prints each customer's removes and then its 
 
 test "an export may start from an empty table, but may not lead to one" with scenarios {
   with_table(["acme,10.0.0.0/16,office,Main,North,,", "homework,10.0.1.0/24,remote,,,,"], () => {
-    write_file("empty.csv", table_text([]))
-    write_file("phones.csv", "customer,phone,address\nhomework,Ann,10.0.1.9\nacme,Gate,10.7.0.1")
+    write_table("empty.csv", [])
+    write_phones("phones.csv", ["homework,Ann,10.0.1.9", "acme,Gate,10.7.0.1"])
     expect run_command("export table.csv --phones phones.csv --previous empty.csv") == exported(
       [
         "action,{export_header}",
@@ -556,12 +527,10 @@ test "an export may start from an empty table, but may not lead to one" with sce
   })
 }
 
-const never_exported = "warning: the previous table may never have been exported\n"
-
 test "an export warns if the previous table's own export was stopped" with scenarios {
-  wednesday: List<Str> = ["acme,10.1.0.0/24,office,,HQ,,", "acme,10.9.0.0/24,remote,,,,"]
-  with_table(wednesday, () => {
-    write_file("tuesday.csv", table_text(wednesday + ["brich,10.8.0.0/24,remote,,,,"]))
+  wednesday: List<Text> = ["acme,10.1.0.0/24,office,,HQ,,", "acme,10.9.0.0/24,remote,,,,"]
+  with_phones(wednesday, ["brich,Ann,10.8.0.1"], () => {
+    write_table("tuesday.csv", wednesday + ["brich,10.8.0.0/24,remote,,,,"])
     expect run_command("export tuesday.csv") == stopped(["no office: brich has only remote rows"])
 
     lines: List<Str> = ["action,{export_header}", "remove,brich,10.8.0.0/24,remote,,,,"]
@@ -570,7 +539,6 @@ test "an export warns if the previous table's own export was stopped" with scena
     expect run_command("export tuesday.csv --previous tuesday.csv")
       == run_command("export tuesday.csv")
 
-    write_file("phones.csv", "customer,phone,address\nbrich,Ann,10.8.0.1")
     expect run_command("export table.csv --previous tuesday.csv --phones phones.csv")
       == exported(lines, "1 fault\n")
   })
@@ -587,15 +555,6 @@ fn campus_of(customer: Str) -> List<Text> {
 
 // Each is right beside a spare range.
 const housed_phones: List<Text> = ["acme,Reception,10.1.0.255", "acme,Lab,10.1.4.0"]
-
-const check_in_use = "check table.csv --phones phones.csv --in-use"
-
-fn with_phones(rows: [Text], listed: [Text], scene: fn()) {
-  with_table(rows.map(row => row[..]), () => {
-    write_file("phones.csv", "customer,phone,address\n" + listed.join("\n"))
-    scene()
-  })
-}
 
 test "a table whose only faults are unused ranges passes with --in-use" with scenarios {
   with_phones(campus_of("acme"), housed_phones, () => {
@@ -645,7 +604,7 @@ test "a list with no phones passes over nothing, and the summary says so" with s
 test "--in-use still shows an unlisted phone, and a change in an unused range" with scenarios {
   with_phones(campus_of("acme"), housed_phones + ["acme,Store,10.7.0.1"], () => {
     earlier = campus_of("acme") + ["acme,10.1.2.0/24,office,Main,West,,"]
-    write_file("old.csv", table_text(earlier.map(row => row[..])))
+    write_table("old.csv", earlier)
     expect run_command("{check_in_use} --previous old.csv") == printed(1, [
       `phone: acme "Store" at 10.7.0.1 has no location (not listed)`,
       "changed: acme 10.1.2.0/24",
@@ -700,8 +659,6 @@ test "--in-use is refused without --phones, before any file is read" with scenar
   })
 }
 
-const export_in_use = "export table.csv --phones phones.csv --in-use"
-
 test "--in-use changes an export's count of faults, and none of its rows" with scenarios {
   lines: List<Str> = [
     export_header,
@@ -728,10 +685,10 @@ test "with --in-use, an export still counts clashes, and is stopped as it is wit
   with_phones(campus_of("acme") + unused_clashes, housed_phones, () => {
     expect run_command(export_in_use).stderr == "2 faults\n"
 
-    write_file("table.csv", table_text(["acem,10.9.0.0/16,remote,,,,"]))
+    write_table("table.csv", ["acem,10.9.0.0/16,remote,,,,"])
     expect run_command(export_in_use) == stopped(["no office: acem has only remote rows"])
 
-    write_file("table.csv", table_text([]))
+    write_table("table.csv", [])
     expect run_command(export_in_use) == stopped(["empty: the table has no rows"])
   })
 }
@@ -754,7 +711,7 @@ test "a Turkish name is one customer in both tables, the phones and the command 
       "{spelled},192.168.0.0/16,office,,İskele,,",
     ])
 
-    write_file("old.csv", table_text([rows.join("\n").replace(name, capitals)]))
+    write_table("old.csv", [rows.join("\n").replace(name, capitals)])
     expect run_command("check table.csv --phones phones.csv --previous old.csv") == printed(1, [
       "phone: {spelled} \"Kapı\" at 10.7.0.1 has no location (not listed)",
       "1 fault, 0 changed ranges, 0 changed phones",
@@ -799,14 +756,14 @@ test "a range of IPv4-mapped addresses alone has no line, and is in no count" wi
     expect run_command("check table.csv") == printed(0, ["0 faults"])
     expect run_command("export table.csv") == exported([export_header, rows[1]])
 
-    write_file("old.csv", table_text([rows[1]]))
+    write_table("old.csv", [rows[1]])
     expect run_command("{check_in_use} --previous old.csv")
       == printed(0, ["0 faults, 0 changed ranges, 0 changed phones, 0 unused ranges"])
   })
 }
 
 test "a range loses the IPv4-mapped addresses at either end, but not inside it" with scenarios {
-  rows: List<Str> = [
+  rows: List<Text> = [
     "a,::/0,office,M,,,",
     "a,::fffe:0:0/96,remote,,,,",
     "b,::fffe:0:0/95,office,M,,,",
@@ -821,7 +778,7 @@ test "a range loses the IPv4-mapped addresses at either end, but not inside it" 
   ]
 
   with_table(rows, () => {
-    write_file("old.csv", table_text([rows[1]]))
+    write_table("old.csv", [rows[1]])
     outcome = run_command("check table.csv --previous old.csv")
     expect outcome.stdout.lines().filter(line => not line.starts_with("  ")).join("\n")
       == shown.map(span => "too vague: {span} resolves only to campus M\n").join("")
@@ -867,7 +824,7 @@ test "a remote phone still lifts no office, however its customer is spelled" wit
     "Işık,10.9.0.0/16,remote,,,,",
   ]
 
-  listed: List<Text> = [
+  phones: List<Text> = [
     "acme,Home,10.9.0.1",
     "birch,Gate,10.7.0.1",
     "cedar,Home,10.9.0.1",
@@ -875,7 +832,7 @@ test "a remote phone still lifts no office, however its customer is spelled" wit
     "IŞIK,Home,10.9.0.1",
   ]
 
-  with_phones(rows, listed, () => {
+  with_phones(rows, phones, () => {
     expect run_command(check_in_use) == printed(1, [
       "too vague: acme 10.0.0.0-10.8.255.255 resolves only to campus M",
       "too vague: acme 10.10.0.0-10.255.255.255 resolves only to campus M",
@@ -884,7 +841,7 @@ test "a remote phone still lifts no office, however its customer is spelled" wit
       "4 faults, 1 unused range",
     ])
 
-    write_file("empty.csv", table_text([]))
+    write_table("empty.csv", [])
     expect run_command("{export_in_use} --previous empty.csv").stderr
       == never_exported + "4 faults\n"
     expect run_command("{export_in_use} --previous table.csv").stderr == "4 faults\n"
@@ -893,7 +850,7 @@ test "a remote phone still lifts no office, however its customer is spelled" wit
 
 test "a narrower range conflicts if its place is vaguer, is spelled otherwise or skips a level"
     with scenarios {
-  rows: List<Str> = [
+  rows: List<Text> = [
     "acme,10.1.0.0/16,office,Main,North,2,",
     "acme,10.1.1.0/24,office,Main,North,,",
     "acme,10.1.2.0/24,office,Main,north,2,",
@@ -926,7 +883,7 @@ test "a narrower range conflicts if its place is vaguer, is spelled otherwise or
 
 test "a remote range is a fault inside a room's range or around an office's, but not in a floor's"
     with scenarios {
-  rows: List<Str> = [
+  rows: List<Text> = [
     "acme,10.1.0.0/16,office,,HQ,2,",
     "acme,10.1.9.0/24,remote,,,,",
     "acme,10.2.0.0/24,office,,HQ,3,301",
@@ -952,7 +909,7 @@ test "a conflict lists all of its own range's rows, and five of a wider range's"
   rows = List.filled_by(7, n => "acme,10.1.0.0/16,office,,HQ,{n + 1},")
     + ["acme,10.1.8.0/24,office,,HQ,8,"]
   wide = List.filled_by(7, n => "  line {n + 2}: 10.1.0.0/16 office at building HQ, floor {n + 1}")
-  with_table(rows.map(row => row[..]), () => {
+  with_table(rows, () => {
     expect run_command("check table.csv") == printed(1, [
       "conflict: acme 10.1.0.0/16 is claimed by 7 floors in building HQ",
       wide.join("\n"),
@@ -967,7 +924,7 @@ test "a conflict lists all of its own range's rows, and five of a wider range's"
 
 test "two rooms' range resolves to their floor, though a wider row names only the campus"
     with scenarios {
-  rows: List<Str> = [
+  rows: List<Text> = [
     "acme,10.0.0.0/8,office,Main,,,",
     "acme,10.1.2.0/24,office,Main,North,2,201",
     "acme,10.1.2.0/24,office,Main,North,2,202",
@@ -1027,7 +984,7 @@ test "one customer's unreadable row leaves another with no answer too" with scen
 }
 
 test "a table whose ditto marks may hide a row isn't exported" with scenarios {
-  rows: List<Str> = [
+  rows: List<Text> = [
     "acme,10.0.0.0/8,office,,HQ,,",
     `acme,10.1.0.0/16,office,,HQ,2,"`,
     `acme,10.9.0.0/16,remote,,,,"`,
