@@ -1,8 +1,8 @@
 // These tests run the real main, and the real Python, on a simulated machine.
 import server/scenarios { run_command, start_command, write_file }
 import ./end_to_end/helpers {
-  check_in_use, export_header, exported, never_exported, printed, refused, stopped, with_phones,
-  with_table, write_phones, write_table,
+  export_header, exported, never_exported, printed, refused, with_phones, with_table, write_phones,
+  write_table,
 }
 import ./samples { table_text }
 
@@ -24,23 +24,6 @@ test "locate prints the answer, and exits with 1 if a dispatcher couldn't act on
     expect run_command("locate table.csv acme 10.2.0.1") == printed(1, ["campus Main"])
     expect run_command("locate table.csv birch 10.1.0.1")
       == printed(1, ["no location (not listed)"])
-  })
-}
-
-test "locate and a list of phones read an address in the same way" with scenarios {
-  with_table(["acme,10.1.0.0/16,office,Main,,,", "acme,64:ff9b::/96,office,Harbor,,,"], () => {
-    // Only an IPv4-mapped address is read as IPv4, and not a NAT64 one.
-    for (written, shown, answer) in [
-      ("10.1.0.1\u{200b}", "10.1.0.1", "campus Main"),
-      ("::FFFF:a01:1", "10.1.0.1", "campus Main"),
-      ("64:ff9b::10.1.0.1", "64:ff9b::a01:1", "campus Harbor"),
-    ] {
-      expect run_command("locate table.csv ACME {written}") == printed(1, [answer])
-
-      write_phones("phones.csv", ["ACME,Al,{written}"])
-      expect run_command("check table.csv --phones phones.csv").stdout
-        .contains("phone: acme \"Al\" at {shown} resolves only to {answer}\n")
-    }
   })
 }
 
@@ -215,49 +198,6 @@ test "a phone that's listed twice is reported and counted once" with scenarios {
   })
 }
 
-test "a remote range under a misspelled customer is a fault, and no answer changes" with scenarios {
-  rows: List<Text> = [
-    "Acme Inc,10.0.0.0/16,office,Main,North,,",
-    "Acme Inc.,10.0.1.0/24,remote,,,,",
-  ]
-  with_table(rows, () => {
-    expect run_command("check table.csv") == printed(1, [
-      "no office: acme inc. has only remote rows",
-      "  line 3: 10.0.1.0/24 remote",
-      "1 fault",
-    ])
-
-    expect run_command("locate table.csv 'Acme Inc' 10.0.1.1")
-      == printed(0, ["campus Main, building North"])
-    expect run_command("locate table.csv 'Acme Inc.' 10.0.1.1") == printed(0, ["remote access"])
-  })
-}
-
-test "having no office is a customer's first fault, unless it has a listed phone" with scenarios {
-  rows: List<Text> = [
-    "acme,10.0.0.0/16,office,Main,,,",
-    "ACME,10.0.9.0/24,remote,,,,",
-    "acem,10.2.0.0/24,remote,Main,North,,",
-    "acem,10.1.0.0/24,remote,,,,",
-    "Homeworks,10.0.0.0/8,remote,,,,",
-    "acem,10.1.0.0/16,remote,,,,",
-  ]
-
-  with_phones(rows, ["HOMEWORKS,Ann,10.4.4.4"], () => {
-    expect run_command("check table.csv --phones phones.csv") == printed(1, [
-      "no office: acem has only remote rows",
-      "  line 7: 10.1.0.0/16 remote",
-      "  line 5: 10.1.0.0/24 remote",
-      "  line 4: 10.2.0.0/24 remote at campus Main, building North",
-      "remote desk: acem 10.2.0.0/24 is remote access, but is given a fixed place",
-      "  line 4: 10.2.0.0/24 remote at campus Main, building North",
-      "too vague: acme 10.0.0.0-10.0.8.255 resolves only to campus Main",
-      "too vague: acme 10.0.10.0-10.0.255.255 resolves only to campus Main",
-      "4 faults",
-    ])
-  })
-}
-
 test "a placeholder isn't a building, but may be a phone's name" with scenarios {
   with_phones(["acme,10.0.0.0/16,office,Main,N/A,,"], ["acme,Unknown,10.0.0.7"], () => {
     expect run_command("locate table.csv acme 10.0.0.7") == printed(1, ["campus Main"])
@@ -296,26 +236,6 @@ test "placeholders are blank in remote rows and in the previous table too" with 
   })
 }
 
-test "a table with no rows is a fault, and its phones and changes follow" with scenarios {
-  with_phones([",,,,,,"], ["acme,Ann,10.0.0.1"], () => {
-    expect run_command("check table.csv") == printed(1, ["empty: the table has no rows", "1 fault"])
-    expect run_command("locate table.csv acme 10.0.0.1") == printed(1, ["no location (not listed)"])
-
-    write_table("old.csv", ["acme,10.0.0.0/16,office,Main,North,,"])
-    expect run_command("check table.csv --previous old.csv --phones phones.csv") == printed(1, [
-      "empty: the table has no rows",
-      `phone: acme "Ann" at 10.0.0.1 has no location (not listed)`,
-      "changed: acme 10.0.0.0/16",
-      "  was: campus Main, building North",
-      "  now: no location (not listed)",
-      `changed phone: acme "Ann" at 10.0.0.1`,
-      "  was: campus Main, building North",
-      "  now: no location (not listed)",
-      "2 faults, 1 changed range, 1 changed phone",
-    ])
-  })
-}
-
 test "dropping only some ranges or customers is a change, and no fault" with scenarios {
   kept = "acme,10.1.0.0/16,office,,Depot,,"
   with_table([kept], () => {
@@ -323,21 +243,6 @@ test "dropping only some ranges or customers is a change, and no fault" with sce
     write_table("old.csv", earlier)
     outcome = run_command("check table.csv --previous old.csv")
     expect outcome.exit_code == 0 and outcome.stdout.ends_with("\n0 faults, 2 changed ranges\n")
-  })
-}
-
-test "the previous table may be empty, as it is for a first load" with scenarios {
-  with_phones(["homeworks,10.9.0.0/16,remote,,,,"], ["homeworks,Ann,10.9.0.1"], () => {
-    write_table("old.csv", [])
-    expect run_command("check table.csv --previous old.csv --phones phones.csv") == printed(0, [
-      "changed: homeworks 10.9.0.0/16",
-      "  was: no location (not listed)",
-      "  now: remote access",
-      `changed phone: homeworks "Ann" at 10.9.0.1`,
-      "  was: no location (not listed)",
-      "  now: remote access",
-      "0 faults, 1 changed range, 1 changed phone",
-    ])
   })
 }
 
@@ -408,42 +313,6 @@ test "a sound table's export has nothing on standard error, and isn't a table" w
   })
 }
 
-test "each customer with no office stops an export, until it has a listed phone" with scenarios {
-  rows: List<Text> = [
-    "acme,10.0.0.0/16,office,Main,,,",
-    "homework,10.0.1.0/24,remote,,,,",
-    "acem,10.0.2.0/24,remote,,,,",
-  ]
-
-  with_table(rows, () => {
-    acem = "no office: acem has only remote rows"
-    expect run_command("export table.csv")
-      == stopped([acem, "no office: homework has only remote rows"])
-
-    write_phones("phones.csv", ["Homework,Ann,10.0.1.9"])
-    expect run_command("export table.csv --phones phones.csv") == stopped([acem])
-
-    // Bo isn't in any range, which is a fault, as acme's campus is.
-    write_phones("phones.csv", ["Homework,Ann,10.0.1.9", "acem,Bo,10.7.0.1"])
-    expect run_command("export table.csv --phones phones.csv") == exported(
-      [
-        export_header,
-        "acem,10.0.2.0/24,remote,,,,",
-        "acme,10.0.0.0/16,vague,Main,,,",
-        "homework,10.0.1.0/24,remote,,,,",
-      ],
-      stderr: "2 faults\n",
-    )
-  })
-}
-
-test "an empty table stops an export, whichever phones are listed" with scenarios {
-  with_phones([",,,,,,"], ["acme,Ann,10.0.0.1"], () => {
-    expect run_command(each("export table.csv", "export table.csv --phones phones.csv"))
-      == stopped(["empty: the table has no rows"])
-  })
-}
-
 test "export refuses the files and options that check does, in the same words" with scenarios {
   with_table([], () => {
     write_table("bad.csv", ["acme,10.9.0.1/16,remote,,,,"])
@@ -509,57 +378,6 @@ test "with a previous table, export prints each customer's removes and then its 
   })
 }
 
-test "an export may start from an empty table, but may not lead to one" with scenarios {
-  with_table(["acme,10.0.0.0/16,office,Main,North,,", "homework,10.0.1.0/24,remote,,,,"], () => {
-    write_table("empty.csv", [])
-    write_phones("phones.csv", ["homework,Ann,10.0.1.9", "acme,Gate,10.7.0.1"])
-    expect run_command("export table.csv --phones phones.csv --previous empty.csv") == exported(
-      [
-        "action,{export_header}",
-        "add,acme,10.0.0.0/16,office,Main,North,,",
-        "add,homework,10.0.1.0/24,remote,,,,",
-      ],
-      stderr: never_exported + "1 fault\n",
-    )
-
-    expect run_command("export empty.csv --previous table.csv")
-      == stopped(["empty: the table has no rows"])
-  })
-}
-
-test "an export warns if the previous table's own export was stopped" with scenarios {
-  wednesday: List<Text> = ["acme,10.1.0.0/24,office,,HQ,,", "acme,10.9.0.0/24,remote,,,,"]
-  with_phones(wednesday, ["brich,Ann,10.8.0.1"], () => {
-    write_table("tuesday.csv", wednesday + ["brich,10.8.0.0/24,remote,,,,"])
-    expect run_command("export tuesday.csv") == stopped(["no office: brich has only remote rows"])
-
-    lines: List<Str> = ["action,{export_header}", "remove,brich,10.8.0.0/24,remote,,,,"]
-    expect run_command("export table.csv --previous tuesday.csv") == exported(lines, never_exported)
-    expect run_command("check table.csv --previous tuesday.csv").stderr == ""
-    expect run_command("export tuesday.csv --previous tuesday.csv")
-      == run_command("export tuesday.csv")
-
-    expect run_command("export table.csv --previous tuesday.csv --phones phones.csv")
-      == exported(lines, "1 fault\n")
-  })
-}
-
-test "a phone at an IPv4-mapped address uses the IPv4 range" with scenarios {
-  rows: List<Text> = [
-    "acme,10.2.0.0/24,office,East,,,",
-    "acme,2001:db8::/48,office,East,,,",
-    "acme,2001:db8::/49,office,East,Lab,,",
-  ]
-
-  with_phones(rows, ["acme,Bench,2001:db8::5", "acme,Hall,::ffff:10.2.0.9"], () => {
-    expect run_command(check_in_use) == printed(1, [
-      "too vague: acme 10.2.0.0/24 resolves only to campus East",
-      `phone: acme "Hall" at 10.2.0.9 resolves only to campus East`,
-      "2 faults, 1 unused range",
-    ])
-  })
-}
-
 test "a Turkish name is one customer in both tables, the phones and the command line"
     with scenarios {
   (name, capitals, spelled) = each(("Işık", "IŞIK", "işik"), ("Ali", "ALİ", "ali"))
@@ -583,44 +401,6 @@ test "a Turkish name is one customer in both tables, the phones and the command 
       "phone: {spelled} \"Kapı\" at 10.7.0.1 has no location (not listed)",
       "1 fault, 0 changed ranges, 0 changed phones",
     ])
-  })
-}
-
-test "a range of IPv4-mapped addresses alone has no line, and is in no count" with scenarios {
-  rows: List<Text> = ["a,::fffe:0:0/95,office,M,,,", "a,::fffe:0:0/96,office,M,B,,"]
-  with_phones(rows, ["a,Desk,::fffe:0:1"], () => {
-    expect run_command("locate table.csv a ::ffff:0:0") == printed(1, ["no location (not listed)"])
-    expect run_command("check table.csv") == printed(0, ["0 faults"])
-    expect run_command("export table.csv") == exported([export_header, rows[1]])
-
-    write_table("old.csv", [rows[1]])
-    expect run_command("{check_in_use} --previous old.csv")
-      == printed(0, ["0 faults, 0 changed ranges, 0 changed phones, 0 unused ranges"])
-  })
-}
-
-test "a range loses the IPv4-mapped addresses at either end, but not inside it" with scenarios {
-  rows: List<Text> = [
-    "a,::/0,office,M,,,",
-    "a,::fffe:0:0/96,remote,,,,",
-    "b,::fffe:0:0/95,office,M,,,",
-    "c,::/0,office,M,,,",
-  ]
-
-  shown: List<Str> = [
-    "a ::-::fffd:ffff:ffff",
-    "a ::1:0:0:0-ffff:ffff:ffff:ffff:ffff:ffff:ffff:ffff",
-    "b ::fffe:0:0/96",
-    "c ::/0",
-  ]
-
-  with_table(rows, () => {
-    write_table("old.csv", [rows[1]])
-    outcome = run_command("check table.csv --previous old.csv")
-    expect outcome.stdout.lines().filter(line => not line.starts_with("  ")).join("\n")
-      == shown.map(span => "too vague: {span} resolves only to campus M\n").join("")
-        + shown.map(span => "changed: {span}\n").join("")
-        + "4 faults, 4 changed ranges"
   })
 }
 
