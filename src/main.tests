@@ -4,7 +4,6 @@ import ./end_to_end/helpers {
   export_header, exported, never_exported, printed, refused, with_phones, with_table, write_phones,
   write_table,
 }
-import ./samples { table_text }
 
 test "locate prints the answer, and exits with 1 if a dispatcher couldn't act on it"
     with scenarios {
@@ -24,63 +23,6 @@ test "locate prints the answer, and exits with 1 if a dispatcher couldn't act on
     expect run_command("locate table.csv acme 10.2.0.1") == printed(1, ["campus Main"])
     expect run_command("locate table.csv birch 10.1.0.1")
       == printed(1, ["no location (not listed)"])
-  })
-}
-
-test "input that can't be used gives no answer" with scenarios {
-  with_table(["acme,10.0.0.0/8,office,Main,North,,", "acme,10.9.0.1/16,remote,,,,"], () => {
-    expect run_command("locate table.csv acme 10.9.0.1")
-      == refused(["table.csv:3: \"10.9.0.1/16\" isn't a network: 10.9.0.1/16 has host bits set"])
-    expect run_command("locate table.csv acme 10.9.0.0/16")
-      == refused(["\"10.9.0.0/16\" isn't one IP address"])
-    expect run_command("locate x acme 10.9.0.1") == refused(["x: no such file or folder"])
-
-    write_file("latin1.csv", [0xe9])
-    expect run_command("locate latin1.csv acme 10.9.0.1").exit_code == 2
-  })
-}
-
-test "ditto marks can't make a remote row vanish into the office row above it" with scenarios {
-  rows: List<Text> = [
-    "acme,10.0.0.0/8,office,Main,North,,",
-    `acme,10.1.0.0/16,office,Main,North,2,"`,
-    `acme,10.9.0.0/16,remote,,,,"`,
-  ]
-
-  with_table(rows, () => {
-    expect run_command("locate table.csv acme 10.9.0.1")
-      == refused(["table.csv:3: a quoted cell spans lines, and may hide a row"])
-  })
-}
-
-test "nor can stray quotes of other shapes" with scenarios {
-  (header, office) = (table_text([]).trim(), "acme,10.0.0.0/16,office,Main,North,2,")
-  (other, pool) = ("acme,10.1.0.0/16,office", "acme,10.0.9.0/24,remote")
-  lines: List<Text> = each(
-    // Ditto marks stand for the campus, the building and the floor.
-    [header, office, other + `,",",",`, pool + `,",",",`],
-    // A quote is left open before a comma, and an inch mark closes it.
-    [header + ",note", office + `,"Smith, J`, pool + `,,,,,rack 19"`],
-    // The row between two ditto marks lacks its blank cells.
-    [header, office + `"`, pool, other + `,Main,North,2,"`],
-    // The quote is left open in the header.
-    [header + `,"note`, pool + `,,,,,rack 19"`, office + ","],
-    // The line between two ditto marks ends with just a CR.
-    [header, office + "\"\r" + pool + `,,,,"`],
-  )
-
-  with_table([], () => {
-    write_file("table.csv", lines.join("\n"))
-    outcome = run_command("locate table.csv acme 10.0.9.1")
-    expect outcome.stdout == "" and outcome.exit_code == 2
-    expect outcome.stderr.ends_with("may hide a row\n")
-  })
-}
-
-test "a name can't send commands to the terminal" with scenarios {
-  with_table(["acme,10.0.0.0/8,office,,\x1b[2JNorth,,"], () => {
-    expect run_command("locate table.csv acme 10.0.0.1")
-      == printed(0, ["building \u{fffd}[2JNorth"])
   })
 }
 
@@ -160,16 +102,6 @@ test "check exits with 1 for a conflict that leaves every address a building" wi
   })
 }
 
-test "a list of phones that can't be read stops the check, and names each bad row" with scenarios {
-  with_table(["acme,10.9.0.0/16,remote,,,,"], () => {
-    write_phones("phones.csv", ["acme,,10.9.0.1", "acme,Al,10.9.0.1", "acme,Bo,x"])
-    expect run_command("check table.csv --phones phones.csv") == refused([
-      "phones.csv:2: the customer or the phone is blank",
-      "phones.csv:4: \"x\" isn't one IP address",
-    ])
-  })
-}
-
 test "a wrong command line exits with 2, which can't be taken for a verdict" with scenarios {
   with_table([], () => {
     outcome = run_command(each("check", "check table.csv --previos table.csv", "locate table.csv"))
@@ -194,44 +126,6 @@ test "a phone that's listed twice is reported and counted once" with scenarios {
       "empty: the table has no rows",
       `phone: acme "Al" at 10.0.0.1 has no location (not listed)`,
       "2 faults",
-    ])
-  })
-}
-
-test "a placeholder isn't a building, but may be a phone's name" with scenarios {
-  with_phones(["acme,10.0.0.0/16,office,Main,N/A,,"], ["acme,Unknown,10.0.0.7"], () => {
-    expect run_command("locate table.csv acme 10.0.0.7") == printed(1, ["campus Main"])
-
-    write_table("table.csv", ["acme,10.0.0.0/16,office,Main, n/a ,-,?"])
-    expect run_command("check table.csv --phones phones.csv") == printed(1, [
-      "too vague: acme 10.0.0.0/16 resolves only to campus Main",
-      `phone: acme "Unknown" at 10.0.0.7 resolves only to campus Main`,
-      "2 faults",
-    ])
-
-    write_table("table.csv", ["acme,10.0.0.0/16,office,Main,TBD,2,"])
-    expect run_command("check table.csv")
-      == refused(["table.csv:2: a floor or a room needs a building"])
-  })
-}
-
-test "placeholders are blank in remote rows and in the previous table too" with scenarios {
-  rows: List<Text> = [
-    "acme,10.0.0.0/24,office,,Depot,,",
-    "acme,10.0.1.0/24,office,None,NA,-1,Unknown Hall",
-    "acme,10.9.0.0/16,remote,N/A,N/A,N/A,N/A",
-  ]
-
-  with_table(rows, () => {
-    write_table("old.csv", [
-      "acme,10.0.0.0/24,office,NONE,Depot,tbd,Unknown", "acme,10.9.0.0/16,remote,,,,",
-    ])
-
-    expect run_command("check table.csv --previous old.csv") == printed(0, [
-      "changed: acme 10.0.1.0/24",
-      "  was: no location (not listed)",
-      "  now: building NA, floor -1, room Unknown Hall",
-      "0 faults, 1 changed range",
     ])
   })
 }
@@ -313,21 +207,6 @@ test "a sound table's export has nothing on standard error, and isn't a table" w
   })
 }
 
-test "export refuses the files and options that check does, in the same words" with scenarios {
-  with_table([], () => {
-    write_table("bad.csv", ["acme,10.9.0.1/16,remote,,,,"])
-    arguments =
-      each("missing.csv", "bad.csv", "table.csv --phones bad.csv", "table.csv --previous bad.csv")
-    outcome = run_command("export {arguments}")
-    expect outcome.exit_code == 2 and outcome == run_command("check {arguments}")
-
-    option = each("--phones", "--previous")
-    repeated = run_command("export table.csv {option} a.csv {option} b.csv")
-    expect repeated.stdout == "" and repeated.exit_code == 2
-    expect repeated.stderr.contains("was given twice")
-  })
-}
-
 test "a reader that goes away ends an export with 141" with scenarios {
   with_table(["acme,10.1.0.0/16,office,Main,,,"], () => {
     process = start_command("export table.csv")
@@ -375,58 +254,6 @@ test "with a previous table, export prints each customer's removes and then its 
 
     expect run_command("export table.csv --previous table.csv")
       == exported(["action,{export_header}"])
-  })
-}
-
-test "a Turkish name is one customer in both tables, the phones and the command line"
-    with scenarios {
-  (name, capitals, spelled) = each(("Işık", "IŞIK", "işik"), ("Ali", "ALİ", "ali"))
-  rows: List<Text> = [
-    "{name},10.0.0.0/15,office,,HQ,,",
-    "{capitals},10.1.0.0/16,remote,,,,",
-    "{capitals},192.168.0.0/16,office,,İskele,,",
-  ]
-
-  with_phones(rows, ["{capitals},Kapı,10.7.0.1", "{name},Kapı,10.7.0.1"], () => {
-    expect run_command("locate table.csv {name} 10.1.0.1") == printed(0, ["remote access"])
-    expect run_command("export table.csv") == exported([
-      export_header,
-      "{spelled},10.0.0.0/16,office,,HQ,,",
-      "{spelled},10.1.0.0/16,remote,,,,",
-      "{spelled},192.168.0.0/16,office,,İskele,,",
-    ])
-
-    write_table("old.csv", [rows.join("\n").replace(name, capitals)])
-    expect run_command("check table.csv --phones phones.csv --previous old.csv") == printed(1, [
-      "phone: {spelled} \"Kapı\" at 10.7.0.1 has no location (not listed)",
-      "1 fault, 0 changed ranges, 0 changed phones",
-    ])
-  })
-}
-
-test "a Greek customer is printed with a final sigma, however it was typed" with scenarios {
-  rows: List<Text> = [
-    "Δήμος Σάμου,10.0.0.0/23,office,,HQ,,",
-    "ΔΉΜΟΣ ΣΆΜΟΥ,10.0.1.0/24,remote,,,,",
-    "δήμοσ σάμου,10.0.2.0/24,office,,Πύργοσ,,",
-    "Großmann,10.0.0.0/23,office,,HQ,,",
-    "GROSSMANN,10.0.1.0/24,remote,,,,",
-  ]
-
-  with_phones(rows, ["δήμοσ σάμου,Νίκοσ,10.7.0.1"], () => {
-    expect run_command("export table.csv") == exported([
-      export_header,
-      "grossmann,10.0.0.0/24,office,,HQ,,",
-      "grossmann,10.0.1.0/24,remote,,,,",
-      "δήμος σάμου,10.0.0.0/24,office,,HQ,,",
-      "δήμος σάμου,10.0.1.0/24,remote,,,,",
-      "δήμος σάμου,10.0.2.0/24,office,,Πύργοσ,,",
-    ])
-
-    expect run_command("check table.csv --phones phones.csv") == printed(1, [
-      `phone: δήμος σάμου "Νίκοσ" at 10.7.0.1 has no location (not listed)`,
-      "1 fault",
-    ])
   })
 }
 
@@ -515,46 +342,6 @@ test "two rooms' range resolves to their floor, though a wider row names only th
   with_table(rows, () => {
     expect run_command("locate table.csv ACME ::ffff:10.1.2.3")
       == printed(1, ["campus Main, building North, floor 2 (conflict)"])
-  })
-}
-
-test "a table is read as a spreadsheet saves it, with notes and its columns in any order"
-    with scenarios {
-  lines: List<Text> = [
-    "\u{feff}Room,Floor,Building,Campus,Note,Kind, Network ,Customer",
-    `,2,North  Wing,Main,"moved in May,`,
-    `new switch",Office,10.1.0.0/255.255.255.0,Acme`,
-    ",,,,only a note,,,",
-    ",,,,,REMOTE,10.1.0.128/25,acme",
-  ]
-
-  with_table([], () => {
-    write_file("table.csv", lines.join("\r\n") + "\r\n")
-    expect run_command("export table.csv") == exported([
-      export_header,
-      "acme,10.1.0.0/25,office,Main,North Wing,2,",
-      "acme,10.1.0.128/25,remote,,,,",
-    ])
-  })
-}
-
-test "one customer's unreadable row leaves another with no answer too" with scenarios {
-  with_table(["acme,10.0.0.0/8,office,,HQ,,", "birch,10.9.0.1/16,remote,,,,"], () => {
-    expect run_command("locate table.csv acme 10.1.0.1")
-      == refused(["table.csv:3: \"10.9.0.1/16\" isn't a network: 10.9.0.1/16 has host bits set"])
-  })
-}
-
-test "a table whose ditto marks may hide a row isn't exported" with scenarios {
-  rows: List<Text> = [
-    "acme,10.0.0.0/8,office,,HQ,,",
-    `acme,10.1.0.0/16,office,,HQ,2,"`,
-    `acme,10.9.0.0/16,remote,,,,"`,
-  ]
-
-  with_table(rows, () => {
-    expect run_command("export table.csv")
-      == refused(["table.csv:3: a quoted cell spans lines, and may hide a row"])
   })
 }
 

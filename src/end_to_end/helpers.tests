@@ -29,7 +29,7 @@ pub fn write_table(name: Str, rows: [Text]) {
 }
 
 pub fn write_phones(name: Str, phones: [Text]) {
-  write_file(name, "customer,phone,address\n" + phones.join("\n"))
+  write_file(name, "customer,phone,address\n" + phones.map(phone => "{phone}\n").join(""))
 }
 
 // ## How a command ends
