@@ -1,10 +1,12 @@
 import ./model { CloseRow, Customer, Family, Host, WideRow, close_rows, wide_rows }
-import ./samples { table_text }
+import ./samples { table_of, table_text }
 
-fn exported(rows: [Str]) -> List<Text> { copy full_lines(RangeTable.read(table_text(rows)))[1..] }
+fn export_rows(rows: [Str]) -> List<Text> {
+  copy full_lines(RangeTable.read(table_text(rows)))[1..]
+}
 
 test "neighbors with one answer are joined, and then cut into the fewest blocks" {
-  expect exported([
+  expect export_rows([
     "acme,10.0.9.5,office,Main,West,1,105",
     "acme,10.0.9.0/29,office,Main,West,1,",
     "acme,10.0.6.0/24,office,Main,South,,",
@@ -28,7 +30,7 @@ test "neighbors with one answer are joined, and then cut into the fewest blocks"
 }
 
 test "rows go by customer, family and address, and are spelled as in the report" {
-  expect exported([
+  expect export_rows([
     `"Birch, Inc",2001:DB8:0:0::/32,office,,"The ""Old"" Mill",,`,
     `"birch, inc",2001:db8:8000::/33,remote,,,,`,
     `"BIRCH, INC",::ffff:192.168.0.1,office,,"Depot, East",,`,
@@ -48,34 +50,30 @@ test "rows go by customer, family and address, and are spelled as in the report"
 }
 
 test "nothing but a comma or a quote makes a cell quoted, and no name is altered" {
-  expect exported(["\u{feff}#1,10.0.0.0/8,office,=A1,\"St John's;\r\nEast\",-1,\\."])
+  expect export_rows(["\u{feff}#1,10.0.0.0/8,office,=A1,\"St John's;\r\nEast\",-1,\\."])
     == ["#1,10.0.0.0/8,office,=A1,St John's; East,-1,\\."]
 }
 
 test "what's left of an IPv6 range can't give IPv4 addresses an office" {
   (office, pool) = ("acme,::fffc:0:0/94,office,,Depot,,", "acme,10.9.0.0/16,remote,,,,")
-  expect exported([office, pool, "acme,::fffe:0:0/96,remote,,,,"])
+  expect export_rows([office, pool, "acme,::fffe:0:0/96,remote,,,,"])
     == [pool, "acme,::fffc:0:0/95,office,,Depot,,", "acme,::fffe:0:0/96,remote,,,,"]
 
   // A wider block covers no IPv4 address, so it stays whole.
-  expect exported([office, pool]) == [pool, office]
+  expect export_rows([office, pool]) == [pool, office]
 }
 
 test "places that are printed alike are joined, and aren't a change" {
   halves: List<Str> = ["acme,10.0.0.0/24,office,,A\x01,,", "acme,10.0.1.0/24,office,,A\x02,,"]
-  expect exported(halves) == ["acme,10.0.0.0/23,office,,A\u{fffd},,"]
+  expect export_rows(halves) == ["acme,10.0.0.0/23,office,,A\u{fffd},,"]
 
   previous = RangeTable.read(table_text(["acme,10.0.0.0/23,office,,A\u{fffd},,"]))
   expect changed_lines(previous, RangeTable.read(table_text(halves))) == ["action,{header}"]
 }
 
-fn table_of(rows: [model.Row]) -> RangeTable {
-  RangeTable.read(table_text([]) + rows.map(row => row.csv()).join("\n"))
-}
-
 fn compare_exports(rows: [model.Row]) {
   expect full_lines(table_of(rows))[1..]
-    == Customer.all.flat_map(customer => model.exported(rows, customer))
+    == Customer.all.flat_map(customer => model.full_export(rows, customer))
 }
 
 test "an export matches the model" (rows: List<CloseRow>, family: Family) {
@@ -88,7 +86,7 @@ test "an export matches the model on wide tables" (rows: List<WideRow>) {
 
 fn compare_changes(earlier: [model.Row], rows: [model.Row]) {
   expect changed_lines(table_of(earlier), table_of(rows))[1..]
-    == Customer.all.flat_map(customer => model.exported_changes(earlier, rows, customer))
+    == Customer.all.flat_map(customer => model.removes_and_adds(earlier, rows, customer))
 }
 
 test "the removes and adds match the model" (

@@ -125,7 +125,7 @@ fn cells_for(words: Str) -> Text? {
 }
 
 // Returns the customer's lines of a full export.
-pub fn exported(rows: [Row], customer: Customer) -> List<Text> {
+pub fn full_export(rows: [Row], customer: Customer) -> List<Text> {
   blocks = Family.all.flat_map(family => uniform_blocks(rows, customer, family.digit))
   blocks.filter_map(((block, words)) => {
     "{customer},{samples.address(written(block))}/{block.size - 1},{try cells_for(words)}"
@@ -133,8 +133,8 @@ pub fn exported(rows: [Row], customer: Customer) -> List<Text> {
 }
 
 // Returns the customer's lines of an export that has a previous table.
-pub fn exported_changes(earlier: [Row], rows: [Row], customer: Customer) -> List<Text> {
-  (before, after) = (exported(earlier, customer), exported(rows, customer))
+pub fn removes_and_adds(earlier: [Row], rows: [Row], customer: Customer) -> List<Text> {
+  (before, after) = (full_export(earlier, customer), full_export(rows, customer))
   before.filter(line => not after.has(line)).map(line => "remove,{line}")
     + after.filter(line => not before.has(line)).map(line => "add,{line}")
 }

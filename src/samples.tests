@@ -1,7 +1,9 @@
-// Short ways to write entries in tests. A place is written as "Main/North/2/201".
+// Short ways to write entries and tables in tests. A place is written as "Main/North/2/201".
 import addr { Addr }
 import ./entries { Entry }
+import ./model
 import ./places { Place }
+import ./range_table { RangeTable }
 import ./ranges { Range }
 
 pub fn address(text: Str) -> Addr { addr.parse(text) else panic("that's an address") }
@@ -23,4 +25,9 @@ pub fn remote(network: Str, path: Str = "") -> Entry {
 
 pub fn table_text(rows: [Str]) -> Text {
   "customer,network,kind,campus,building,floor,room\n" + rows.join("\n")
+}
+
+// Has the program read a table that was drawn for the model.
+pub fn table_of(rows: [model.Row]) -> RangeTable {
+  RangeTable.read(table_text([]) + rows.map(row => row.csv()).join("\n"))
 }
