@@ -296,6 +296,9 @@ test "reordering the rows changes only the rows listed under a fault" (
   compare_orders(close_rows(rows, :v4), seed)
 }
 
-test "reordering a wide table changes only those rows too" (rows: List<WideRow>, seed: u64) {
+test "reordering a wide table changes only the rows listed under a fault" (
+  rows: List<WideRow>,
+  seed: u64,
+) {
   compare_orders(wide_rows(rows), seed)
 }

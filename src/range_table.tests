@@ -31,7 +31,7 @@ test "a remote range applies however its customer and its addresses are spelled"
   expect table.locate("acme inc", address("10.1.2.3")) == :remote
 }
 
-test "case is ignored beyond ASCII too, but accents aren't" {
+test "a customer's name ignores case beyond ASCII, but not accents" {
   expect customer_key("MÜLLER") == customer_key("Müller")
   expect customer_key("Muller") != customer_key("Müller")
 }
@@ -90,7 +90,7 @@ test "a name is one customer in lower case, in capitals and as printed" (pieces:
   expect_one_customer(pieces.map(piece => piece.written).join(""))
 }
 
-test "so is a name with any letter that has a case, or any accent on an i" {
+test "a name is one customer in every case, whichever letter or accent follows its i" {
   for code in 0..=0x10ffff {
     char = Char.of(u32(code)) else continue
     if unicode.is_upper(char)

@@ -43,7 +43,7 @@ test "Python reads what Stet's own library writes" (address: Addr, prefix_length
   expect read_all(["{net}", "{address}"]) == [:range(net), :range(only(host))]
 }
 
-test "an IPv6 range with bits set after its prefix is refused too" {
+test "an IPv6 range with bits set after its prefix is refused" {
   text = each("2001:db8::1/64", "::ffff:10.1.2.3/112")
   expect read_one(text).starts_with("refused: ") and read_one(text).ends_with("has host bits set")
 }

@@ -105,7 +105,7 @@ test "a remote range is a fault inside a room's range or around an office's, but
 
 // ## Changes
 
-test "check shows changes, which aren't faults, and nor are the previous table's" with scenarios {
+test "check shows changes, and counts neither them nor the previous table's faults" with scenarios {
   with_table(["acme,10.1.0.0/16,office,Main,North,,"], () => {
     write_table("old.csv", ["acme,10.1.0.0/16,office,Main,,,"])
     expect run_command("check table.csv --previous old.csv") == printed(0, [

@@ -46,7 +46,7 @@ test "a table whose only faults are unused ranges passes with --in-use" with sce
   })
 }
 
-test "a phone at a range's last address has all of it printed" with scenarios {
+test "--in-use keeps all of a range that has a phone at its last address" with scenarios {
   with_phones(campus_of("acme"), ["acme,Reception,10.1.0.10", "ACME,Ann Lee,10.1.3.255"], () => {
     expect run_command(check_in_use) == printed(1, [
       "too vague: acme 10.1.1.0-10.1.3.255 resolves only to campus Main",
@@ -56,7 +56,7 @@ test "a phone at a range's last address has all of it printed" with scenarios {
   })
 }
 
-test "each customer is judged by its own phones, and in full if it has none" with scenarios {
+test "--in-use judges each customer by its own phones, and in full if it has none" with scenarios {
   rows = campus_of("acme") + campus_of("birch") + campus_of("cedar")
   with_phones(rows, housed_phones + ["birch,Gate,10.1.5.0"], () => {
     expect run_command(check_in_use) == printed(1, [
@@ -69,7 +69,8 @@ test "each customer is judged by its own phones, and in full if it has none" wit
   })
 }
 
-test "a list with no phones passes over nothing, and the summary says so" with scenarios {
+test "--in-use passes over nothing if the list has no phones, and the summary says so"
+    with scenarios {
   with_phones(campus_of("acme"), [], () => {
     expect run_command(check_in_use) == printed(1, [
       "too vague: acme 10.1.1.0-10.1.3.255 resolves only to campus Main",
@@ -79,7 +80,7 @@ test "a list with no phones passes over nothing, and the summary says so" with s
   })
 }
 
-test "a customer with no phone at an office address is checked in full" with scenarios {
+test "--in-use checks a customer in full if it has no phone at an office address" with scenarios {
   rows: List<Text> = [
     "acme,10.0.0.0/8,office,M,,,",
     "acme,10.9.0.0/16,remote,,,,",
@@ -109,7 +110,8 @@ test "a vague or disputed office address is enough for --in-use, in either famil
   })
 }
 
-test "a remote phone still lifts no office, however its customer is spelled" with scenarios {
+test "a remote phone lifts no office under any spelling, but doesn't count for --in-use"
+    with scenarios {
   rows: List<Text> = [
     "acme,10.0.0.0/8,office,M,,,",
     "acme,10.9.0.0/16,remote,,,,",
@@ -160,7 +162,7 @@ test "--in-use still shows an unlisted phone, and a change in an unused range" w
   })
 }
 
-test "a conflict or a remote desk is flagged even where no phone is" with scenarios {
+test "--in-use flags a conflict or a remote desk even where no phone is" with scenarios {
   with_phones(campus_of("acme") + unused_clashes, housed_phones, () => {
     expect run_command(check_in_use) == printed(1, [
       "conflict: acme 10.2.0.0/24 is claimed by 2 buildings in campus Main",

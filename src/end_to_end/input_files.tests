@@ -83,7 +83,7 @@ test "ditto marks can't make a remote row vanish into the office row above it" w
   })
 }
 
-test "nor can stray quotes of other shapes" with scenarios {
+test "stray quotes of several shapes can't make a remote row vanish" with scenarios {
   (header, office) = (table_text([]).trim(), "acme,10.0.0.0/16,office,Main,North,2,")
   (other, pool) = ("acme,10.1.0.0/16,office", "acme,10.0.9.0/24,remote")
   lines: List<Text> = each(
