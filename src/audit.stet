@@ -3,7 +3,7 @@ import ./changes
 import ./fault_spec { is_unused_range }
 import ./faults { Fault }
 import ./inspection { Findings }
-import ./phones { Phone }
+import ./phone_list { Phone }
 import ./range_table { RangeTable }
 import ./report_spec
 
@@ -27,7 +27,7 @@ pub fn report(
   claim report_spec.flags_every_missing_office(result, table, inventory else [])
   claim report_spec.flags_every_clash(result, table)
   claim report_spec.flags_every_vague_address(result, table, inventory else [], in_use)
-  claim if inventory is some(listed) { report_spec.flags_every_lost_phone(result, table, listed) }
+  claim if inventory is some(phones) { report_spec.flags_every_lost_phone(result, table, phones) }
 
   // A span isn't cut down to the part that's in use.
   claim any inspection.table_and_phone_faults(_, _, _) returned full {
@@ -52,8 +52,8 @@ pub fn report(
     report_spec.shows_every_change(result.lines, earlier, table)
   }
 
-  claim if previous is some(earlier) and inventory is some(listed) {
-    report_spec.shows_every_changed_phone(result.lines, earlier, table, listed)
+  claim if previous is some(earlier) and inventory is some(phones) {
+    report_spec.shows_every_changed_phone(result.lines, earlier, table, phones)
   }
 
   Findings { faults: found, unused_count } = inspection.faults_to_report(table, inventory, in_use)
@@ -66,12 +66,12 @@ pub fn report(
     summary.add(", {changed.size.with_noun("changed range", "changed ranges")}")
     prove every change in changed { lines.has(change.headline()) }
 
-    if inventory is some(listed) {
-      moved = changes.of_phones(earlier, table, listed)
+    if inventory is some(phones) {
+      moved = changes.of_phones(earlier, table, phones)
       lines.append(moved.flat_map(change => change.lines()))
       summary.add(", {moved.size.with_noun("changed phone", "changed phones")}")
       prove every change in moved { lines.has(change.headline()) }
-      prove report_spec.shows_every_changed_phone(lines, earlier, table, listed)
+      prove report_spec.shows_every_changed_phone(lines, earlier, table, phones)
     }
   }
 

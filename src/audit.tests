@@ -55,23 +55,23 @@ test "answers and vagueness match the model on wide tables" (rows: List<WideRow>
 }
 
 fn phones_of(owned: [(Customer, Text)]) -> List<Phone> {
-  var listed = List<Phone>()
+  var phones = List<Phone>()
   for number, (customer, host) in owned {
     at = address(model.written(host))
-    listed.push(Phone { customer: customer.name, name: "{number}", address: at })
+    phones.push(Phone { customer: customer.name, name: "{number}", address: at })
   }
 
-  listed
+  phones
 }
 
 fn compare_phones(earlier: [Row], rows: [Row], owned: [(Customer, Text)]) {
-  listed = phones_of(owned)
+  phones = phones_of(owned)
   var answers = List<Text>()
   var lost = List<Text>(), moved = List<Text>()
   for number, (customer, host) in owned {
     (before, after) = (model.answer(earlier, customer, host), model.answer(rows, customer, host))
     answers.push(after)
-    who = "{customer} \"{number}\" at {listed[number].address}"
+    who = "{customer} \"{number}\" at {phones[number].address}"
     if after.starts_with("no location") {
       lost.push("phone: {who} has {after}")
     } else if after == "campus Main" or after.ends_with("(conflict)") {
@@ -84,9 +84,9 @@ fn compare_phones(earlier: [Row], rows: [Row], owned: [(Customer, Text)]) {
   }
 
   table = table_of(rows)
-  expect phones.locate_all(table, listed).map(answer => "{answer}") == answers
+  expect phone_list.locate_all(table, phones).map(answer => "{answer}") == answers
 
-  outcome = report(table, table_of(earlier), listed)
+  outcome = report(table, table_of(earlier), phones)
   expect outcome.lines.filter(line => line.starts_with("phone: ")) == lost
 
   expect (outcome.lines[0] == "empty: the table has no rows") == rows.is_empty()
@@ -135,8 +135,8 @@ test "phones match the model on wide tables" (earlier: List<WideRow>, rows: List
 
 // With --in-use, the report loses the lines that the model calls unused, and no others.
 fn compare_in_use(earlier: [Row], rows: [Row], owned: [(Customer, Text)]) {
-  (table, previous, listed) = (table_of(rows), table_of(earlier), phones_of(owned))
-  var full = report(table, previous, listed).lines
+  (table, previous, phones) = (table_of(rows), table_of(earlier), phones_of(owned))
+  var full = report(table, previous, phones).lines
   full_summary = full.pop() else panic("a report ends with its summary")
 
   var unused = List<Text>()
@@ -154,7 +154,7 @@ fn compare_in_use(earlier: [Row], rows: [Row], owned: [(Customer, Text)]) {
     + full_summary[full_summary.find_or_end(',')..]
     + ", {unused.size.with_noun("unused range", "unused ranges")}"
 
-  expect report(table, previous, listed, in_use: true)
+  expect report(table, previous, phones, in_use: true)
     == Outcome { lines: kept + [summary], has_faults: fault_count > 0 }
 }
 

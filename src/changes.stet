@@ -1,7 +1,7 @@
 // Finds whose location would change if one table replaced another.
 import addr { Addr }
 import ./entries { Answer }
-import ./phones { Phone }
+import ./phone_list { Phone }
 import ./range_table { RangeTable }
 import ./ranges
 import ./spans { Run, Span }
@@ -97,36 +97,36 @@ fn moved_runs(previous: RangeTable, table: RangeTable, customer: Str) -> List<Ru
     }
   }
 
-  listed =
+  networks =
     previous.listing(customer).directory.ranges() + table.listing(customer).directory.ranges()
   runs = spans.survey(
-    listed,
+    networks,
     address => move_of(previous.locate(customer, address), table.locate(customer, address)),
   )
 
   proof range_table.answers_are_unique(previous)
   proof range_table.answers_are_unique(table)
-  proof range_table.ranges_decide_answers(previous, customer, listed)
-  proof range_table.ranges_decide_answers(table, customer, listed)
+  proof range_table.ranges_decide_answers(previous, customer, networks)
+  proof range_table.ranges_decide_answers(table, customer, networks)
   spans.trim_mapped(runs)
 }
 
-pub fn of_phones(previous: RangeTable, table: RangeTable, listed: [Phone]) -> List<PhoneChange> {
+pub fn of_phones(previous: RangeTable, table: RangeTable, phones: [Phone]) -> List<PhoneChange> {
   claim every phone: Phone {
     every move: Move {
       result.has(PhoneChange { phone, move })
-        == (listed.has(phone) and move.happens(previous, table, phone.customer, phone.address))
+        == (phones.has(phone) and move.happens(previous, table, phone.customer, phone.address))
     }
   }
 
-  before = phones.locate_all(previous, listed)
-  after = phones.locate_all(table, listed)
+  before = phone_list.locate_all(previous, phones)
+  after = phone_list.locate_all(table, phones)
 
   proof range_table.answers_are_unique(previous)
   proof range_table.answers_are_unique(table)
 
   var moved = List<PhoneChange>()
-  for index, phone in listed {
+  for index, phone in phones {
     if move_of(before[index], after[index]) is some(move) {
       moved.push(PhoneChange { phone, move })
     }

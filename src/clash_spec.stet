@@ -31,10 +31,10 @@ pub spec fn are_at_odds(clash: Clash, a: Entry, b: Entry) -> Bool {
 }
 
 // A clash belongs to the narrower of its two ranges.
-pub spec fn has_clash_at(listed: [Entry], range: Range, clash: Clash) -> Bool {
+pub spec fn has_clash_at(entries: [Entry], range: Range, clash: Clash) -> Bool {
   opaque
-  any inner in listed {
-    any outer in listed {
+  any inner in entries {
+    any outer in entries {
       inner.range == range and outer.range.contains_net(range) and are_at_odds(clash, inner, outer)
     }
   }
@@ -50,22 +50,22 @@ pub spec fn is_involved(around: [Entry], range: Range, clash: Clash, entry: Entr
 
 // So it's enough to search the entries whose ranges contain this one.
 pub proof fn involved_are_both_sides(
-  listed: [Entry],
+  entries: [Entry],
   around: [Entry],
   involved: [Entry],
   range: Range,
   clash: Clash,
 ) {
   require every entry: Entry {
-    around.has(entry) == (listed.has(entry) and entry.range.contains_net(range))
+    around.has(entry) == (entries.has(entry) and entry.range.contains_net(range))
   }
 
   require every entry: Entry {
     involved.has(entry) == is_involved(around, range, clash, entry)
   }
 
-  claim every inner in listed {
-    every outer in listed {
+  claim every inner in entries {
+    every outer in entries {
       if inner.range == range
           and outer.range.contains_net(range)
           and are_at_odds(clash, inner, outer) {
@@ -78,12 +78,12 @@ pub proof fn involved_are_both_sides(
   }
 
   claim every entry in involved {
-    listed.has(entry) and any other in listed { are_at_odds(clash, entry, other) }
+    entries.has(entry) and any other in entries { are_at_odds(clash, entry, other) }
   } by {
     prove involved.has(entry)
   }
 
-  claim involved.is_empty() == not has_clash_at(listed, range, clash)
+  claim involved.is_empty() == not has_clash_at(entries, range, clash)
 
   prove every a: Entry {
     every b: Entry { are_at_odds(clash, a, b) == are_at_odds(clash, b, a) }
@@ -91,6 +91,6 @@ pub proof fn involved_are_both_sides(
 
   if involved.first() is some(entry) {
     prove is_involved(around, range, clash, entry)
-    prove has_clash_at(listed, range, clash)
+    prove has_clash_at(entries, range, clash)
   }
 }

@@ -14,10 +14,10 @@ pub type Directory { pub readonly entries: List<Entry>, by_range: Map<Range, Lis
   }
 
 // Repeated entries are kept once, since a table may well repeat a range for each of its phones.
-pub fn Directory.of(listed: [Entry]) -> Directory {
-  claim every entry: Entry { result.entries.has(entry) == listed.has(entry) }
+pub fn Directory.of(entries: [Entry]) -> Directory {
+  claim every entry: Entry { result.entries.has(entry) == entries.has(entry) }
 
-  distinct = Set.of(listed).keys()
+  distinct = Set.of(entries).keys()
   by_range = distinct.group_by(entry => entry.range)
   Directory { entries: distinct, by_range }
 }
@@ -75,8 +75,8 @@ pub fn Directory.locate(self, address: Addr) -> Answer {
 }
 
 // Whether the entries that cover the address are just those that contain the range.
-pub spec fn is_covered_like(listed: [Entry], address: Addr, range: Range?) -> Bool {
-  every entry in listed {
+pub spec fn is_covered_like(entries: [Entry], address: Addr, range: Range?) -> Bool {
+  every entry in entries {
     entry.covers(address) == (range is some(inner) and entry.range.contains_net(inner))
   }
 }
@@ -102,9 +102,9 @@ pub fn Directory.narrowest_range(self, address: Addr) -> Range? {
 pub fn Directory.ranges(self) -> List<Range> {
   claim every entry in @entries { result.has(entry.range) }
 
-  var listed = @by_range.keys()
-  listed.sort_with((a, b) => a.is_before(b))
-  listed
+  var networks = @by_range.keys()
+  networks.sort_with((a, b) => a.is_before(b))
+  networks
 }
 
 // Returns both sides of each clash whose inner entry has this range, widest first.

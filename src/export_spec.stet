@@ -4,13 +4,13 @@ import ./address_spec { position }
 import ./entries { Answer, Entry }
 import ./exports { Row, Step }
 import ./fault_spec
-import ./phones { Phone }
+import ./phone_list { Phone }
 import ./range_table { RangeTable }
 import ./ranges
 
-pub spec fn is_untrusted(table: RangeTable, listed: [Phone]) -> Bool {
+pub spec fn is_untrusted(table: RangeTable, phones: [Phone]) -> Bool {
   not table.lists_an_address()
-    or any customer: Text { fault_spec.lacks_office(table, listed, customer) }
+    or any customer: Text { fault_spec.lacks_office(table, phones, customer) }
 }
 
 pub spec fn covers(row: Row, customer: Str, address: Addr) -> Bool {

@@ -9,7 +9,7 @@ import ./export_spec {
 }
 import ./faults { Fault }
 import ./inspection
-import ./phones { Phone }
+import ./phone_list { Phone }
 import ./places { Level, Place }
 import ./range_table { RangeTable }
 import ./ranges { Range }
@@ -37,12 +37,12 @@ pub fn Untrusted.headlines(self) -> List<Text> {
   }
 }
 
-fn reason_to_stop(table: RangeTable, listed: [Phone]) -> Untrusted? {
-  claim (result is not none) == is_untrusted(table, listed)
+fn reason_to_stop(table: RangeTable, phones: [Phone]) -> Untrusted? {
+  claim (result is not none) == is_untrusted(table, phones)
 
   if table.is_empty() { return :empty }
 
-  customers = inspection.customers_without_office(table, listed)
+  customers = inspection.customers_without_office(table, phones)
   if customers.is_empty() { none } else { :no_office(customers) }
 }
 
@@ -72,11 +72,11 @@ pub fn report(
     }
   }
 
-  listed: [Phone] = inventory else []
-  if reason_to_stop(table, listed) is some(reason) { fail reason }
+  phones: [Phone] = inventory else []
+  if reason_to_stop(table, phones) is some(reason) { fail reason }
 
   // Nothing records what was loaded, but a table whose export would be stopped probably wasn't.
-  was_stopped = previous is some(earlier) and reason_to_stop(earlier, listed) is not none
+  was_stopped = previous is some(earlier) and reason_to_stop(earlier, phones) is not none
   warning: Text? = if was_stopped { never_exported } else { none }
 
   found = inspection.faults_to_report(table, inventory, in_use).faults
@@ -189,13 +189,13 @@ fn answered_runs(table: RangeTable, customer: Str) -> List<Run<Answer>> {
     }
   }
 
-  listed = table.listing(customer).directory.ranges()
-  runs = spans.survey(listed, address => {
+  networks = table.listing(customer).directory.ranges()
+  runs = spans.survey(networks, address => {
     answer = table.locate(customer, address)
     if answer == :unlisted { none } else { some(answer.as_printed()) }
   })
 
-  proof range_table.ranges_decide_answers(table, customer, listed)
+  proof range_table.ranges_decide_answers(table, customer, networks)
   runs
 }
 

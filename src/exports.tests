@@ -113,7 +113,7 @@ test "an export is stopped by the model's faults, or counts all that check finds
   in_use: Bool,
 ) {
   (drawn, previous) = (close_rows(rows, :v4), table_of(close_rows(earlier, :v4)))
-  listed = owned.map(((customer, host)) => Phone {
+  phones = owned.map(((customer, host)) => Phone {
     customer: customer.name,
     name: "Al",
     address: samples.address("10.0.0.{host}"),
@@ -126,12 +126,12 @@ test "an export is stopped by the model's faults, or counts all that check finds
   if drawn.is_empty() { reasons.push("empty: the table has no rows") }
 
   table = table_of(drawn)
-  outcome = report(table, previous, listed, in_use) catch e {
+  outcome = report(table, previous, phones, in_use) catch e {
     expect e.headlines() == reasons
     return
   }
 
-  checked = audit.report(table, none, listed, in_use)
+  checked = audit.report(table, none, phones, in_use)
   expect reasons.is_empty()
   expect outcome.lines == changed_lines(previous, table)
 

@@ -4,28 +4,28 @@ import ./answer_spec { lacks_building, leaves_caller_lost }
 import ./clash_spec { has_clash_at }
 import ./entries { Answer, Clash }
 import ./faults { Fault }
-import ./phones { Phone }
+import ./phone_list { Phone }
 import ./range_table { RangeTable }
 import ./ranges { Range }
 
-pub spec fn lacks_office(table: RangeTable, listed: [Phone], customer: Str) -> Bool {
+pub spec fn lacks_office(table: RangeTable, phones: [Phone], customer: Str) -> Bool {
   table.entries_of(customer).size > 0
     and every entry in table.entries_of(customer) { entry.kind == :remote }
-    and every phone in listed { phone.customer != customer }
+    and every phone in phones { phone.customer != customer }
 }
 
 // Whether the table, with these phones, really has this fault.
-pub spec fn is_true_of(fault: Fault, table: RangeTable, listed: [Phone]) -> Bool {
+pub spec fn is_true_of(fault: Fault, table: RangeTable, phones: [Phone]) -> Bool {
   match fault {
     :empty => not table.lists_an_address()
-    :no_office(customer, _) => lacks_office(table, listed, customer)
+    :no_office(customer, _) => lacks_office(table, phones, customer)
     :clash(customer, range, clash, _) => has_clash_at(table.entries_of(customer), range, clash)
     :too_vague(customer, span, answer) => lacks_building(answer)
       and span.has_real_ends()
       and every address: Addr {
         if span.holds(address) { table.gives(customer, address, answer) }
       }
-    :lost_phone(phone, answer) => listed.has(phone)
+    :lost_phone(phone, answer) => phones.has(phone)
       and table.gives(phone.customer, phone.address, answer)
       and leaves_caller_lost(answer)
   }
@@ -47,10 +47,10 @@ pub spec fn says_no_office(fault: Fault, customer: Str) -> Bool {
 pub spec fn flags_missing_office(
   found: [Fault],
   table: RangeTable,
-  listed: [Phone],
+  phones: [Phone],
   customer: Str,
 ) -> Bool {
-  not lacks_office(table, listed, customer)
+  not lacks_office(table, phones, customer)
     or any fault in found { says_no_office(fault, customer) }
 }
 
@@ -89,8 +89,8 @@ pub spec fn flags_vague_addresses(found: [Fault], table: RangeTable, customer: S
   }
 }
 
-pub spec fn flags_lost_phones(found: [Fault], table: RangeTable, listed: [Phone]) -> Bool {
-  every phone in listed {
+pub spec fn flags_lost_phones(found: [Fault], table: RangeTable, phones: [Phone]) -> Bool {
+  every phone in phones {
     every answer: Answer {
       if table.gives(phone.customer, phone.address, answer) and leaves_caller_lost(answer) {
         found.has(:lost_phone(phone, answer))
@@ -101,15 +101,15 @@ pub spec fn flags_lost_phones(found: [Fault], table: RangeTable, listed: [Phone]
 
 // ## What --in-use may pass over
 
-pub spec fn has_office_phone(table: RangeTable, listed: [Phone], customer: Str) -> Bool {
-  any phone in listed {
+pub spec fn has_office_phone(table: RangeTable, phones: [Phone], customer: Str) -> Bool {
+  any phone in phones {
     phone.customer == customer and table.is_office_address(customer, phone.address)
   }
 }
 
 // Whether it's a vague span, whose customer has a phone at an office address, but none in it.
-pub spec fn is_unused_range(fault: Fault, table: RangeTable, listed: [Phone]) -> Bool {
+pub spec fn is_unused_range(fault: Fault, table: RangeTable, phones: [Phone]) -> Bool {
   fault is :too_vague(customer, span, _)
-    and has_office_phone(table, listed, customer)
-    and every phone in listed { phone.customer != customer or not span.holds(phone.address) }
+    and has_office_phone(table, phones, customer)
+    and every phone in phones { phone.customer != customer or not span.holds(phone.address) }
 }

@@ -1,6 +1,6 @@
 // The kinds of fault, and how each is worded. inspection.stet finds them.
 import ./entries { Answer, Clash, Entry }
-import ./phones { Phone }
+import ./phone_list { Phone }
 import ./places
 import ./range_table { Listing }
 import ./ranges { Range }

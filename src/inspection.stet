@@ -8,7 +8,7 @@ import ./fault_spec {
   flags_missing_office, flags_vague_addresses, has_flag, is_true_of, is_unused_range, lacks_office,
 }
 import ./faults { Fault }
-import ./phones { Phone }
+import ./phone_list { Phone }
 import ./range_table { RangeTable }
 import ./ranges { Range }
 import ./spans { Run }
@@ -36,46 +36,46 @@ pub fn faults_to_report(table: RangeTable, inventory: List<Phone>?, in_use: Bool
   }
 
   claim every customer: Text { flags_clashes(result.faults, table, customer) }
-  claim if inventory is some(listed) { flags_lost_phones(result.faults, table, listed) }
+  claim if inventory is some(phones) { flags_lost_phones(result.faults, table, phones) }
 
-  listed: [Phone] = inventory else []
-  answers = phones.locate_all(table, listed)
-  full = table_and_phone_faults(table, listed, answers)
+  phones: [Phone] = inventory else []
+  answers = phone_list.locate_all(table, phones)
+  full = table_and_phone_faults(table, phones, answers)
   if not in_use { return Findings { faults: full, unused_count: 0 } }
 
-  kept = usage.without_unused(full, table, listed, answers)
+  kept = usage.without_unused(full, table, phones, answers)
   Findings { unused_count: full.size - kept.size, faults: kept }
 }
 
 // Returns the table's faults, and then those of any listed phones, with none passed over.
 pub fn table_and_phone_faults(
   table: RangeTable,
-  listed: [Phone],
+  phones: [Phone],
   answers: [Answer],
 ) -> List<Fault> {
-  proved require phones.are_answers(table, listed, answers)
+  proved require phone_list.are_answers(table, phones, answers)
 
-  var found = table_faults(table, listed)
-  found.append(phone_faults(table, listed, answers))
+  var found = table_faults(table, phones)
+  found.append(phone_faults(table, phones, answers))
   found
 }
 
 // Returns the faults by customer. A missing office comes first, then the clashes and then the vague
 // addresses, both in order of address.
-fn table_faults(table: RangeTable, listed: [Phone]) -> List<Fault> {
+fn table_faults(table: RangeTable, phones: [Phone]) -> List<Fault> {
   claim table.lists_an_address() or result == [:empty]
-  claim every customer: Text { flags_missing_office(result, table, listed, customer) }
+  claim every customer: Text { flags_missing_office(result, table, phones, customer) }
   claim every customer: Text { flags_clashes(result, table, customer) }
   claim every customer: Text { flags_vague_addresses(result, table, customer) }
-  claim every fault in result { is_true_of(fault, table, listed) }
+  claim every fault in result { is_true_of(fault, table, phones) }
 
   if table.is_empty() { return [:empty] }
 
   customers = table.customers.keys().sorted()
-  without_office = customers_without_office(table, listed)
+  without_office = customers_without_office(table, phones)
   var found = List<Fault>()
   for at, customer in customers {
-    invariant every done in customers[..at] { flags_missing_office(found, table, listed, done) }
+    invariant every done in customers[..at] { flags_missing_office(found, table, phones, done) }
     invariant every done in customers[..at] { flags_clashes(found, table, done) }
     invariant every done in customers[..at] { flags_vague_addresses(found, table, done) }
 
@@ -94,17 +94,17 @@ fn table_faults(table: RangeTable, listed: [Phone]) -> List<Fault> {
 }
 
 // Returns a fault for each phone whose answer a dispatcher couldn't act on.
-fn phone_faults(table: RangeTable, listed: [Phone], answers: [Answer]) -> List<Fault> {
-  proved require phones.are_answers(table, listed, answers)
-  claim flags_lost_phones(result, table, listed)
+fn phone_faults(table: RangeTable, phones: [Phone], answers: [Answer]) -> List<Fault> {
+  proved require phone_list.are_answers(table, phones, answers)
+  claim flags_lost_phones(result, table, phones)
   claim every fault in result {
-    fault is :lost_phone(_, _) and is_true_of(fault, table, listed)
+    fault is :lost_phone(_, _) and is_true_of(fault, table, phones)
   }
 
   proof range_table.answers_are_unique(table)
   var found = List<Fault>()
   for index, answer in answers {
-    if not answer.is_usable() { found.push(:lost_phone(listed[index], answer)) }
+    if not answer.is_usable() { found.push(:lost_phone(phones[index], answer)) }
   }
 
   found
@@ -112,9 +112,9 @@ fn phone_faults(table: RangeTable, listed: [Phone], answers: [Answer]) -> List<F
 
 // Returns the customers that have a `no office` fault. Remote rows with no office beside them may
 // be another customer's, under a misspelled name.
-pub fn customers_without_office(table: RangeTable, listed: [Phone]) -> Set<Text> {
+pub fn customers_without_office(table: RangeTable, phones: [Phone]) -> Set<Text> {
   claim every customer: Text {
-    result.has(customer) == lacks_office(table, listed, customer)
+    result.has(customer) == lacks_office(table, phones, customer)
   }
 
   var found = Set<Text>()
@@ -123,7 +123,7 @@ pub fn customers_without_office(table: RangeTable, listed: [Phone]) -> Set<Text>
   }
 
   // Some customers really have no office, and a listed phone vouches for the name.
-  for phone in listed { found.swap_remove(phone.customer) }
+  for phone in phones { found.swap_remove(phone.customer) }
 
   found
 }
@@ -132,10 +132,10 @@ fn clashes(table: RangeTable, customer: Str) -> List<Fault> {
   claim flags_clashes(result, table, customer)
   claim are_table_faults(result, table)
 
-  listed = table.listing(customer).directory.ranges()
+  networks = table.listing(customer).directory.ranges()
   var found = List<Fault>()
-  for at, range in listed {
-    invariant every done in listed[..at] {
+  for at, range in networks {
+    invariant every done in networks[..at] {
       every clash: Clash {
         if has_clash_at(table.entries_of(customer), done, clash) {
           has_flag(found, customer, done, clash)
@@ -191,13 +191,13 @@ fn vague_runs(table: RangeTable, customer: Str) -> List<Run<Answer>> {
     }
   }
 
-  listed = table.listing(customer).directory.ranges()
-  runs = spans.survey(listed, address => {
+  networks = table.listing(customer).directory.ranges()
+  runs = spans.survey(networks, address => {
     answer = table.locate(customer, address)
     if answer.is_too_vague() { some(answer) } else { none }
   })
 
   proof range_table.answers_are_unique(table)
-  proof range_table.ranges_decide_answers(table, customer, listed)
+  proof range_table.ranges_decide_answers(table, customer, networks)
   spans.trim_mapped(runs)
 }

@@ -1,7 +1,7 @@
 import ./samples { address, table_text }
 
-fn faults_in(rows: [Str], listed: [Phone] = []) -> List<Fault> {
-  table_faults(RangeTable.read(table_text(rows)), listed)
+fn faults_in(rows: [Str], phones: [Phone] = []) -> List<Fault> {
+  table_faults(RangeTable.read(table_text(rows)), phones)
 }
 
 fn report(rows: [Str]) -> List<Text> { faults_in(rows).flat_map(fault => fault.lines()) }

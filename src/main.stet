@@ -7,7 +7,7 @@ import ./answer_spec
 import ./audit { Outcome }
 import ./entries { Answer }
 import ./exports { Untrusted }
-import ./phones { Phone }
+import ./phone_list { Phone }
 import ./range_table { RangeTable }
 import ./ranges
 import ./report_spec
@@ -61,15 +61,15 @@ fn load_table(file: cli.File) -> RangeTable {
 }
 
 fn load_phones(file: cli.File) -> List<Phone> {
-  claim fails == (io.read_text failed _ or phones.read failed _)
+  claim fails == (io.read_text failed _ or phone_list.read failed _)
   claim if succeeds {
     any io.read_text(path, _) returned text {
       identical(path, file.path())
-        and any phones.read(given) returned listed { given == text and listed == result }
+        and any phone_list.read(given) returned phones { given == text and phones == result }
     }
   }
 
-  load(file, text => phones.read(text))
+  load(file, text => phone_list.read(text))
 }
 
 fn check(file: cli.File, options: CheckOptions) -> Outcome {
@@ -248,8 +248,8 @@ fn perform(command: Command) -> u8 {
   // With or without --in-use, it passes only if a dispatcher could act on every listed phone.
   claim if command is :check(file, options) and options.phones is some(wanted) and result == 0 {
     any load_table(named) returned table {
-      identical(named, file) and any load_phones(source) returned listed {
-        identical(source, wanted) and report_spec.finds_every_phone(table, listed)
+      identical(named, file) and any load_phones(source) returned phones {
+        identical(source, wanted) and report_spec.finds_every_phone(table, phones)
       }
     }
   }

@@ -385,12 +385,12 @@ pub proof fn only_offices_get_places(table: RangeTable) {
 }
 
 // What a survey relies on: an answer depends only on which of these ranges hold the address.
-pub proof fn ranges_decide_answers(table: RangeTable, customer: Str, listed: [Range]) {
-  require every entry in table.entries_of(customer) { listed.has(entry.range) }
+pub proof fn ranges_decide_answers(table: RangeTable, customer: Str, networks: [Range]) {
+  require every entry in table.entries_of(customer) { networks.has(entry.range) }
   claim every a: Addr {
     every b: Addr {
       every answer: Answer {
-        if spans.are_alike(listed, a, b) and table.gives(customer, a, answer) {
+        if spans.are_alike(networks, a, b) and table.gives(customer, a, answer) {
           table.gives(customer, b, answer)
         }
       }
@@ -402,7 +402,7 @@ pub proof fn ranges_decide_answers(table: RangeTable, customer: Str, listed: [Ra
   claim every address: Addr {
     every answer: Answer {
       if table.gives(customer, address, answer) and answer != :unlisted {
-        spans.is_in_any(listed, address)
+        spans.is_in_any(networks, address)
       }
     }
   }

@@ -8,7 +8,7 @@ import ./fault_spec {
   calls_vague, flags_clash, is_true_of, is_unused_range, lacks_office, says_no_office,
 }
 import ./faults { Fault }
-import ./phones { Phone }
+import ./phone_list { Phone }
 import ./range_table { RangeTable }
 import ./ranges { Range }
 import ./audit { Outcome }
@@ -20,10 +20,10 @@ pub spec fn reports(outcome: Outcome, fault: Fault) -> Bool {
 pub spec fn flags_every_missing_office(
   outcome: Outcome,
   table: RangeTable,
-  listed: [Phone],
+  phones: [Phone],
 ) -> Bool {
   every customer: Text {
-    if lacks_office(table, listed, customer) {
+    if lacks_office(table, phones, customer) {
       any fault: Fault { says_no_office(fault, customer) and reports(outcome, fault) }
     }
   }
@@ -46,7 +46,7 @@ pub spec fn flags_every_clash(outcome: Outcome, table: RangeTable) -> Bool {
 pub spec fn flags_every_vague_address(
   outcome: Outcome,
   table: RangeTable,
-  listed: [Phone],
+  phones: [Phone],
   in_use: Bool,
 ) -> Bool {
   every customer: Text {
@@ -55,7 +55,7 @@ pub spec fn flags_every_vague_address(
         if table.is_vague_at(customer, address, answer) {
           any fault: Fault {
             calls_vague(fault, customer, address, answer)
-              and (reports(outcome, fault) or (in_use and is_unused_range(fault, table, listed)))
+              and (reports(outcome, fault) or (in_use and is_unused_range(fault, table, phones)))
           }
         }
       }
@@ -63,8 +63,8 @@ pub spec fn flags_every_vague_address(
   }
 }
 
-pub spec fn flags_every_lost_phone(outcome: Outcome, table: RangeTable, listed: [Phone]) -> Bool {
-  every phone in listed {
+pub spec fn flags_every_lost_phone(outcome: Outcome, table: RangeTable, phones: [Phone]) -> Bool {
+  every phone in phones {
     every answer: Answer {
       if table.gives(phone.customer, phone.address, answer) and leaves_caller_lost(answer) {
         reports(outcome, :lost_phone(phone, answer))
@@ -74,24 +74,24 @@ pub spec fn flags_every_lost_phone(outcome: Outcome, table: RangeTable, listed: 
 }
 
 // A remote row protects nobody unless an office row or a phone is under the same customer.
-pub spec fn has_no_stray_remote_row(table: RangeTable, listed: [Phone]) -> Bool {
+pub spec fn has_no_stray_remote_row(table: RangeTable, phones: [Phone]) -> Bool {
   every customer: Text {
     if any row in table.entries_of(customer) { row.kind == :remote } {
       any row in table.entries_of(customer) { row.kind == :office }
-        or any phone in listed { phone.customer == customer }
+        or any phone in phones { phone.customer == customer }
     }
   }
 }
 
-pub spec fn has_real_fault(table: RangeTable, listed: [Phone], in_use: Bool) -> Bool {
+pub spec fn has_real_fault(table: RangeTable, phones: [Phone], in_use: Bool) -> Bool {
   any fault: Fault {
-    is_true_of(fault, table, listed) and not (in_use and is_unused_range(fault, table, listed))
+    is_true_of(fault, table, phones) and not (in_use and is_unused_range(fault, table, phones))
   }
 }
 
 // Whoever calls from one of these phones can be found.
-pub spec fn finds_every_phone(table: RangeTable, listed: [Phone]) -> Bool {
-  every phone in listed {
+pub spec fn finds_every_phone(table: RangeTable, phones: [Phone]) -> Bool {
+  every phone in phones {
     every answer: Answer {
       if table.gives(phone.customer, phone.address, answer) { not leaves_caller_lost(answer) }
     }
@@ -99,12 +99,12 @@ pub spec fn finds_every_phone(table: RangeTable, listed: [Phone]) -> Bool {
 }
 
 // A customer that has a vague address also has a phone whose caller would be found in a building.
-pub spec fn has_no_wholly_vague_customer(table: RangeTable, listed: [Phone]) -> Bool {
+pub spec fn has_no_wholly_vague_customer(table: RangeTable, phones: [Phone]) -> Bool {
   every customer: Text {
     every address: Addr {
       every answer: Answer {
         if table.is_vague_at(customer, address, answer) {
-          any phone in listed {
+          any phone in phones {
             phone.customer == customer and is_in_a_building(table, phone)
           }
         }
@@ -139,9 +139,9 @@ pub spec fn shows_every_changed_phone(
   lines: [Text],
   previous: RangeTable,
   table: RangeTable,
-  listed: [Phone],
+  phones: [Phone],
 ) -> Bool {
-  every phone in listed {
+  every phone in phones {
     every move: Move {
       if move.happens(previous, table, phone.customer, phone.address) {
         lines.has(PhoneChange { phone, move }.headline())

@@ -30,23 +30,23 @@ pub spec fn are_in_order<T: Equal + Owned>(runs: [Run<T>]) -> Bool {
   }
 }
 
-pub spec fn is_in_any(listed: [Range], address: Addr) -> Bool {
-  any range in listed { range.contains_exact(address) }
+pub spec fn is_in_any(networks: [Range], address: Addr) -> Bool {
+  any range in networks { range.contains_exact(address) }
 }
 
-pub spec fn are_alike(listed: [Range], a: Addr, b: Addr) -> Bool {
-  every range in listed { range.contains_exact(a) == range.contains_exact(b) }
+pub spec fn are_alike(networks: [Range], a: Addr, b: Addr) -> Bool {
+  every range in networks { range.contains_exact(a) == range.contains_exact(b) }
 }
 
 // Returns, in order, the longest spans within the ranges over which `value_at` gives one value. It
 // leaves out those where that's none. `value_at` must depend only on which ranges hold the address,
 // and be none if none of them does, since it's asked only where a range begins or has just ended.
-pub fn survey<T: Equal + Owned>(listed: [Range], value_at: fn(Addr) -> T?) -> List<Run<T>> {
+pub fn survey<T: Equal + Owned>(networks: [Range], value_at: fn(Addr) -> T?) -> List<Run<T>> {
   // Each address in a range has the value that was found at one that's in the same ranges.
   claim every address: Addr {
-    if is_in_any(listed, address) {
+    if is_in_any(networks, address) {
       any probe: Addr {
-        are_alike(listed, probe, address)
+        are_alike(networks, probe, address)
           and ask(value_at, probe) returns _
           and is_recorded(result, address, value_at(probe))
       }
@@ -58,7 +58,7 @@ pub fn survey<T: Equal + Owned>(listed: [Range], value_at: fn(Addr) -> T?) -> Li
     every value: T {
       if has_run(result, address, value) {
         any probe: Addr {
-          are_alike(listed, probe, address) and value_at(probe) == value
+          are_alike(networks, probe, address) and value_at(probe) == value
         }
       }
     }
@@ -67,7 +67,7 @@ pub fn survey<T: Equal + Owned>(listed: [Range], value_at: fn(Addr) -> T?) -> Li
   claim every run in result { run.span.holds(run.span.first) }
   claim are_in_order(result)
 
-  pieces = cut_at_edges(listed)
+  pieces = cut_at_edges(networks)
   var runs = List<Run<T>>()
   for at, span in pieces {
     invariant every piece in pieces[..at] { ask(value_at, piece.first) returns _ }
@@ -122,10 +122,11 @@ fn add_run<T: Equal + Owned>(edit runs: List<Run<T>>, span: Span, take value: T)
 }
 
 // Returns the addresses at which a range begins or has just ended, in order.
-fn edges_of(listed: [Range]) -> List<Addr> {
-  claim are_edges(result, listed)
+fn edges_of(networks: [Range]) -> List<Addr> {
+  claim are_edges(result, networks)
 
-  var starts = listed.map(range => range.first) + listed.filter_map(range => range.last().next())
+  var starts =
+    networks.map(range => range.first) + networks.filter_map(range => range.last().next())
   prove every a: Addr {
     every b: Addr {
       a.is_before(b) == (position(a) < position(b)) and (a == b) == (position(a) == position(b))
@@ -133,10 +134,10 @@ fn edges_of(listed: [Range]) -> List<Addr> {
   }
 
   starts.sort_with((a, b) => a.is_before(b))
-  prove has_edges(starts, listed)
+  prove has_edges(starts, networks)
 
   starts.dedup()
-  prove has_edges(starts, listed)
+  prove has_edges(starts, networks)
   prove every i in 1..starts.size { position(starts[i - 1]) < position(starts[i]) }
   starts
 }
@@ -170,17 +171,17 @@ fn piece_at(starts: [Addr], index: Int) -> Span {
   Span { first, last }
 }
 
-fn cut_at_edges(listed: [Range]) -> List<Span> {
+fn cut_at_edges(networks: [Range]) -> List<Span> {
   // Each address of a range is in a piece, and no range begins or ends inside a piece.
   claim every address: Addr {
-    if is_in_any(listed, address) {
+    if is_in_any(networks, address) {
       any piece in result { piece.holds(address) }
     }
   }
 
   claim every piece in result {
     piece.holds(piece.first) and every address: Addr {
-      if piece.holds(address) { are_alike(listed, piece.first, address) }
+      if piece.holds(address) { are_alike(networks, piece.first, address) }
     }
   }
 
@@ -188,7 +189,7 @@ fn cut_at_edges(listed: [Range]) -> List<Span> {
     every i in 0..j { result[i].precedes(result[j]) }
   }
 
-  starts = edges_of(listed)
+  starts = edges_of(networks)
   var pieces = List<Span>()
   for index in 0..starts.size {
     invariant pieces.size == index
@@ -197,19 +198,19 @@ fn cut_at_edges(listed: [Range]) -> List<Span> {
   }
 
   prove every address: Addr {
-    if is_in_any(listed, address) {
+    if is_in_any(networks, address) {
       any at in 0..starts.size { is_in_piece(starts, at, address) }
     }
   } by {
-    pieces_leave_no_gap(starts, listed, address)
+    pieces_leave_no_gap(starts, networks, address)
   }
 
   prove every at in 0..starts.size {
     every address: Addr {
-      if is_in_piece(starts, at, address) { are_alike(listed, starts[at], address) }
+      if is_in_piece(starts, at, address) { are_alike(networks, starts[at], address) }
     }
   } by {
-    pieces_are_uniform(starts, listed, at, address)
+    pieces_are_uniform(starts, networks, at, address)
   }
 
   pieces

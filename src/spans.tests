@@ -1,10 +1,10 @@
 import ./samples { address, range }
 
 // Shows the runs of addresses that are in the same number of the ranges.
-fn depths(networks: [Str]) -> List<Text> {
-  listed = networks.map(network => range(network))
-  runs = survey(listed, at => {
-    depth = listed.count(net => net.contains_exact(at))
+fn depths(written: [Str]) -> List<Text> {
+  networks = written.map(text => range(text))
+  runs = survey(networks, at => {
+    depth = networks.count(net => net.contains_exact(at))
     if depth == 0 { none } else { some(depth) }
   })
 

@@ -1,15 +1,15 @@
 // Why cutting at the edges of ranges leaves no gap, and no piece that is partly in a range.
 part of spans
 
-spec fn has_edges(starts: [Addr], listed: [Range]) -> Bool {
-  every range in listed {
+spec fn has_edges(starts: [Addr], networks: [Range]) -> Bool {
+  every range in networks {
     starts.has(range.first)
       and (if range.last().next() is some(after) { starts.has(after) } else { true })
   }
 }
 
-spec fn are_edges(starts: [Addr], listed: [Range]) -> Bool {
-  has_edges(starts, listed) and every i in 0..starts.size {
+spec fn are_edges(starts: [Addr], networks: [Range]) -> Bool {
+  has_edges(starts, networks) and every i in 0..starts.size {
     every j in i + 1..starts.size { position(starts[i]) < position(starts[j]) }
   }
 }
@@ -22,11 +22,11 @@ spec fn is_in_piece(starts: [Addr], index: Int, address: Addr) -> Bool {
     and (index + 1 == starts.size or position(address) < position(starts[index + 1]))
 }
 
-proof fn pieces_are_uniform(starts: [Addr], listed: [Range], index: Int, address: Addr) {
-  require are_edges(starts, listed), is_in_piece(starts, index, address)
-  claim are_alike(listed, starts[index], address)
+proof fn pieces_are_uniform(starts: [Addr], networks: [Range], index: Int, address: Addr) {
+  require are_edges(starts, networks), is_in_piece(starts, index, address)
+  claim are_alike(networks, starts[index], address)
 
-  prove every range in listed {
+  prove every range in networks {
     range.contains_exact(starts[index]) == range.contains_exact(address)
   } by {
     // A range is an interval whose edges are starts, and no start lies between these two.
@@ -49,11 +49,11 @@ proof fn later_piece_holds(starts: [Addr], index: Int, address: Addr) {
   if not is_in_piece(starts, index, address) { later_piece_holds(starts, index + 1, address) }
 }
 
-proof fn pieces_leave_no_gap(starts: [Addr], listed: [Range], address: Addr) {
-  require are_edges(starts, listed), is_in_any(listed, address)
+proof fn pieces_leave_no_gap(starts: [Addr], networks: [Range], address: Addr) {
+  require are_edges(starts, networks), is_in_any(networks, address)
   claim any at in 0..starts.size { is_in_piece(starts, at, address) }
 
-  if listed.first_where(range => range.contains_exact(address)) is some(range) {
+  if networks.first_where(range => range.contains_exact(address)) is some(range) {
     if starts.find(range.first) is some(index) { later_piece_holds(starts, index, address) }
   }
 }

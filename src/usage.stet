@@ -5,7 +5,7 @@ import ./address_spec { position }
 import ./entries { Answer }
 import ./fault_spec { has_office_phone, is_true_of, is_unused_range }
 import ./faults { Fault }
-import ./phones { Phone }
+import ./phone_list { Phone }
 import ./range_table { RangeTable }
 import ./spans { Span }
 
@@ -13,14 +13,14 @@ import ./spans { Span }
 pub fn without_unused(
   found: [Fault],
   table: RangeTable,
-  listed: [Phone],
+  phones: [Phone],
   answers: [Answer],
 ) -> List<Fault> {
-  proved require phones.are_answers(table, listed, answers)
-  proved require every fault in found { is_true_of(fault, table, listed) }
-  claim result == found.filter(fault => not is_unused_range(fault, table, listed))
+  proved require phone_list.are_answers(table, phones, answers)
+  proved require every fault in found { is_true_of(fault, table, phones) }
+  claim result == found.filter(fault => not is_unused_range(fault, table, phones))
 
-  used = Usage.of(phones_at_offices(table, listed, answers))
+  used = Usage.of(phones_at_offices(table, phones, answers))
   proof range_table.only_offices_get_places(table)
   prove every fault in found {
     every address: Addr {
@@ -31,13 +31,13 @@ pub fn without_unused(
   }
 
   prove every customer: Text {
-    has_office_phone(table, listed, customer)
+    has_office_phone(table, phones, customer)
       == any address: Addr { used.has_phone_at(customer, address) }
   }
 
   prove every fault in found {
     if fault is :too_vague(customer, span, _) {
-      used.is_unused(customer, span) == is_unused_range(fault, table, listed)
+      used.is_unused(customer, span) == is_unused_range(fault, table, phones)
     }
   }
 
@@ -47,17 +47,17 @@ pub fn without_unused(
 }
 
 // A remote or unlisted phone says nothing about its customer's offices, and is in no vague span.
-fn phones_at_offices(table: RangeTable, listed: [Phone], answers: [Answer]) -> List<Phone> {
-  proved require phones.are_answers(table, listed, answers)
+fn phones_at_offices(table: RangeTable, phones: [Phone], answers: [Answer]) -> List<Phone> {
+  proved require phone_list.are_answers(table, phones, answers)
   claim every phone: Phone {
     result.has(phone)
-      == (listed.has(phone) and table.is_office_address(phone.customer, phone.address))
+      == (phones.has(phone) and table.is_office_address(phone.customer, phone.address))
   }
 
   proof range_table.only_offices_get_places(table)
   var found = List<Phone>()
   for index, answer in answers {
-    if answer is :located(_) | :disputed(_) { found.push(listed[index]) }
+    if answer is :located(_) | :disputed(_) { found.push(phones[index]) }
   }
 
   found

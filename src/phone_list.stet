@@ -62,13 +62,13 @@ pub fn read(text: Str) -> List<Phone> {
   each_once_in_order(phones)
 }
 
-fn each_once_in_order(listed: [Phone]) -> List<Phone> {
-  claim every phone: Phone { result.has(phone) == listed.has(phone) }
+fn each_once_in_order(phones: [Phone]) -> List<Phone> {
+  claim every phone: Phone { result.has(phone) == phones.has(phone) }
   claim every i in 0..result.size {
     every j in 0..i { result[i] != result[j] }
   }
 
-  var distinct = Set.of(listed).keys()
+  var distinct = Set.of(phones).keys()
   distinct.sort_with(is_before)
   distinct
 }
@@ -93,18 +93,18 @@ fn is_before(a: Phone, b: Phone) -> Bool {
   a.name < b.name
 }
 
-pub spec fn are_answers(table: RangeTable, listed: [Phone], answers: [Answer]) -> Bool {
-  answers.size == listed.size
-    and every at, phone in listed { table.gives(phone.customer, phone.address, answers[at]) }
+pub spec fn are_answers(table: RangeTable, phones: [Phone], answers: [Answer]) -> Bool {
+  answers.size == phones.size
+    and every at, phone in phones { table.gives(phone.customer, phone.address, answers[at]) }
 }
 
 // Returns each phone's answer, in order. A range that has a row for each of its desks is slow to
 // resolve, and has as many phones, so the phones in one range share the work.
-pub fn locate_all(table: RangeTable, listed: [Phone]) -> List<Answer> {
-  claim are_answers(table, listed, result)
+pub fn locate_all(table: RangeTable, phones: [Phone]) -> List<Answer> {
+  claim are_answers(table, phones, result)
 
   var answers = List<Answer>(), known = Map<(Text, Range?), Answer>()
-  for at, phone in listed {
+  for at, phone in phones {
     invariant answers.size == at
     invariant every key, answer in known { can_be_shared(table, key.0, key.1, answer) }
 
