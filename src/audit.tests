@@ -4,6 +4,7 @@ import random
 import ./model {
   CloseRow, Customer, Family, Host, NearbyRow, Row, WideRow, close_rows, nearby_rows, wide_rows,
 }
+import ./phone_list { Phone }
 import ./samples { address, table_of }
 
 // A line of the report that's about a span of addresses.
@@ -32,7 +33,7 @@ fn with_edges(hosts: [Text], spans: [SpanLine]) -> List<Text> {
 
 fn compare_answers(rows: [Row], hosts: [Text]) {
   table = table_of(rows)
-  lines = report(table, none, none).lines
+  lines = report(Request { table }).lines
   for customer in Customer.all {
     spans = span_lines(lines, "too vague: {customer} ")
     for host in with_edges(hosts, spans) {
@@ -86,7 +87,7 @@ fn compare_phones(earlier: [Row], rows: [Row], owned: [(Customer, Text)]) {
   table = table_of(rows)
   expect phone_list.locate_all(table, phones).map(answer => "{answer}") == answers
 
-  outcome = report(table, table_of(earlier), phones)
+  outcome = report(Request { table, previous: table_of(earlier), phones, has_phone_list: true })
   expect outcome.lines.filter(line => line.starts_with("phone: ")) == lost
 
   expect (outcome.lines[0] == "empty: the table has no rows") == rows.is_empty()
@@ -135,8 +136,14 @@ test "phones match the model on wide tables" (earlier: List<WideRow>, rows: List
 
 // With --in-use, the report loses the lines that the model calls unused, and no others.
 fn compare_in_use(earlier: [Row], rows: [Row], owned: [(Customer, Text)]) {
-  (table, previous, phones) = (table_of(rows), table_of(earlier), phones_of(owned))
-  var full = report(table, previous, phones).lines
+  request = Request {
+    table: table_of(rows),
+    previous: table_of(earlier),
+    phones: phones_of(owned),
+    has_phone_list: true,
+  }
+
+  var full = report(request).lines
   full_summary = full.pop() else panic("a report ends with its summary")
 
   var unused = List<Text>()
@@ -154,7 +161,7 @@ fn compare_in_use(earlier: [Row], rows: [Row], owned: [(Customer, Text)]) {
     + full_summary[full_summary.find_or_end(',')..]
     + ", {unused.size.with_noun("unused range", "unused ranges")}"
 
-  expect report(table, previous, phones, in_use: true)
+  expect report(Request { ..request, in_use: true })
     == Outcome { lines: kept + [summary], has_faults: fault_count > 0 }
 }
 
@@ -191,7 +198,7 @@ test "a lone phone is judged as the model does at each edge of a range" (
 }
 
 fn compare_changes(earlier: [Row], rows: [Row], hosts: [Text]) {
-  lines = report(table_of(rows), table_of(earlier), none).lines
+  lines = report(Request { table: table_of(rows), previous: table_of(earlier) }).lines
   for customer in Customer.all {
     spans = span_lines(lines, "changed: {customer} ")
     for host in with_edges(hosts, spans) {
@@ -251,7 +258,7 @@ fn rows_under(lines: [Text], label: Str) -> List<Int> {
 fn compare_flagged_rows(rows: [Row]) {
   // A row that's repeated is shown once, by its first line.
   distinct = rows.group_by(row => row.csv()).values().map(group => group[0])
-  outcome = report(table_of(distinct), none, none)
+  outcome = report(Request { table: table_of(distinct) })
   clashing = rows_under(outcome.lines, "conflict: ") + rows_under(outcome.lines, "remote desk: ")
   for index, row in distinct {
     expect clashing.has(index + 2) == model.is_at_fault(distinct, row)
@@ -284,9 +291,10 @@ fn compare_orders(rows: [Row], seed: u64) {
   rng.shuffle(edit shuffled)
 
   original = table_of(rows)
-  reordered = report(table_of(shuffled), original, none)
+  reordered = report(Request { table: table_of(shuffled), previous: original })
+  unchanged = report(Request { table: original, previous: original })
   expect reordered.lines.filter(line => not line.starts_with("  "))
-    == report(original, original, none).lines.filter(line => not line.starts_with("  "))
+    == unchanged.lines.filter(line => not line.starts_with("  "))
 }
 
 test "reordering the rows changes only the rows listed under a fault" (

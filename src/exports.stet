@@ -13,6 +13,7 @@ import ./phone_list { Phone }
 import ./places { Level, Place }
 import ./range_table { RangeTable }
 import ./ranges { Range }
+import ./requests { Request }
 import ./spans { Run }
 
 const header = "customer,network,status,campus,building,floor,room"
@@ -46,42 +47,44 @@ fn reason_to_stop(table: RangeTable, phones: [Phone]) -> Untrusted? {
   if customers.is_empty() { none } else { :no_office(customers) }
 }
 
-pub fn report(
-  table: RangeTable,
-  previous: RangeTable?,
-  inventory: List<Phone>?,
-  in_use: Bool,
-) -> Outcome {
-  claim fails == is_untrusted(table, inventory else [])
+pub fn report(request: Request) -> Outcome {
+  claim fails == is_untrusted(request.table, request.phones)
   claim if succeeds { not result.has_faults }
 
   // Whatever would stop a table's export brings a warning when that table is the previous one.
   claim if succeeds {
     (result.warning is not none)
-      == (previous is some(earlier) and is_untrusted(earlier, inventory else []))
+      == (request.previous is some(earlier) and is_untrusted(earlier, request.phones))
   }
 
   // The phones and `in_use` have no say in the lines.
-  claim if succeeds and previous is none {
-    any full_lines(given) returned lines { identical(given, table) and lines == result.lines }
-  }
-
-  claim if succeeds and previous is some(earlier) {
-    any changed_lines(from, to) returned lines {
-      identical(from, earlier) and identical(to, table) and lines == result.lines
+  claim if succeeds and request.previous is none {
+    any full_lines(given) returned lines {
+      identical(given, request.table) and lines == result.lines
     }
   }
 
-  phones: [Phone] = inventory else []
-  if reason_to_stop(table, phones) is some(reason) { fail reason }
+  claim if succeeds and request.previous is some(earlier) {
+    any changed_lines(from, to) returned lines {
+      identical(from, earlier) and identical(to, request.table) and lines == result.lines
+    }
+  }
+
+  if reason_to_stop(request.table, request.phones) is some(reason) { fail reason }
 
   // Nothing records what was loaded, but a table whose export would be stopped probably wasn't.
-  was_stopped = previous is some(earlier) and reason_to_stop(earlier, phones) is not none
+  was_stopped =
+    request.previous is some(earlier) and reason_to_stop(earlier, request.phones) is not none
   warning: Text? = if was_stopped { never_exported } else { none }
 
-  found = inspection.faults_to_report(table, inventory, in_use).faults
+  found = inspection.faults_to_report(request.table, request.phones, request.in_use).faults
   notice = if found.is_empty() { none } else { some(faults.summarize(found)) }
-  lines = if previous is some(earlier) { changed_lines(earlier, table) } else { full_lines(table) }
+  lines = if request.previous is some(earlier) {
+    changed_lines(earlier, request.table)
+  } else {
+    full_lines(request.table)
+  }
+
   Outcome { lines, has_faults: false, warning, notice }
 }
 

@@ -126,12 +126,13 @@ test "an export is stopped by the model's faults, or counts all that check finds
   if drawn.is_empty() { reasons.push("empty: the table has no rows") }
 
   table = table_of(drawn)
-  outcome = report(table, previous, phones, in_use) catch e {
+  request = Request { table, previous, phones, has_phone_list: true, in_use }
+  outcome = report(request) catch e {
     expect e.headlines() == reasons
     return
   }
 
-  checked = audit.report(table, none, phones, in_use)
+  checked = audit.report(Request { ..request, previous: none })
   expect reasons.is_empty()
   expect outcome.lines == changed_lines(previous, table)
 

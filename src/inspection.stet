@@ -18,27 +18,27 @@ import ./usage
 pub data Findings { faults: List<Fault>, unused_count: Int }
 
 // Returns the table's and the phones' faults, less any that `in_use` passes over.
-pub fn faults_to_report(table: RangeTable, inventory: List<Phone>?, in_use: Bool) -> Findings {
+pub fn faults_to_report(table: RangeTable, phones: [Phone], in_use: Bool) -> Findings {
   // Each fault is kept whole, unless it's an unused range, and those are counted.
   claim any table_and_phone_faults(_, _, _) returned full {
     result.unused_count == full.size - result.faults.size
       and result.faults
         == if in_use {
-          full.filter(fault => not is_unused_range(fault, table, inventory else []))
+          full.filter(fault => not is_unused_range(fault, table, phones))
         } else {
           full
         }
   }
 
   // A missing office, a clash or a lost phone is never passed over.
-  claim every customer: Text {
-    flags_missing_office(result.faults, table, inventory else [], customer)
-  }
+  claim every customer: Text { flags_missing_office(result.faults, table, phones, customer) }
 
   claim every customer: Text { flags_clashes(result.faults, table, customer) }
-  claim if inventory is some(phones) { flags_lost_phones(result.faults, table, phones) }
+  claim flags_lost_phones(result.faults, table, phones)
+  claim every fault in result.faults {
+    is_true_of(fault, table, phones) and not (in_use and is_unused_range(fault, table, phones))
+  }
 
-  phones: [Phone] = inventory else []
   answers = phone_list.locate_all(table, phones)
   full = table_and_phone_faults(table, phones, answers)
   if not in_use { return Findings { faults: full, unused_count: 0 } }
@@ -54,6 +54,7 @@ pub fn table_and_phone_faults(
   answers: [Answer],
 ) -> List<Fault> {
   proved require phone_list.are_answers(table, phones, answers)
+  claim every customer: Text { flags_vague_addresses(result, table, customer) }
 
   var found = table_faults(table, phones)
   found.append(phone_faults(table, phones, answers))

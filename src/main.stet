@@ -11,20 +11,22 @@ import ./phone_list { Phone }
 import ./range_table { RangeTable }
 import ./ranges
 import ./report_spec
+import ./requests { Request }
 import ./sheets { Unreadable }
 
 // Checks the tables that turn an office phone's network address into an emergency location.
 type Command =
-  | check(table: cli.File, CheckOptions)                    // print the table's faults
+  | check(table: cli.File, Options)                         // print the table's faults
   | locate(table: cli.File, customer: Text, address: Text)  // print one address's location
   | export(table: cli.File, ExportOptions)                  // print every answer as CSV to load
 
-data CheckOptions {
+data Options {
   previous: cli.File?,  // also show whose location would change from this table
   phones: cli.File?,    // also check these phones, and name those that would change
   in_use: Bool,         // pass over vague ranges that none of those phones is in
 } where phones is not none or not in_use, "--in-use needs --phones"
 
+// A field's comment is its help, so `export` declares the same options again in its own words.
 data ExportOptions {
   previous: cli.File?,  // print only the rows to remove and add, if this table's are loaded
   phones: cli.File?,    // also check these phones, which never changes a row
@@ -32,8 +34,15 @@ data ExportOptions {
 } where phones is not none or not in_use, "--in-use needs --phones"
 
 Command is cli.Cli
-CheckOptions is cli.Cli { previous as "--previous TABLE", phones as "--phones FILE" }
+Options is cli.Cli { previous as "--previous TABLE", phones as "--phones FILE" }
 ExportOptions is cli.Cli { previous as "--previous TABLE", phones as "--phones FILE" }
+
+fn ExportOptions.as_options(self) -> Options {
+  claim identical(result.previous, @previous) and identical(result.phones, @phones)
+  claim result.in_use == @in_use
+
+  Options { previous: @previous, phones: @phones, in_use: @in_use }
+}
 
 const exit_faults: u8 = 1
 const exit_bad_input: u8 = 2
@@ -72,41 +81,45 @@ fn load_phones(file: cli.File) -> List<Phone> {
   load(file, text => phone_list.read(text))
 }
 
-fn check(file: cli.File, options: CheckOptions) -> Outcome {
-  // The report is on the files that were named, each in its own role.
-  claim before audit.report(table, _, _, _) {
-    any load_table(named) returned loaded { identical(named, file) and identical(loaded, table) }
+fn load_request(file: cli.File, options: Options) -> Request {
+  claim fails == (load_table failed _ or load_phones failed _)
+
+  // The request has the files that were named, each in its own role.
+  claim if succeeds {
+    any load_table(named) returned loaded {
+      identical(named, file) and identical(loaded, result.table)
+    }
   }
 
-  claim before audit.report(_, previous, _, _) {
+  claim if succeeds {
     if options.previous is some(wanted) {
       any load_table(named) returned loaded {
-        identical(named, wanted) and identical(some(loaded), previous)
+        identical(named, wanted) and identical(some(loaded), result.previous)
       }
     } else {
-      previous is none
+      result.previous is none
     }
   }
 
-  claim before audit.report(_, _, inventory, _) {
-    if options.phones is some(wanted) {
-      any load_phones(named) returned loaded { identical(named, wanted) and inventory == loaded }
-    } else {
-      inventory is none
-    }
-  }
-
-  claim before audit.report(_, _, _, in_use) { in_use == options.in_use }
   claim if succeeds {
-    any audit.report(_, _, _, _) returned outcome { outcome == result }
+    if options.phones is some(wanted) {
+      result.has_phone_list and any load_phones(named) returned loaded {
+        identical(named, wanted) and result.phones == loaded
+      }
+    } else {
+      not result.has_phone_list and result.phones.is_empty()
+    }
   }
 
-  claim if load_table failed _ or load_phones failed _ { fails }
+  claim if succeeds { result.in_use == options.in_use }
 
-  table = load_table(file)
-  previous = options.previous.map(named => load_table(named))
-  inventory = options.phones.map(named => load_phones(named))
-  audit.report(table, previous, inventory, options.in_use)
+  Request {
+    table: load_table(file),
+    previous: options.previous.map(named => load_table(named)),
+    phones: if options.phones is some(named) { load_phones(named) } else { [] },
+    has_phone_list: options.phones is not none,
+    in_use: options.in_use,
+  }
 }
 
 fn locate(file: cli.File, customer: Str, address_text: Str) -> Outcome {
@@ -125,7 +138,7 @@ fn locate(file: cli.File, customer: Str, address_text: Str) -> Outcome {
     }
   }
 
-  claim if load_table failed _ or load_phones failed _ { fails }
+  claim if load_table failed _ { fails }
 
   address = ranges.read_all([sheets.tidy(address_text)])[0].address()
     else fail BadInput { messages: ["\"{address_text}\" isn't one IP address"] }
@@ -135,47 +148,14 @@ fn locate(file: cli.File, customer: Str, address_text: Str) -> Outcome {
   Outcome { lines: ["{answer}"], has_faults: not answer.is_usable() }
 }
 
-fn export(file: cli.File, options: ExportOptions) -> Outcome {
-  // The export is of the files that were named, each in its own role.
-  claim before exports.report(table, _, _, _) {
-    any load_table(named) returned loaded { identical(named, file) and identical(loaded, table) }
-  }
-
-  claim before exports.report(_, previous, _, _) {
-    if options.previous is some(wanted) {
-      any load_table(named) returned loaded {
-        identical(named, wanted) and identical(some(loaded), previous)
-      }
-    } else {
-      previous is none
-    }
-  }
-
-  claim before exports.report(_, _, inventory, _) {
-    if options.phones is some(wanted) {
-      any load_phones(named) returned loaded { identical(named, wanted) and inventory == loaded }
-    } else {
-      inventory is none
-    }
-  }
-
-  claim before exports.report(_, _, _, in_use) { in_use == options.in_use }
-  claim if succeeds {
-    any exports.report(_, _, _, _) returned outcome { outcome == result }
-  }
-
-  claim fails == (load_table failed _ or load_phones failed _ or exports.report failed _)
-
-  table = load_table(file)
-  previous = options.previous.map(named => load_table(named))
-  inventory = options.phones.map(named => load_phones(named))
-  exports.report(table, previous, inventory, options.in_use)
-}
-
 fn run(command: Command) -> Outcome {
   claim if succeeds and command is :check(file, options) {
-    any check(named, given) returned outcome {
-      identical(named, file) and identical(given, options) and outcome == result
+    any load_request(named, chosen) returned request {
+      identical(named, file)
+        and identical(chosen, options)
+        and any audit.report(given) returned outcome {
+          identical(given, request) and outcome == result
+        }
     }
   }
 
@@ -186,17 +166,21 @@ fn run(command: Command) -> Outcome {
   }
 
   claim if succeeds and command is :export(file, options) {
-    not result.has_faults and any export(named, given) returned outcome {
-      identical(named, file) and identical(given, options) and outcome == result
+    not result.has_faults and any load_request(named, chosen) returned request {
+      identical(named, file)
+        and identical(chosen, options.as_options())
+        and any exports.report(given) returned outcome {
+          identical(given, request) and outcome == result
+        }
     }
   }
 
   claim if load_table failed _ or load_phones failed _ or exports.report failed _ { fails }
 
   match command {
-    :check(file, options) => check(file, options)
+    :check(file, options) => audit.report(load_request(file, options))
     :locate(file, customer, address) => locate(file, customer, address)
-    :export(file, options) => export(file, options)
+    :export(file, options) => exports.report(load_request(file, options.as_options()))
   }
 }
 

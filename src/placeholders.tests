@@ -2,6 +2,7 @@
 import ./audit { report }
 import ./model { CloseRow, close_rows }
 import ./range_table { RangeTable }
+import ./requests { Request }
 import ./samples { table_of, table_text }
 
 table Placeholder | written: Str {
@@ -49,7 +50,7 @@ fn verdict_on(lines: [Text]) -> List<Text> {
     return e.problems.map(problem => "{problem.line}: {problem.message}")
   }
 
-  report(table, table_of([]), none).lines
+  report(Request { table, previous: table_of([]) }).lines
 }
 
 test "placeholders give the same report and answers as blanks" (

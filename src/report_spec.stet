@@ -121,6 +121,21 @@ spec fn is_in_a_building(table: RangeTable, phone: Phone) -> Bool {
   }
 }
 
+// A vague address passes only if its customer has a phone at an office address, and that phone
+// would be a fault if it weren't in a building.
+pub proof fn vague_customers_need_a_building(
+  outcome: Outcome,
+  table: RangeTable,
+  phones: [Phone],
+  in_use: Bool,
+) {
+  require flags_every_vague_address(outcome, table, phones, in_use)
+  require flags_every_lost_phone(outcome, table, phones)
+  claim outcome.has_faults or has_no_wholly_vague_customer(table, phones)
+
+  range_table.only_offices_get_places(table)
+}
+
 pub spec fn shows_every_change(lines: [Text], previous: RangeTable, table: RangeTable) -> Bool {
   every customer: Text {
     every address: Addr {
