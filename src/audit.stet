@@ -6,17 +6,10 @@ import ./inspection { Findings }
 import ./report_spec
 import ./requests { Request }
 
-// What a command found, as lines to print. `has_faults` says whether those show a fault, which a
-// change isn't. An export's lines are safe to load, so it counts the table's faults in `notice`,
-// which goes to standard error after any `warning`.
-pub data Outcome {
-  lines: List<Text>,
-  has_faults: Bool,
-  warning: Text? = none,
-  notice: Text? = none,
-}
+// `has_faults` says whether the lines show a fault, which a change isn't.
+pub data Report { lines: List<Text>, has_faults: Bool }
 
-pub fn report(request: Request) -> Outcome {
+pub fn report(request: Request) -> Report {
   spec table = request.table
   spec phones = request.phones
   spec in_use = request.in_use
@@ -55,7 +48,7 @@ pub fn report(request: Request) -> Outcome {
   Findings { faults: found, unused_count } =
     inspection.faults_to_report(request.table, request.phones, request.in_use)
   var lines = found.flat_map(fault => fault.lines())
-  var summary = faults.summarize(found)
+  var summary = faults.describe_count(found.size)
 
   if request.previous is some(earlier) {
     changed = changes.between(earlier, request.table)
@@ -79,7 +72,7 @@ pub fn report(request: Request) -> Outcome {
 
   lines.push(summary)
   prove every fault in found { lines.has(fault.headline()) }
-  outcome = Outcome { lines, has_faults: not found.is_empty() }
-  proof report_spec.vague_customers_need_a_building(outcome, table, phones, in_use)
-  outcome
+  finished = Report { lines, has_faults: not found.is_empty() }
+  proof report_spec.vague_customers_need_a_building(finished, table, phones, in_use)
+  finished
 }

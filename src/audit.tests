@@ -87,27 +87,27 @@ fn compare_phones(earlier: [Row], rows: [Row], owned: [(Customer, Text)]) {
   table = table_of(rows)
   expect phone_list.locate_all(table, phones).map(answer => "{answer}") == answers
 
-  outcome = report(Request { table, previous: table_of(earlier), phones, has_phone_list: true })
-  expect outcome.lines.filter(line => line.starts_with("phone: ")) == lost
+  checked = report(Request { table, previous: table_of(earlier), phones, has_phone_list: true })
+  expect checked.lines.filter(line => line.starts_with("phone: ")) == lost
 
-  expect (outcome.lines[0] == "empty: the table has no rows") == rows.is_empty()
+  expect (checked.lines[0] == "empty: the table has no rows") == rows.is_empty()
 
   owners = owned.map(((customer, _)) => customer)
-  expect outcome.has_faults == (model.fails_check(rows, owners) or not lost.is_empty())
-  expect outcome.lines.filter(line => line.starts_with("no office: "))
+  expect checked.has_faults == (model.fails_check(rows, owners) or not lost.is_empty())
+  expect checked.lines.filter(line => line.starts_with("no office: "))
     == Customer.all
       .filter(customer => model.has_no_office(rows, owners, customer))
       .map(customer => "no office: {customer} has only remote rows")
 
-  summary_at = outcome.lines.size - 1
-  moved_at = outcome.lines.find_where(line => line.starts_with("changed phone: ")) else summary_at
-  expect outcome.lines[moved_at..summary_at] == moved
+  summary_at = checked.lines.size - 1
+  moved_at = checked.lines.find_where(line => line.starts_with("changed phone: ")) else summary_at
+  expect checked.lines[moved_at..summary_at] == moved
 
   // Each count in the summary is that of its own lines, and no line is repeated.
-  headlines = outcome.lines[..summary_at].filter(line => not line.starts_with("  "))
+  headlines = checked.lines[..summary_at].filter(line => not line.starts_with("  "))
   range_count = headlines.count(line => line.starts_with("changed: "))
   fault_count = headlines.count(line => not line.starts_with("changed"))
-  expect outcome.lines[summary_at].words().filter_map(word => word.to_int())
+  expect checked.lines[summary_at].words().filter_map(word => word.to_int())
     == [fault_count, range_count, moved.size / 3]
   expect Set.of(headlines).size == headlines.size
 }
@@ -162,7 +162,7 @@ fn compare_in_use(earlier: [Row], rows: [Row], owned: [(Customer, Text)]) {
     + ", {unused.size.with_noun("unused range", "unused ranges")}"
 
   expect report(Request { ..request, in_use: true })
-    == Outcome { lines: kept + [summary], has_faults: fault_count > 0 }
+    == Report { lines: kept + [summary], has_faults: fault_count > 0 }
 }
 
 test "the ranges that are passed over are those that the model calls unused" (
@@ -258,21 +258,21 @@ fn rows_under(lines: [Text], label: Str) -> List<Int> {
 fn compare_flagged_rows(rows: [Row]) {
   // A row that's repeated is shown once, by its first line.
   distinct = rows.group_by(row => row.csv()).values().map(group => group[0])
-  outcome = report(Request { table: table_of(distinct) })
-  clashing = rows_under(outcome.lines, "conflict: ") + rows_under(outcome.lines, "remote desk: ")
+  checked = report(Request { table: table_of(distinct) })
+  clashing = rows_under(checked.lines, "conflict: ") + rows_under(checked.lines, "remote desk: ")
   for index, row in distinct {
     expect clashing.has(index + 2) == model.is_at_fault(distinct, row)
   }
 
   // The model's blocks sort by address, and then wider first.
   for customer in Customer.all {
-    expect rows_under(outcome.lines, "no office: {customer} ").map(line => distinct[line - 2])
+    expect rows_under(checked.lines, "no office: {customer} ").map(line => distinct[line - 2])
       == distinct
         .filter(row => row.customer == customer and model.has_no_office(rows, [], customer))
         .sorted_by(row => row.block[..])
   }
 
-  expect outcome.has_faults == model.fails_check(rows, [])
+  expect checked.has_faults == model.fails_check(rows, [])
 }
 
 test "the rows that are flagged are those that the model faults" (

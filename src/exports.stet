@@ -2,7 +2,6 @@
 import addr { Addr }
 import csv
 import ./address_spec { position }
-import ./audit { Outcome }
 import ./entries { Answer }
 import ./export_spec {
   are_in_order, covers, is_export_of, is_right, is_untrusted, omits_nothing, prints,
@@ -26,6 +25,17 @@ pub data Row { customer: Text, network: Range, answer: Answer }
 pub type Action = remove | add
 pub data Step { action: Action, row: Row }
 
+// The lines are safe to load, even if the table has faults.
+pub data Export { lines: List<Text>, fault_count: Int, doubts_previous: Bool }
+
+// Returns the lines for standard error.
+pub fn Export.notices(self) -> List<Text> {
+  var notices = List<Text>()
+  if @doubts_previous { notices.push(never_exported) }
+  if @fault_count > 0 { notices.push(faults.describe_count(@fault_count)) }
+  notices
+}
+
 // The failure for a table none of whose answers can be trusted.
 pub type Untrusted = empty | no_office(customers: Set<Text>)
 
@@ -47,13 +57,12 @@ fn reason_to_stop(table: RangeTable, phones: [Phone]) -> Untrusted? {
   if customers.is_empty() { none } else { :no_office(customers) }
 }
 
-pub fn report(request: Request) -> Outcome {
+pub fn prepare(request: Request) -> Export {
   claim fails == is_untrusted(request.table, request.phones)
-  claim if succeeds { not result.has_faults }
 
   // Whatever would stop a table's export brings a warning when that table is the previous one.
   claim if succeeds {
-    (result.warning is not none)
+    result.doubts_previous
       == (request.previous is some(earlier) and is_untrusted(earlier, request.phones))
   }
 
@@ -70,22 +79,15 @@ pub fn report(request: Request) -> Outcome {
     }
   }
 
-  if reason_to_stop(request.table, request.phones) is some(reason) { fail reason }
+  Request { table, previous, phones, in_use, .. } = request
+  if reason_to_stop(table, phones) is some(reason) { fail reason }
 
   // Nothing records what was loaded, but a table whose export would be stopped probably wasn't.
-  was_stopped =
-    request.previous is some(earlier) and reason_to_stop(earlier, request.phones) is not none
-  warning: Text? = if was_stopped { never_exported } else { none }
+  doubts_previous = previous is some(earlier) and reason_to_stop(earlier, phones) is not none
 
-  found = inspection.faults_to_report(request.table, request.phones, request.in_use).faults
-  notice = if found.is_empty() { none } else { some(faults.summarize(found)) }
-  lines = if request.previous is some(earlier) {
-    changed_lines(earlier, request.table)
-  } else {
-    full_lines(request.table)
-  }
-
-  Outcome { lines, has_faults: false, warning, notice }
+  fault_count = inspection.faults_to_report(table, phones, in_use).faults.size
+  lines = if previous is some(earlier) { changed_lines(earlier, table) } else { full_lines(table) }
+  Export { lines, fault_count, doubts_previous }
 }
 
 // Returns the rows by customer, and then by address. None of a customer's overlap.

@@ -1,3 +1,4 @@
+import ./audit
 import ./model { CloseRow, Customer, Family, Host, WideRow, close_rows, wide_rows }
 import ./samples { table_of, table_text }
 
@@ -127,21 +128,22 @@ test "an export is stopped by the model's faults, or counts all that check finds
 
   table = table_of(drawn)
   request = Request { table, previous, phones, has_phone_list: true, in_use }
-  outcome = report(request) catch e {
+  prepared = prepare(request) catch e {
     expect e.headlines() == reasons
     return
   }
 
   checked = audit.report(Request { ..request, previous: none })
   expect reasons.is_empty()
-  expect outcome.lines == changed_lines(previous, table)
+  expect prepared.lines == changed_lines(previous, table)
 
   was_stopped = earlier.is_empty()
     or Customer.all.any(customer => model.has_no_office(close_rows(earlier, :v4), owners, customer))
-  expect (outcome.warning is not none) == was_stopped
+  warnings: List<Text> = if was_stopped { [never_exported] } else { [] }
 
-  // The notice has no word of unused ranges.
+  // The count has no word of unused ranges.
   summary = checked.lines[checked.lines.size - 1]
   count = if in_use { summary.cut_last(',').0 } else { summary[..] }
-  expect outcome.notice == if checked.has_faults { some(count) } else { none }
+  counts: List<Text> = if checked.has_faults { [count] } else { [] }
+  expect prepared.notices() == warnings + counts
 }

@@ -47,7 +47,7 @@ pub fn Fault.lines(self) -> List<Text> {
   [@headline()] + @details().map(detail => "  {detail}")
 }
 
-pub fn summarize(found: [Fault]) -> Text { found.size.with_noun("fault", "faults") }
+pub fn describe_count(count: Int) -> Text { count.with_noun("fault", "faults") }
 
 fn describe_answer(answer: Answer) -> Text {
   match answer {

@@ -4,7 +4,7 @@ import io
 import printf
 import system
 import ./answer_spec
-import ./audit { Outcome }
+import ./audit
 import ./entries { Answer }
 import ./exports { Untrusted }
 import ./phone_list { Phone }
@@ -47,6 +47,9 @@ fn ExportOptions.as_options(self) -> Options {
 const exit_faults: u8 = 1
 const exit_bad_input: u8 = 2
 const exit_lost_output: u8 = 3
+
+// `lines` go to standard output, and then `notices` to standard error.
+data Outcome { lines: List<Text>, notices: List<Text> = [], exit_code: u8 }
 
 type BadInput { messages: List<Text> }
 
@@ -122,6 +125,31 @@ fn load_request(file: cli.File, options: Options) -> Request {
   }
 }
 
+fn check(request: Request) -> Outcome {
+  claim any audit.report(given) returned report {
+    identical(given, request)
+      and result.lines == report.lines
+      and result.exit_code == if report.has_faults { 1 } else { 0 }
+  }
+
+  report = audit.report(request)
+  Outcome { lines: report.lines, exit_code: if report.has_faults { exit_faults } else { 0 } }
+}
+
+fn export(request: Request) -> Outcome {
+  claim fails == exports.prepare failed _
+  claim if succeeds {
+    result.exit_code == 0 and any exports.prepare(given) returned prepared {
+      identical(given, request)
+        and result.lines == prepared.lines
+        and result.notices == prepared.notices()
+    }
+  }
+
+  prepared = exports.prepare(request)
+  Outcome { notices: prepared.notices(), lines: prepared.lines, exit_code: 0 }
+}
+
 fn locate(file: cli.File, customer: Str, address_text: Str) -> Outcome {
   // It prints what the rules give for this file, customer and address, and nothing else.
   claim if succeeds {
@@ -132,7 +160,7 @@ fn locate(file: cli.File, customer: Str, address_text: Str) -> Outcome {
           and any answer: Answer {
             table.gives(range_table.customer_key(customer), address, answer)
               and result.lines == ["{answer}"]
-              and result.has_faults == answer_spec.leaves_caller_lost(answer)
+              and result.exit_code == if answer_spec.leaves_caller_lost(answer) { 1 } else { 0 }
           }
       }
     }
@@ -145,7 +173,7 @@ fn locate(file: cli.File, customer: Str, address_text: Str) -> Outcome {
 
   table = load_table(file)
   answer = table.locate(range_table.customer_key(customer), address)
-  Outcome { lines: ["{answer}"], has_faults: not answer.is_usable() }
+  Outcome { lines: ["{answer}"], exit_code: if answer.is_usable() { 0 } else { exit_faults } }
 }
 
 fn run(command: Command) -> Outcome {
@@ -153,9 +181,7 @@ fn run(command: Command) -> Outcome {
     any load_request(named, chosen) returned request {
       identical(named, file)
         and identical(chosen, options)
-        and any audit.report(given) returned outcome {
-          identical(given, request) and outcome == result
-        }
+        and any check(given) returned outcome { identical(given, request) and outcome == result }
     }
   }
 
@@ -166,21 +192,19 @@ fn run(command: Command) -> Outcome {
   }
 
   claim if succeeds and command is :export(file, options) {
-    not result.has_faults and any load_request(named, chosen) returned request {
+    any load_request(named, chosen) returned request {
       identical(named, file)
         and identical(chosen, options.as_options())
-        and any exports.report(given) returned outcome {
-          identical(given, request) and outcome == result
-        }
+        and any export(given) returned outcome { identical(given, request) and outcome == result }
     }
   }
 
-  claim if load_table failed _ or load_phones failed _ or exports.report failed _ { fails }
+  claim if load_table failed _ or load_phones failed _ or exports.prepare failed _ { fails }
 
   match command {
-    :check(file, options) => audit.report(load_request(file, options))
+    :check(file, options) => check(load_request(file, options))
     :locate(file, customer, address) => locate(file, customer, address)
-    :export(file, options) => exports.report(load_request(file, options.as_options()))
+    :export(file, options) => export(load_request(file, options.as_options()))
   }
 }
 
@@ -202,7 +226,7 @@ fn finish(outcome: Outcome) -> u8 {
   claim if print failed _ {
     result == 3
   } else {
-    io.printed() == printed_form(outcome.lines) and result == if outcome.has_faults { 1 } else { 0 }
+    io.printed() == printed_form(outcome.lines) and result == outcome.exit_code
   }
 
   print(outcome.lines) catch e {
@@ -210,9 +234,8 @@ fn finish(outcome: Outcome) -> u8 {
     return exit_lost_output
   }
 
-  if outcome.warning is some(warning) { io.print_error(warning) }
-  if outcome.notice is some(notice) { io.print_error(notice) }
-  if outcome.has_faults { exit_faults } else { 0 }
+  for notice in outcome.notices { io.print_error(notice) }
+  outcome.exit_code
 }
 
 fn perform(command: Command) -> u8 {
@@ -238,18 +261,17 @@ fn perform(command: Command) -> u8 {
     }
   }
 
-  // Unless output was lost, all of the outcome is printed, and the code says whether it has faults.
+  // Unless output was lost, all of the outcome is printed, and it decides the exit code.
   claim every run(_) returned outcome {
     if print failed _ {
       result == 3
     } else {
-      io.printed() == printed_form(outcome.lines)
-        and result == if outcome.has_faults { 1 } else { 0 }
+      io.printed() == printed_form(outcome.lines) and result == outcome.exit_code
     }
   }
 
   // Input that can't be used gives no answers, and nor does a table that can't be trusted.
-  claim if run failed _ or load_table failed _ or load_phones failed _ or exports.report failed _ {
+  claim if run failed _ or load_table failed _ or load_phones failed _ or exports.prepare failed _ {
     result == 2 and print never called
   }
 

@@ -11,31 +11,27 @@ import ./faults { Fault }
 import ./phone_list { Phone }
 import ./range_table { RangeTable }
 import ./ranges { Range }
-import ./audit { Outcome }
+import ./audit { Report }
 
-pub spec fn reports(outcome: Outcome, fault: Fault) -> Bool {
-  outcome.has_faults and outcome.lines.has(fault.headline())
+pub spec fn reports(report: Report, fault: Fault) -> Bool {
+  report.has_faults and report.lines.has(fault.headline())
 }
 
-pub spec fn flags_every_missing_office(
-  outcome: Outcome,
-  table: RangeTable,
-  phones: [Phone],
-) -> Bool {
+pub spec fn flags_every_missing_office(report: Report, table: RangeTable, phones: [Phone]) -> Bool {
   every customer: Text {
     if lacks_office(table, phones, customer) {
-      any fault: Fault { says_no_office(fault, customer) and reports(outcome, fault) }
+      any fault: Fault { says_no_office(fault, customer) and reports(report, fault) }
     }
   }
 }
 
-pub spec fn flags_every_clash(outcome: Outcome, table: RangeTable) -> Bool {
+pub spec fn flags_every_clash(report: Report, table: RangeTable) -> Bool {
   every customer: Text {
     every range: Range {
       every clash: Clash {
         if has_clash_at(table.entries_of(customer), range, clash) {
           any fault: Fault {
-            flags_clash(fault, customer, range, clash) and reports(outcome, fault)
+            flags_clash(fault, customer, range, clash) and reports(report, fault)
           }
         }
       }
@@ -44,7 +40,7 @@ pub spec fn flags_every_clash(outcome: Outcome, table: RangeTable) -> Bool {
 }
 
 pub spec fn flags_every_vague_address(
-  outcome: Outcome,
+  report: Report,
   table: RangeTable,
   phones: [Phone],
   in_use: Bool,
@@ -55,7 +51,7 @@ pub spec fn flags_every_vague_address(
         if table.is_vague_at(customer, address, answer) {
           any fault: Fault {
             calls_vague(fault, customer, address, answer)
-              and (reports(outcome, fault) or (in_use and is_unused_range(fault, table, phones)))
+              and (reports(report, fault) or (in_use and is_unused_range(fault, table, phones)))
           }
         }
       }
@@ -63,11 +59,11 @@ pub spec fn flags_every_vague_address(
   }
 }
 
-pub spec fn flags_every_lost_phone(outcome: Outcome, table: RangeTable, phones: [Phone]) -> Bool {
+pub spec fn flags_every_lost_phone(report: Report, table: RangeTable, phones: [Phone]) -> Bool {
   every phone in phones {
     every answer: Answer {
       if table.gives(phone.customer, phone.address, answer) and leaves_caller_lost(answer) {
-        reports(outcome, :lost_phone(phone, answer))
+        reports(report, :lost_phone(phone, answer))
       }
     }
   }
@@ -124,14 +120,14 @@ spec fn is_in_a_building(table: RangeTable, phone: Phone) -> Bool {
 // A vague address passes only if its customer has a phone at an office address, and that phone
 // would be a fault if it weren't in a building.
 pub proof fn vague_customers_need_a_building(
-  outcome: Outcome,
+  report: Report,
   table: RangeTable,
   phones: [Phone],
   in_use: Bool,
 ) {
-  require flags_every_vague_address(outcome, table, phones, in_use)
-  require flags_every_lost_phone(outcome, table, phones)
-  claim outcome.has_faults or has_no_wholly_vague_customer(table, phones)
+  require flags_every_vague_address(report, table, phones, in_use)
+  require flags_every_lost_phone(report, table, phones)
+  claim report.has_faults or has_no_wholly_vague_customer(table, phones)
 
   range_table.only_offices_get_places(table)
 }
