@@ -5,6 +5,7 @@ import printf
 import system
 import ./answer_spec
 import ./audit
+import ./customer_names { customer_key }
 import ./entries { Answer }
 import ./exports { Untrusted }
 import ./phone_list { Phone }
@@ -158,7 +159,7 @@ fn locate(file: cli.File, customer: Str, address_text: Str) -> Outcome {
         texts == [sheets.tidy(address_text)]
           and readings.first()?.address() is some(address)
           and any answer: Answer {
-            table.gives(range_table.customer_key(customer), address, answer)
+            table.gives(customer_key(customer), address, answer)
               and result.lines == ["{answer}"]
               and result.exit_code == if answer_spec.leaves_caller_lost(answer) { 1 } else { 0 }
           }
@@ -172,7 +173,7 @@ fn locate(file: cli.File, customer: Str, address_text: Str) -> Outcome {
     else fail BadInput { messages: ["\"{address_text}\" isn't one IP address"] }
 
   table = load_table(file)
-  answer = table.locate(range_table.customer_key(customer), address)
+  answer = table.locate(customer_key(customer), address)
   Outcome { lines: ["{answer}"], exit_code: if answer.is_usable() { 0 } else { exit_faults } }
 }
 

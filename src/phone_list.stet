@@ -1,5 +1,6 @@
 // A list of phones, read from CSV, so that the report can name the people who are affected.
 import addr { Addr }
+import ./customer_names { customer_key }
 import ./directory { is_covered_like }
 import ./entries { Answer }
 import ./range_table { RangeTable }
@@ -51,7 +52,7 @@ pub fn read(text: Str) -> List<Phone> {
     if customer.is_empty() or name.is_empty() {
       problems.push(Problem { line: row.line, message: "the customer or the phone is blank" })
     } else if readings[index].address() is some(address) {
-      phones.push(Phone { customer: range_table.customer_key(customer), name, address })
+      phones.push(Phone { customer: customer_key(customer), name, address })
     } else {
       problems.push(Problem { line: row.line, message: "\"{written}\" isn't one IP address" })
     }
@@ -82,7 +83,7 @@ spec fn is_readable(cells: [Text], reading: Reading) -> Bool {
 spec fn says(cells: [Text], reading: Reading, phone: Phone) -> Bool {
   [_, customer, name] = cells else return false
   is_readable(cells, reading)
-    and phone.customer == range_table.customer_key(customer)
+    and phone.customer == customer_key(customer)
     and phone.name == name
     and reading.address() == phone.address
 }
