@@ -1,7 +1,8 @@
 import ./samples { table_text }
+import ./table_file
 
 fn changes(before: [Str], after: [Str]) -> List<Text> {
-  found = between(RangeTable.read(table_text(before)), RangeTable.read(table_text(after)))
+  found = between(table_file.read(table_text(before)), table_file.read(table_text(after)))
   found.map(change => "{change.customer} {change.span}: {change.move.before} > {change.move.after}")
 }
 

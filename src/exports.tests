@@ -1,9 +1,10 @@
 import ./audit
 import ./model { CloseRow, Customer, Family, Host, WideRow, close_rows, wide_rows }
 import ./samples { table_of, table_text }
+import ./table_file
 
 fn export_rows(rows: [Str]) -> List<Text> {
-  copy full_lines(RangeTable.read(table_text(rows)))[1..]
+  copy full_lines(table_file.read(table_text(rows)))[1..]
 }
 
 test "neighbors with one answer are joined, and then cut into the fewest blocks" {
@@ -68,8 +69,8 @@ test "places that are printed alike are joined, and aren't a change" {
   halves: List<Str> = ["acme,10.0.0.0/24,office,,A\x01,,", "acme,10.0.1.0/24,office,,A\x02,,"]
   expect export_rows(halves) == ["acme,10.0.0.0/23,office,,A\u{fffd},,"]
 
-  previous = RangeTable.read(table_text(["acme,10.0.0.0/23,office,,A\u{fffd},,"]))
-  expect changed_lines(previous, RangeTable.read(table_text(halves))) == ["action,{header}"]
+  previous = table_file.read(table_text(["acme,10.0.0.0/23,office,,A\u{fffd},,"]))
+  expect changed_lines(previous, table_file.read(table_text(halves))) == ["action,{header}"]
 }
 
 fn compare_exports(rows: [model.Row]) {

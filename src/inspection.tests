@@ -1,7 +1,8 @@
 import ./samples { address, table_text }
+import ./table_file
 
 fn faults_in(rows: [Str], phones: [Phone] = []) -> List<Fault> {
-  table_faults(RangeTable.read(table_text(rows)), phones)
+  table_faults(table_file.read(table_text(rows)), phones)
 }
 
 fn report(rows: [Str]) -> List<Text> { faults_in(rows).flat_map(fault => fault.lines()) }

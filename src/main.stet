@@ -14,6 +14,7 @@ import ./ranges
 import ./report_spec
 import ./requests { Request }
 import ./sheets { Unreadable }
+import ./table_file
 
 // Checks the tables that turn an office phone's network address into an emergency location.
 type Command =
@@ -62,15 +63,15 @@ fn load<T: Owned>(file: cli.File, parse: fn(Str) -> T fails Unreadable) -> T {
 }
 
 fn load_table(file: cli.File) -> RangeTable {
-  claim fails == (io.read_text failed _ or RangeTable.read failed _)
+  claim fails == (io.read_text failed _ or table_file.read failed _)
   claim if succeeds {
     any io.read_text(path, _) returned text {
       identical(path, file.path())
-        and any RangeTable.read(given) returned table { given == text and identical(table, result) }
+        and any table_file.read(given) returned table { given == text and identical(table, result) }
     }
   }
 
-  load(file, text => RangeTable.read(text))
+  load(file, text => table_file.read(text))
 }
 
 fn load_phones(file: cli.File) -> List<Phone> {

@@ -1,9 +1,9 @@
 // Compares tables that have placeholders, such as "N/A", with the same tables left blank.
 import ./audit { report }
 import ./model { CloseRow, close_rows }
-import ./range_table { RangeTable }
 import ./requests { Request }
 import ./samples { table_of, table_text }
+import ./table_file
 
 table Placeholder | written: Str {
   not_applicable  | "n/a"
@@ -46,7 +46,7 @@ fn with_gaps(row: Str, gaps: [Gap]) -> Text {
 
 // Returns why the table is refused, or its report. The changes from no rows show every answer.
 fn verdict_on(lines: [Text]) -> List<Text> {
-  table = RangeTable.read(lines.join("\n")) catch e {
+  table = table_file.read(lines.join("\n")) catch e {
     return e.problems.map(problem => "{problem.line}: {problem.message}")
   }
 

@@ -5,6 +5,7 @@ import ./model
 import ./places { Place }
 import ./range_table { RangeTable }
 import ./ranges { Range }
+import ./table_file
 
 pub fn address(text: Str) -> Addr { addr.parse(text) else panic("that's an address") }
 
@@ -29,5 +30,5 @@ pub fn table_text(rows: [Str]) -> Text {
 
 // Has the program read a table that was drawn for the model.
 pub fn table_of(rows: [model.Row]) -> RangeTable {
-  RangeTable.read(table_text([]) + rows.map(row => row.csv()).join("\n"))
+  table_file.read(table_text([]) + rows.map(row => row.csv()).join("\n"))
 }

@@ -2,7 +2,7 @@ import unicode
 import ./samples { address, office, place, table_text }
 
 fn problems_in(rows: [Str]) -> List<Text> {
-  _ = RangeTable.read(table_text(rows)) catch e {
+  _ = read(table_text(rows)) catch e {
     return e.problems.map(problem => "{problem.line}: {problem.message}")
   }
 
@@ -10,7 +10,7 @@ fn problems_in(rows: [Str]) -> List<Text> {
 }
 
 test "customers that use the same range don't affect each other" {
-  table = RangeTable.read(table_text([
+  table = read(table_text([
     "acme,10.1.0.0/16,office,Main,North,2,201",
     "birch,10.1.0.0/16,office,,Depot,,",
     "cedar,10.1.0.0/16,remote,,,,",
@@ -24,7 +24,7 @@ test "customers that use the same range don't affect each other" {
 }
 
 test "a remote range applies however its customer and its addresses are spelled" {
-  table = RangeTable.read(table_text([
+  table = read(table_text([
     "Acme Inc,10.1.0.0/16,office,Main,North,,",
     " ACME  INC\u{200b}, ::ffff:10.1.2.0/120 ,Remote,,,,",
   ]))
@@ -43,7 +43,7 @@ test "no character that can't be seen can part a remote row from its customer" {
     char = Char.of(u32(code)) else continue
     if char.is_space() or char.is_unsafe_to_print() or unicode.is_default_ignorable(char) {
       rows: List<Str> = [office_row, "\"{char}Acme {char}Inc{char}\",10.9.0.0/16,remote,,,,"]
-      table = RangeTable.read(table_text(rows)) catch _ { continue }
+      table = read(table_text(rows)) catch _ { continue }
       expect table.locate("acme inc", address("10.9.0.1")) == :remote
     }
   }
@@ -51,7 +51,7 @@ test "no character that can't be seen can part a remote row from its customer" {
 
 test "a repeated entry keeps all of its lines" {
   row = "acme,10.1.0.0/16,office,Main,North,,"
-  table = RangeTable.read(table_text([row, "", row]))
+  table = read(table_text([row, "", row]))
   expect table.listing("acme").lines[office("10.1.0.0/16", "Main/North")] == [2, 4]
 }
 
@@ -83,7 +83,7 @@ test "a row that has just one cell filled is refused, and not skipped as blank" 
 }
 
 test "each column is read as what its heading says, in any order" {
-  table = RangeTable.read("""
+  table = read("""
     room,floor,building,campus,kind,network,customer
     201,2,North,Main,office,10.1.0.0/16,acme
     """)
@@ -94,13 +94,13 @@ test "each column is read as what its heading says, in any order" {
 test "a name that's only like a placeholder is kept, at every level" {
   name =
     each("NA", "N/A 2", "N / A", "-1", "--", "\u{2013}", "??", "Unknown Hall", "TBD.", "null", "0")
-  table = RangeTable.read(table_text(["acme,10.1.0.0/16,office,{name},{name},{name},{name}"]))
+  table = read(table_text(["acme,10.1.0.0/16,office,{name},{name},{name},{name}"]))
   expect table.locate("acme", address("10.1.2.3")) == :located(Place.named(name, name, name, name))
 }
 
 test "a placeholder isn't blank outside a place" {
   word = each("N/A", "none", "unknown", "TBD", "-", "?")
-  table = RangeTable.read(table_text(["{word},10.1.0.0/16,office,,Depot,,"]))
+  table = read(table_text(["{word},10.1.0.0/16,office,,Depot,,"]))
   expect table.locate(customer_key(word), address("10.1.2.3")) == :located(place("/Depot"))
   expect problems_in([each("{word},,,,,,", ",{word},,,,,", ",,{word},,,,")]).size == 1
 }
