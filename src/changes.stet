@@ -5,6 +5,7 @@ import ./phone_list { Phone }
 import ./range_table { RangeTable }
 import ./ranges
 import ./spans { Run, Span }
+import ./table_lemmas
 
 pub data Move { before: Answer, after: Answer }
 pub data Change { customer: Text, span: Span, move: Move }
@@ -104,10 +105,10 @@ fn moved_runs(previous: RangeTable, table: RangeTable, customer: Str) -> List<Ru
     address => move_of(previous.locate(customer, address), table.locate(customer, address)),
   )
 
-  proof range_table.answers_are_unique(previous)
-  proof range_table.answers_are_unique(table)
-  proof range_table.ranges_decide_answers(previous, customer, networks)
-  proof range_table.ranges_decide_answers(table, customer, networks)
+  proof table_lemmas.answers_are_unique(previous)
+  proof table_lemmas.answers_are_unique(table)
+  proof table_lemmas.ranges_decide_answers(previous, customer, networks)
+  proof table_lemmas.ranges_decide_answers(table, customer, networks)
   spans.trim_mapped(runs)
 }
 
@@ -122,8 +123,8 @@ pub fn of_phones(previous: RangeTable, table: RangeTable, phones: [Phone]) -> Li
   before = phone_list.locate_all(previous, phones)
   after = phone_list.locate_all(table, phones)
 
-  proof range_table.answers_are_unique(previous)
-  proof range_table.answers_are_unique(table)
+  proof table_lemmas.answers_are_unique(previous)
+  proof table_lemmas.answers_are_unique(table)
 
   var moved = List<PhoneChange>()
   for index, phone in phones {

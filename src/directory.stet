@@ -136,46 +136,3 @@ pub fn Directory.clashing_at(self, range: Range, clash: Clash) -> List<Entry> {
   proof clash_spec.involved_are_both_sides(@entries, around, involved, range, clash)
   involved
 }
-
-// Two office rows that put one address in separate places are flagged together.
-pub proof fn separate_places_are_flagged(directory: Directory, a: Entry, b: Entry, address: Addr) {
-  require directory.entries.has(a), directory.entries.has(b), a.kind == :office, b.kind == :office
-  require a.covers(address), b.covers(address), answer_spec.are_apart(a.place, b.place)
-  require a.range.prefix_length >= b.range.prefix_length
-  claim directory.clashing_at(a.range, :conflict).has(a)
-  claim directory.clashing_at(a.range, :conflict).has(b)
-
-  prove are_at_odds(:conflict, a, b)
-}
-
-// If any row would send help to a room for a remote-access address, that row is flagged.
-pub proof fn remote_rooms_are_flagged(
-  directory: Directory,
-  pool: Entry,
-  row: Entry,
-  address: Addr,
-) {
-  require directory.entries.has(pool), pool.kind == :remote, pool.covers(address)
-  require directory.entries.has(row), clash_spec.names_a_room(row), row.covers(address)
-  claim directory.clashing_at(row.range, :remote_desk).has(row)
-    or directory.clashing_at(pool.range, :remote_desk).has(row)
-
-  prove pool.range.contains_net(row.range) or row.range.contains_net(pool.range)
-  prove row.range.contains_net(row.range)
-  prove are_at_odds(:remote_desk, row, row)
-    or are_at_odds(:remote_desk, row, pool) and are_at_odds(:remote_desk, pool, row)
-}
-
-// Neither the order of the rows nor repeating one changes an answer.
-pub proof fn row_order_is_ignored(rows: [Entry], reordered: [Entry], address: Addr) {
-  require every entry: Entry { rows.has(entry) == reordered.has(entry) }
-  claim Directory.of(rows).locate(address) == Directory.of(reordered).locate(address)
-
-  a = Directory.of(rows)
-  b = Directory.of(reordered)
-  in_a = a.entries.filter(entry => entry.covers(address))
-  in_b = b.entries.filter(entry => entry.covers(address))
-  answer_spec.same_entries_same_rules(in_a, in_b, a.locate(address))
-  answer_spec.covering_ranges_nest(in_b, address)
-  answer_spec.only_one_answer(in_b, a.locate(address), b.locate(address))
-}

@@ -1,4 +1,5 @@
-// What an export has to hold. Only proofs use this.
+// What an export has to hold. Only proofs use this. Its `pub` lemmas are promises to the user,
+// and the others are steps.
 import addr { Addr }
 import ./address_spec { position }
 import ./entries { Answer, Entry }
@@ -7,6 +8,7 @@ import ./fault_spec
 import ./phone_list { Phone }
 import ./range_table { RangeTable }
 import ./ranges
+import ./table_lemmas
 
 pub spec fn is_untrusted(table: RangeTable, phones: [Phone]) -> Bool {
   not table.lists_an_address()
@@ -70,7 +72,7 @@ pub proof fn address_is_in_one_row_at_most(rows: [Row], customer: Str, address: 
   }
 }
 
-// `answer` is what `locate` returns, by `range_table.locate_is_the_only_answer`.
+// `answer` is what `locate` returns, by the claims of `RangeTable.locate`.
 pub proof fn rows_agree_with_locate(
   rows: [Row],
   table: RangeTable,
@@ -104,7 +106,7 @@ proof fn row_has_the_answer(table: RangeTable, row: Row, address: Addr, answer: 
   require table.gives(row.customer, address, answer)
   claim answer != :unlisted and answer.prints_as(row.answer)
 
-  range_table.answers_are_unique(table)
+  table_lemmas.answers_are_unique(table)
 }
 
 // ## Only what changed

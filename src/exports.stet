@@ -14,6 +14,7 @@ import ./range_table { RangeTable }
 import ./ranges { Range }
 import ./requests { Request }
 import ./spans { Run }
+import ./table_lemmas
 
 const header = "customer,network,status,campus,building,floor,room"
 const never_exported = "warning: the previous table may never have been exported"
@@ -200,7 +201,7 @@ fn answered_runs(table: RangeTable, customer: Str) -> List<Run<Answer>> {
     if answer == :unlisted { none } else { some(answer.as_printed()) }
   })
 
-  proof range_table.ranges_decide_answers(table, customer, networks)
+  proof table_lemmas.ranges_decide_answers(table, customer, networks)
   runs
 }
 

@@ -12,6 +12,7 @@ import ./phone_list { Phone }
 import ./range_table { RangeTable }
 import ./ranges { Range }
 import ./spans { Run }
+import ./table_lemmas
 import ./usage
 
 // The faults to report, and how many unused ranges were passed over.
@@ -102,7 +103,7 @@ fn phone_faults(table: RangeTable, phones: [Phone], answers: [Answer]) -> List<F
     fault is :lost_phone(_, _) and is_true_of(fault, table, phones)
   }
 
-  proof range_table.answers_are_unique(table)
+  proof table_lemmas.answers_are_unique(table)
   var found = List<Fault>()
   for index, answer in answers {
     if not answer.is_usable() { found.push(:lost_phone(phones[index], answer)) }
@@ -198,7 +199,7 @@ fn vague_runs(table: RangeTable, customer: Str) -> List<Run<Answer>> {
     if answer.is_too_vague() { some(answer) } else { none }
   })
 
-  proof range_table.answers_are_unique(table)
-  proof range_table.ranges_decide_answers(table, customer, networks)
+  proof table_lemmas.answers_are_unique(table)
+  proof table_lemmas.ranges_decide_answers(table, customer, networks)
   spans.trim_mapped(runs)
 }

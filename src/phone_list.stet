@@ -6,6 +6,7 @@ import ./entries { Answer }
 import ./range_table { RangeTable }
 import ./ranges { Range, Reading }
 import ./sheets { Problem, Unreadable }
+import ./table_lemmas
 
 const columns: List<Str> = ["address", "customer", "phone"]
 
@@ -138,7 +139,7 @@ proof fn one_phone_answers_for_all(table: RangeTable, phone: Phone, range: Range
       table.gives(phone.customer, address, answer)
     }
   } by {
-    range_table.same_cover_same_answer(table, phone.customer, phone.address, address, answer)
+    table_lemmas.same_cover_same_answer(table, phone.customer, phone.address, address, answer)
   }
 }
 

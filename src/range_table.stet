@@ -5,7 +5,7 @@ import ./clash_spec
 import ./directory { Directory }
 import ./entries { Answer, Clash, Entry }
 import ./ranges { Range }
-import ./spans
+import ./table_lemmas
 
 // Customers reuse the same private ranges, so each has its own listing. `lines` says where in the
 // file each entry was written.
@@ -65,6 +65,20 @@ pub fn RangeTable.listing(self, customer: Str) -> read Listing {
   @customers.get(customer) else no_rows
 }
 
+pub fn RangeTable.locate(self, customer: Str, address: Addr) -> Answer {
+  claim @gives(customer, address, result)
+
+  // So a claim that the table `gives` an answer is a claim about what this returns.
+  claim every answer: Answer {
+    if @gives(customer, address, answer) { answer == result }
+  }
+
+  proof table_lemmas.answers_are_unique(self)
+  @listing(customer).directory.locate(address)
+}
+
+// ## Terms for claims
+
 pub spec fn RangeTable.entries_of(self, customer: Str) -> [Entry] {
   if @customers.get(customer) is some(listing) { listing.directory.entries } else { [] }
 }
@@ -113,109 +127,4 @@ pub spec fn RangeTable.has_no_vague_address(self) -> Bool {
 pub spec fn RangeTable.gives(self, customer: Str, address: Addr, answer: Answer) -> Bool {
   opaque
   answer_spec.is_answer(@entries_of(customer).filter(entry => entry.covers(address)), answer)
-}
-
-pub fn RangeTable.locate(self, customer: Str, address: Addr) -> Answer {
-  claim @gives(customer, address, result)
-
-  @listing(customer).directory.locate(address)
-}
-
-// No other customer's rows can change an answer, and nor can the order of a customer's own.
-pub proof fn only_own_entries_matter(a: RangeTable, b: RangeTable, customer: Str, address: Addr) {
-  require every entry: Entry {
-    a.entries_of(customer).has(entry) == b.entries_of(customer).has(entry)
-  }
-
-  claim a.locate(customer, address) == b.locate(customer, address)
-
-  in_a = a.entries_of(customer).filter(entry => entry.covers(address))
-  in_b = b.entries_of(customer).filter(entry => entry.covers(address))
-  answer_spec.same_entries_same_rules(in_a, in_b, a.locate(customer, address))
-  answer_spec.covering_ranges_nest(in_b, address)
-  answer_spec.only_one_answer(in_b, a.locate(customer, address), b.locate(customer, address))
-}
-
-// So a claim that the table `gives` an answer is a claim about what `locate` returns.
-pub proof fn locate_is_the_only_answer(
-  table: RangeTable,
-  customer: Str,
-  address: Addr,
-  answer: Answer,
-) {
-  require table.gives(customer, address, answer)
-  claim answer == table.locate(customer, address)
-
-  covering = table.entries_of(customer).filter(entry => entry.covers(address))
-  answer_spec.covering_ranges_nest(covering, address)
-  answer_spec.only_one_answer(covering, answer, table.locate(customer, address))
-}
-
-pub proof fn same_cover_same_answer(
-  table: RangeTable,
-  customer: Str,
-  a: Addr,
-  b: Addr,
-  answer: Answer,
-) {
-  require every entry in table.entries_of(customer) { entry.covers(a) == entry.covers(b) }
-  require table.gives(customer, a, answer)
-  claim table.gives(customer, b, answer)
-
-  at_a = table.entries_of(customer).filter(entry => entry.covers(a))
-  at_b = table.entries_of(customer).filter(entry => entry.covers(b))
-  answer_spec.same_entries_same_rules(at_a, at_b, answer)
-}
-
-pub proof fn answers_are_unique(table: RangeTable) {
-  claim every customer: Text {
-    every address: Addr {
-      every first: Answer {
-        every second: Answer {
-          if table.gives(customer, address, first) and table.gives(customer, address, second) {
-            first == second
-          }
-        }
-      }
-    }
-  } by {
-    covering = table.entries_of(customer).filter(entry => entry.covers(address))
-    answer_spec.covering_ranges_nest(covering, address)
-  }
-}
-
-pub proof fn only_offices_get_places(table: RangeTable) {
-  claim every customer: Text {
-    every address: Addr {
-      every answer: Answer {
-        if table.gives(customer, address, answer) {
-          table.is_office_address(customer, address) == (answer is :located(_) | :disputed(_))
-        }
-      }
-    }
-  }
-}
-
-// What a survey relies on: an answer depends only on which of these ranges hold the address.
-pub proof fn ranges_decide_answers(table: RangeTable, customer: Str, networks: [Range]) {
-  require every entry in table.entries_of(customer) { networks.has(entry.range) }
-  claim every a: Addr {
-    every b: Addr {
-      every answer: Answer {
-        if spans.are_alike(networks, a, b) and table.gives(customer, a, answer) {
-          table.gives(customer, b, answer)
-        }
-      }
-    }
-  } by {
-    same_cover_same_answer(table, customer, a, b, answer)
-  }
-
-  claim every address: Addr {
-    every answer: Answer {
-      if table.gives(customer, address, answer) and answer != :unlisted {
-        spans.is_in_any(networks, address)
-      }
-    }
-  }
 }

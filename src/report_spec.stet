@@ -12,6 +12,7 @@ import ./phone_list { Phone }
 import ./range_table { RangeTable }
 import ./ranges { Range }
 import ./audit { Report }
+import ./table_lemmas
 
 pub spec fn reports(report: Report, fault: Fault) -> Bool {
   report.has_faults and report.lines.has(fault.headline())
@@ -129,7 +130,7 @@ pub proof fn vague_customers_need_a_building(
   require flags_every_lost_phone(report, table, phones)
   claim report.has_faults or has_no_wholly_vague_customer(table, phones)
 
-  range_table.only_offices_get_places(table)
+  table_lemmas.only_offices_get_places(table)
 }
 
 pub spec fn shows_every_change(lines: [Text], previous: RangeTable, table: RangeTable) -> Bool {

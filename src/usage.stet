@@ -8,6 +8,7 @@ import ./faults { Fault }
 import ./phone_list { Phone }
 import ./range_table { RangeTable }
 import ./spans { Span }
+import ./table_lemmas
 
 // `answers` has each phone's answer.
 pub fn without_unused(
@@ -21,7 +22,7 @@ pub fn without_unused(
   claim result == found.filter(fault => not is_unused_range(fault, table, phones))
 
   used = Usage.of(phones_at_offices(table, phones, answers))
-  proof range_table.only_offices_get_places(table)
+  proof table_lemmas.only_offices_get_places(table)
   prove every fault in found {
     every address: Addr {
       if fault is :too_vague(customer, span, _) and span.holds(address) {
@@ -54,7 +55,7 @@ fn phones_at_offices(table: RangeTable, phones: [Phone], answers: [Answer]) -> L
       == (phones.has(phone) and table.is_office_address(phone.customer, phone.address))
   }
 
-  proof range_table.only_offices_get_places(table)
+  proof table_lemmas.only_offices_get_places(table)
   var found = List<Phone>()
   for index, answer in answers {
     if answer is :located(_) | :disputed(_) { found.push(phones[index]) }
