@@ -81,11 +81,10 @@ fn of_customer(previous: RangeTable, table: RangeTable, name: Str) -> List<Chang
   claim every change in result { change.is_true_of(previous, table) }
 
   runs = moved_runs(previous, table, name)
-  found = runs.map(run => Change { customer: name, span: run.span, move: run.value })
-
-  found
+  runs.map(run => Change { customer: name, span: run.span, move: run.value })
 }
 
+// The report prints a run by its ends, so those are trimmed to addresses that `locate` agrees with.
 fn moved_runs(previous: RangeTable, table: RangeTable, customer: Str) -> List<Run<Move>> {
   claim every run in result { run.span.has_real_ends() }
   claim every address: Addr {

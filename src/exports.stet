@@ -181,6 +181,10 @@ fn of_run(customer: Str, run: Run<Answer>) -> List<Row> {
 }
 
 // Answers that are printed alike are one answer to whoever loads them, so they're joined too.
+//
+// Unlike the report's runs, these are meant to keep any IPv4-mapped addresses at their ends.
+// Trimming those would split a block such as ::/80 into many rows, and an export has the fewest
+// that it can. So `of_run` only drops a block that has no other addresses.
 fn answered_runs(table: RangeTable, customer: Str) -> List<Run<Answer>> {
   claim spans.are_in_order(result)
   claim every run in result {

@@ -181,6 +181,7 @@ fn vague_spans(table: RangeTable, customer: Str) -> List<Fault> {
   found
 }
 
+// The report prints a run by its ends, so those are trimmed to addresses that `locate` agrees with.
 fn vague_runs(table: RangeTable, customer: Str) -> List<Run<Answer>> {
   claim every run in result { run.span.has_real_ends() }
   claim every address: Addr {

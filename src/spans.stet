@@ -216,7 +216,8 @@ fn cut_at_edges(networks: [Range]) -> List<Span> {
   pieces
 }
 
-// Takes the IPv4-mapped addresses off each run's ends, and drops a run that has no others.
+// Takes the IPv4-mapped addresses off each run's ends, and drops a run that has no others. This is
+// for the report alone, and `answered_runs` in exports.stet says why.
 pub fn trim_mapped<T: Equal + Owned>(take runs: List<Run<T>>) -> List<Run<T>> {
   proved require every run in runs { run.span.holds(run.span.first) }
   claim every run in result { run.span.has_real_ends() }
