@@ -106,8 +106,7 @@ pub fn locate_all(table: RangeTable, phones: [Phone]) -> List<Answer> {
   claim are_answers(table, phones, result)
 
   var answers = List<Answer>(), known = Map<(Text, Range?), Answer>()
-  for at, phone in phones {
-    invariant answers.size == at
+  for phone in phones {
     invariant every key, answer in known { can_be_shared(table, key.0, key.1, answer) }
 
     range = table.listing(phone.customer).directory.narrowest_range(phone.address)
