@@ -31,6 +31,10 @@ pub data Export { lines: List<Text>, fault_count: Int, doubts_previous: Bool }
 
 // Returns the lines for standard error.
 pub fn Export.notices(self) -> List<Text> {
+  // The warning is there exactly when the previous table is in doubt.
+  claim result.size == [@doubts_previous, @fault_count > 0].count(is_due => is_due)
+  claim if @doubts_previous { result[0] == never_exported }
+
   var notices = List<Text>()
   if @doubts_previous { notices.push(never_exported) }
   if @fault_count > 0 { notices.push(faults.describe_count(@fault_count)) }
