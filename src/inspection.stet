@@ -119,13 +119,23 @@ pub fn customers_without_office(table: RangeTable, phones: [Phone]) -> Set<Text>
     result.has(customer) == lacks_office(table, phones, customer)
   }
 
-  var found = Set<Text>()
-  for customer, listing in table.customers {
-    if not listing.directory.entries.any(entry => entry.kind == :office) { found.add(customer) }
+  // Some customers really have no office, and a listed phone vouches for the name.
+  var phone_owners = Set<Str>()
+  for at, phone in phones {
+    invariant every name: Text {
+      phone_owners.has(name) == any done in phones[..at] { done.customer == name }
+    }
+
+    phone_owners.add(phone.customer)
   }
 
-  // Some customers really have no office, and a listed phone vouches for the name.
-  for phone in phones { found.swap_remove(phone.customer) }
+  var found = Set<Text>()
+  for customer, listing in table.customers {
+    if not phone_owners.has(customer)
+        and not listing.directory.entries.any(entry => entry.kind == :office) {
+      found.add(customer)
+    }
+  }
 
   found
 }
