@@ -51,14 +51,14 @@ Build the program with `stet build`, which needs Python 3.11 or later and a C co
 An address is "remote access" if any remote range covers it. Otherwise, if rows that cover it conflict, it gets the smallest place that contains those rows' places, which may be none. Otherwise it gets the narrowest range's place.
 
 ## What's proved, and what's only tested
-The proofs start from a file's cells and the ranges that Python made of them, and hold for any table on any run that finishes. They say which answer, fault, change or row is printed, but not that its text is right.
+The proofs start from a file's cells and the ranges that Python made of them, and hold for any table on any run that finishes. They say which answer, fault, change or row is printed, but not that its text is right. An IPv4 address that's written as IPv6 counts only in its IPv4 form.
 
 These things are proved:
 - A row that can't be read stops the run, with no answers. Otherwise every row reaches its own customer.
 - Every address gets the answer that's described above, from its own customer's rows alone, in whatever order they come. So a remote-access address never gets an office, and conflicting rows resolve only to a place that contains them both.
 - `check` reports every fault that's listed below, and every address or listed phone whose answer has changed. Each one that it finds is real. Unless output is lost, it exits with 1 if there's a fault, and with 0 if there's none.
 - The one exception is `--in-use`. It passes over a `too vague` range exactly when its customer has a listed phone at an office address, and none in the range.
-- An export has each listed address in exactly one of its customer's rows, with the answer that `locate` gives, and has no other address.
+- An export has each listed address in exactly one of its customer's rows, with the answer that `locate` gives, and with any control characters replaced. It has no other address.
 - Applying an export's removes and adds in order gives the new table's rows, and never puts a customer's address in two.
 - An export of readable files is stopped exactly when the table has an `empty` or `no office` fault. Otherwise it has a warning exactly when the previous table has one.
 
